@@ -1,0 +1,51 @@
+// These tests run the real main on a fake terminal. Time is simulated, so waiting takes no time.
+import sockets { FakeSignals }
+import system { FakeDisk, FakeEnv, FakeLog, FakeStdin, FakeStdout }
+import unix { FakeTerminal }
+
+fn disk_with_inputs() -> FakeDisk {
+  var disk = FakeDisk.new()
+  disk.files["page.txt"] = copy "main\n  p.note\n".bytes
+  disk
+}
+
+with Env = FakeEnv { vars: Map(), arguments: ["page.txt"] },
+  Fs, Disk, FileInfo, FileControl = disk_with_inputs(),
+  Log = FakeLog.new(),
+  Signals = FakeSignals.new(),
+  Stdin = FakeStdin { input: [], stays_open: true },
+  Stdout, Console = FakeStdout.new(),
+  Terminal = FakeTerminal.new()
+
+fn has_logged(text: Str) -> Bool { Log.lines.any(line => line.contains(text)) }
+
+test "q quits, and the terminal is put back" {
+  run_as_written()  // If the q were lost, the program would rightly keep running.
+  Stdin.after(1s, "q")
+  expect main() == 0 and Terminal.mode is :normal
+  expect Stdout.out.contains("p.note")
+}
+
+test "Ctrl-C isn't a success" {
+  run_as_written()
+  Stdin.after(1s, "\x03")
+  expect main() == 130
+}
+
+test "the terminal is put back after SIGTERM" {
+  run_as_written()
+  Signals.after(1s, :term)
+  _ = main()
+  expect Terminal.mode is :normal and Signals.exit_signal == :term
+}
+
+test "it says so if there's no terminal" {
+  Terminal.attached = false
+  expect main() == 1 and has_logged("can't use the terminal")
+}
+
+test "a mistake in the outline is reported with its line" {
+  run_as_written()
+  Fs.files["page.txt"] = copy "main\n  <p>\n".bytes
+  expect main() == 1 and has_logged("can't read the outline: line 2: expected a tag")
+}

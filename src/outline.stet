@@ -1,0 +1,87 @@
+// The sample page: one element on each line, indented beneath the element that holds it.
+
+// A tag and classes, as in `p.note.wide`. Elements and selectors are both written with these.
+pub data Compound { tag: Text?, classes: List<Text> }
+
+// `parent` is a position in the outline, before this element's own.
+pub data Element { name: Compound, parent: Size?, depth: Size }
+
+pub type Outline { pub readonly elements: List<Element> }
+
+pub type OutlineError = no_elements | bad_element(line: Int) | bad_indent(line: Int)
+
+OutlineError is Shown {
+  fn text(self) -> LogLine {
+    match self {
+      :no_elements => "it has no sample elements"
+      :bad_element(line) => "line {line}: expected a tag and any classes, such as p.note"
+      :bad_indent(line) => "line {line}: the indent doesn't line up with the lines above"
+    }
+  }
+}
+
+const indentation = ascii_set(" \t")
+
+fn starts_name(byte: u8) -> Bool { byte.is_letter() or byte == '_' or byte >= 0x80 }
+
+pub fn is_name_byte(byte: u8) -> Bool { starts_name(byte) or byte.is_digit() or byte == '-' }
+
+// Whether this is a CSS identifier with no escapes.
+pub fn is_name(text: Str) -> Bool {
+  first = text.trim_prefix("-").get(0) else return false
+  (starts_name(first) or first == '-') and text.bytes.all(byte => is_name_byte(byte))
+}
+
+// As in HTML, case matters in a class but not in a tag.
+pub fn parse_compound(text: Str) -> Compound? {
+  (tag, rest) = text.cut('.')
+  classes: List<Text> = if rest is some(names) {
+    names.split('.').map(name => "{name}")
+  } else {
+    []
+  }
+
+  if not classes.all(name => is_name(name)) { return none }
+  if tag.is_empty() and not classes.is_empty() { return Compound { tag: none, classes } }
+  if not is_name(tag) { return none }
+  Compound { tag: tag.lower_ascii(), classes }
+}
+
+pub fn Compound.text(self) -> Text { ([@tag else ""] + @classes).join(".") }
+
+// An element that later lines may be indented beneath.
+type Ancestor { position: Size, indent: Str }
+
+pub fn parse(text: Str) -> Outline {
+  var elements = List<Element>(), ancestors = List<Ancestor>()
+  for index, line in text.trim_prefix("\u{feff}").lines() {
+    if line.is_blank() or line.trim().starts_with("//") { continue }
+    indent = line[..line.skip(0, indentation)]
+    name = parse_compound(line.trim()) else fail OutlineError.bad_element(index + 1)
+    if name.tag is none { fail OutlineError.bad_element(index + 1) }
+
+    if ancestors.find_where(ancestor => ancestor.indent == indent) is some(sibling) {
+      ancestors.truncate(sibling)
+    } else if ancestors.last() is some(above) and not indent.starts_with(above.indent) {
+      fail OutlineError.bad_indent(index + 1)
+    }
+
+    elements.push(Element { name, parent: ancestors.last()?.position, depth: ancestors.size })
+    ancestors.push(Ancestor { position: elements.size - 1, indent })
+  }
+
+  // With no samples, every move would be called safe.
+  if elements.is_empty() { fail OutlineError.no_elements }
+  Outline { elements }
+}
+
+// Names an element along with its ancestors, as in `body > main > p.note`.
+pub fn Outline.path(self, position: Size) -> Text {
+  var names = List<Text>(), next: Size? = position
+  while next is some(at) {
+    names.push(@elements[at].name.text())
+    next = @elements[at].parent
+  }
+
+  names.reversed().join(" > ")
+}
