@@ -1,0 +1,32 @@
+const sample = "main\n  div.a\n    div.b\n      p.a.b\n  p"
+
+fn selector(text: Str) -> Selector { parse(text) else panic("{text} isn't a selector") }
+
+fn matched(text: Str) -> List<Int> { match_all([selector(text)], outline.parse(sample)).keys() }
+
+test "a selector needs its tag and all of its classes" {
+  expect matched("P") == [3, 4] and matched(".a") == [1, 3] and matched("p.b.a") == [3]
+  expect matched(".A") == [] and matched("div.a.b") == []
+}
+
+test "ancestors match at any depth, in order, and each only once" {
+  expect matched("main p") == [3, 4] and matched(".a\n  .b  p") == [3]
+  expect matched(".b .a p") == [] and matched("div div div") == [] and matched("p p") == []
+}
+
+test "classes are counted before tags, and a repeated class counts again" {
+  expect selector("main div.a .b.b").specificity() == (3, 2)
+  expect selector(".a").specificity() > selector("html body main div p").specificity()
+}
+
+test "in a list, only the selectors that match an element count for it" {
+  matches = match_all([selector("p"), selector(".a.b"), selector("main p")], outline.parse(sample))
+  expect matches == Map.of_pairs([(3, (2, 0)), (4, (0, 2))])
+}
+
+test "other kinds of selector aren't understood" {
+  expect parse(each("", "*", "#id", "a:hover", "a > b", "a+b", "[x]", `.a\:b`, ".1", "a\x0bb"))
+    is none
+}
+
+expect selector(" NAV.menu\t a ").text() == "nav.menu a"
