@@ -1,0 +1,97 @@
+// A rule that the program understands: which sample elements it matches, and what it sets on them.
+import ./outline { Outline }
+import ./properties
+import ./selectors { Selector, Specificity, spaces }
+import ./tokens
+
+pub data Declaration { property: Text, value: Text, is_important: Bool }
+
+// What a rule gives one longhand property.
+pub data Setting { value: Text, is_important: Bool }
+
+pub type Rule {
+  pub readonly selectors: List<Selector>,
+  pub readonly declarations: List<Declaration>,
+  pub readonly matches: Map<Int, Specificity>,  // by position in the outline
+  pub readonly settings: Map<Text, Setting>,    // by longhand property
+}
+
+// Why a rule isn't understood.
+pub type Obstacle = at_rule | unfinished | selector(Text) | property(Text) | declaration(Text)
+
+pub fn Obstacle.text(self) -> Text {
+  match self {
+    :at_rule => "it's an at-rule"
+    :unfinished => "its end can't be found"
+    :selector(text) => "the selector “{text}” isn't just tags, classes and ancestors"
+    :property(name) => "the property “{name}” is unknown, and might overlap others"
+    :declaration(text) => "“{text}” is damaged, nested or meant for only some browsers"
+  }
+}
+
+const vendor_prefixes = ["-webkit-", "-moz-", "-ms-", "-o-"]
+
+// Reads a rule from the text before its braces and the text between them.
+pub fn parse(head: Str, body: Str, page: Outline) -> Rule {
+  var listed = List<Selector>()
+  for text in tokens.split_outside(head, ",") {
+    listed.push(parse_selector(text) else fail Obstacle.selector(one_line(text)))
+  }
+
+  var declarations = List<Declaration>(), settings = Map<Text, Setting>()
+  for text in tokens.split_outside(body, ";") {
+    if tokens.simplified(text) == "" { continue }
+    declaration = parse_declaration(text) else fail Obstacle.declaration(one_line(text))
+    declaration.apply_to(edit settings)
+    declarations.push(declaration)
+  }
+
+  Rule { matches: selectors.match_all(listed, page), selectors: listed, declarations, settings }
+}
+
+fn parse_selector(text: Str) -> Selector? { selectors.parse(try tokens.simplified(text)) }
+
+pub fn parse_declaration(text: Str) -> Declaration? {
+  [name_text, rest] = tokens.split_outside(text, ":") else return none
+  name = try tokens.simplified(name_text)
+  if not outline.is_name(name) or name == "--" { return none }
+
+  parts = tokens.split_outside(rest, "!")
+  is_important = parts.size == 2 and tokens.simplified(parts[1])?.lower_ascii() == "important"
+  if parts.size > 1 and not is_important { return none }
+
+  value = try tokens.simplified(parts[0])
+  if value.is_empty() or is_for_one_vendor(value) { return none }
+  Declaration {
+    property: if name.starts_with("--") { name } else { name.lower_ascii() },
+    value,
+    is_important,
+  }
+}
+
+// Other browsers drop such a value, so which rule wins would depend on the browser.
+fn is_for_one_vendor(value: Str) -> Bool {
+  tokens.pieces(value).any(piece => {
+    vendor_prefixes.any(prefix => piece.text.lower_ascii().starts_with(prefix))
+  })
+}
+
+// Within a rule the later declaration wins, unless only the earlier one is important.
+fn Declaration.apply_to(self, edit settings: Map<Text, Setting>) {
+  shares = properties.expand(@property, @value) else fail Obstacle.property(@property)
+  for (longhand, value) in shares {
+    if @is_important or settings.get(longhand)?.is_important != true {
+      settings[longhand] = Setting { value, is_important: @is_important }
+    }
+  }
+}
+
+pub fn Declaration.text(self) -> Text {
+  "{@property}: {@value}" + if @is_important { " !important" } else { "" }
+}
+
+pub fn Rule.selector_text(self) -> Text { @selectors.map(selector => selector.text()).join(", ") }
+
+pub fn Rule.body_text(self) -> Text { @declarations.map(each => each.text()).join("; ") }
+
+pub fn one_line(text: Str) -> Text { text.split_in(spaces).filter(word => word != "").join(" ") }
