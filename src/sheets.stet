@@ -1,0 +1,155 @@
+// A style sheet as a list of items that keep their own text, so that it's written as it was read.
+import ./outline { Outline }
+import ./rules { Obstacle, Rule }
+import ./selectors { spaces }
+import ./tokens
+
+pub type Kind =
+  | rule(Rule)
+  | kept(Obstacle)       // a rule that isn't understood
+  | heading(name: Text)  // a comment that starts a section
+  | comment              // comments that aren't beside any rule
+
+pub data Item {
+  kind: Kind,
+  gap: Text,        // the space before it, unless it's the first
+  lead: Text = "",  // the comments just above a rule
+  source: Text,
+  trail: Text = "",  // the comments that end a rule's last line
+}
+
+// Items are shared, so that trying a move on a copy of the list is cheap.
+pub type Entry = Frozen<Item>
+
+// What's written around the items.
+pub data Margins { opening: Text, closing: Text, newline: Text }
+
+pub data Sheet { items: List<Entry>, margins: Margins }
+
+const byte_order_mark = "\u{feff}"
+const blanks = ascii_set(" \t")
+const heading_decoration = ascii_set("= \t\r\n")
+const at_rule_stops = ascii_set("\{;")
+
+pub fn parse(css: Str, page: Outline) -> Sheet {
+  newline = if css.contains("\r\n") { "\r\n" } else { "\n" }
+  opening = css[..css.skip(css.size - css.trim_prefix(byte_order_mark).size, spaces)]
+  var items = List<Entry>(), rest = css[opening.size..], gap = ""
+  while not rest.is_empty() {
+    item = parse_item(rest, gap, page)
+    rest = rest[item.lead.size + item.source.size + item.trail.size..]
+    gap = rest[..rest.skip(0, spaces)]
+    rest = rest[gap.size..]
+    items.push(Frozen.of(item))
+  }
+
+  // If the first item moves, it's spaced as the second was.
+  if not items.is_empty() {
+    usual_gap: Text = if items.size > 1 { items[1].gap } else { newline }
+    items[0].edit_value(first => first.gap = usual_gap)
+  }
+
+  Sheet { items, margins: Margins { opening, closing: gap, newline } }
+}
+
+fn parse_item(css: Str, gap: Str, page: Outline) -> Item {
+  if comment_at(css, 0) is some(comment) and heading_name(comment) is some(name) {
+    return Item { kind: :heading(name), gap, source: comment }
+  }
+
+  var start = 0
+  while comment_at(css, start) is some(comment) {
+    end = start + comment.size
+    start = css.skip(end, spaces)
+    if start == css.size or has_blank_line(css[end..start]) or is_heading_at(css, start) {
+      return Item { kind: :comment, gap, source: css[..end] }
+    }
+  }
+
+  (lead, rest) = (css[..start], css[start..])
+  size = rule_size(rest) else return Item { kind: :kept(:unfinished), gap, lead, source: rest }
+  source = rest[..size]
+  Item { kind: understand(source, page), gap, lead, source, trail: line_end_comment(rest[size..]) }
+}
+
+fn comment_at(css: Str, at: Size) -> Str? {
+  if at == css.size { return none }
+  token = tokens.next(css, at)
+  if token.kind is :comment { css[at..token.end] } else { none }
+}
+
+fn has_blank_line(space: Str) -> Bool { space.count("\n") > 1 }
+
+// A heading is a comment that has one line of words, with == before or after them.
+pub fn heading_name(comment: Str) -> Text? {
+  inside = comment.trim_prefix("/*").trim_suffix("*/").trim()
+  name = inside.trim_chars(heading_decoration)
+  is_decorated = inside.starts_with("==") or inside.ends_with("==")
+  if is_decorated and not name.is_empty() and not name.has('\n') { name } else { none }
+}
+
+fn is_heading_at(css: Str, at: Size) -> Bool {
+  comment_at(css, at) is some(comment) and heading_name(comment) is not none
+}
+
+fn line_end_comment(css: Str) -> Str {
+  start = css.skip(0, blanks)
+  comment = comment_at(css, start) else return ""
+  end = start + comment.size
+  ends_line = css.get(css.skip(end, blanks)) is none | some('\r' | '\n')
+  if ends_line and heading_name(comment) is none { css[..end] } else { "" }
+}
+
+fn is_at_rule(css: Str) -> Bool {
+  css.starts_with("@") and outline.is_name(css[1..tokens.next(css, 0).end])
+}
+
+// A semicolon can end an at-rule. Any other rule goes on to the end of its block.
+fn rule_size(css: Str) -> Size? {
+  stop = try tokens.find_outside(css, 0, if is_at_rule(css) { at_rule_stops } else { "\{" })
+  if css[stop] == ';' { stop + 1 } else { (try tokens.find_outside(css, stop + 1, "}")) + 1 }
+}
+
+// Splits a rule that has a block into the text before its braces and the text between them.
+pub fn head_and_body(source: Str) -> (Str, Str) {
+  open = tokens.find_outside(source, 0, "\{") else panic("the rule has a block")
+  (source[..open], source[open + 1..source.size - 1])
+}
+
+fn understand(source: Str, page: Outline) -> Kind {
+  if is_at_rule(source) { return :kept(:at_rule) }
+  (head, body) = head_and_body(source)
+  rule = rules.parse(head, body, page) catch obstacle { return :kept(obstacle) }
+  :rule(rule)
+}
+
+pub fn Item.text(self) -> Text { "{@lead}{@source}{@trail}" }
+
+// What the screen calls an item.
+pub fn Item.title(self) -> Text {
+  match @kind {
+    :rule(rule) => rule.selector_text()
+    :kept(_) => rules.one_line(@source.cut('{').0)
+    :heading(name) => name
+    :comment => rules.one_line(@source)
+  }
+}
+
+pub fn render(items: [Entry], margins: Margins) -> Text {
+  var css = margins.opening
+  for at, item in items {
+    if at > 0 {
+      css.add(gap_between(items[at - 1].value, item.value, margins.newline))
+    }
+
+    css.add(item.text())
+  }
+
+  css + margins.closing
+}
+
+// Without a blank line, a comment that stood alone would be read back as part of the next rule.
+fn gap_between(above: Item, below: Item, newline: Str) -> Text {
+  needs_blank_line = above.kind is :comment and below.kind is not :heading(_)
+  if needs_blank_line and not has_blank_line(below.gap) { newline.repeat(2) } else { below.gap }
+}

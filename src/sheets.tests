@@ -1,0 +1,56 @@
+fn read(css: Str) -> Sheet { parse(css, outline.parse("p")) }
+
+// Lists the items, each with the first letter of its kind.
+fn summary(css: Str) -> List<Text> {
+  read(css).items.map(item => match item.kind {
+    :rule(_) => "r {item.text()}"
+    :kept(_) => "k {item.text()}"
+    :heading(name) => "h {name}"
+    :comment => "c {item.text()}"
+  })
+}
+
+test "at-rules and unknown rules are kept whole" {
+  expect summary(`@import "a;b"; p{top:0} @media print { p{top:0} } a:hover{top:0}`)
+    == [`k @import "a;b";`, `r p{top:0}`, `k @media print { p{top:0} }`, `k a:hover{top:0}`]
+}
+
+test "stray punctuation spoils the next rule, as it does in a browser" {
+  stray = each(";", "}", "@ ;")
+  expect summary("a\{} {stray} b\{} i\{}") == [`r a{}`, "k {stray} b\{}", `r i{}`]
+}
+
+test "whatever isn't finished is kept to the end of the sheet" {
+  rest = each("p \{ top: 0\n", "p \{ top: f( } b\{}", "/* b\{}", "@import 'a'", "}\n")
+  expect summary("a\{}\n{rest}") == [`r a{}`, "k {rest}"]
+}
+
+test "a comment belongs to the rule below it or on its line, unless a blank line parts them" {
+  expect summary("/* 1 */\n\n/* 2 */\n/* 3 */\na\{} /* 4 */\nb\{} /* 5 */ i\{}\n/* 6 */")
+    == ["c /* 1 */", "r /* 2 */\n/* 3 */\na\{} /* 4 */", `r b{}`, `r /* 5 */ i{}`, "c /* 6 */"]
+}
+
+test "a comment with == is a heading" {
+  expect summary("/* 1 */\n/* == Base == */\na\{} /*===Nav===*/\n/* Forms\n ===== */ /* ==== */")
+    == ["c /* 1 */", "h Base", `r a{}`, "h Nav", "h Forms", "c /* ==== */"]
+}
+
+test "a byte-order mark and the spacing stay put when the first rule moves" {
+  sheet = read("\u{feff}a\{}\r\n\r\nb\{}\r\n")
+  expect render(sheet.items.reversed(), sheet.margins) == "\u{feff}b\{}\r\n\r\na\{}\r\n"
+}
+
+test "a comment that stood alone still does after a move" {
+  sheet = read("a\{}\n/* end */")
+  expect render(sheet.items.reversed(), sheet.margins) == "/* end */\n\na\{}"
+}
+
+const alphabet =
+  "p| |\n|\r\n|\{|}|p\{top:0}|;|:|@x|/*|*/|/* c */|/*==h*/|'|\\|url(|(|)|é|\u{feff}|!|,"
+
+test "any text is written back exactly as it was read" (picks: List<u8>, ending: Text) {
+  fragments = alphabet.split('|').list()
+  css = picks.map(pick => fragments[pick % fragments.size]).join("") + ending
+  sheet = read(css)
+  expect render(sheet.items, sheet.margins) == css
+}
