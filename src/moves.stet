@@ -1,0 +1,198 @@
+// Moves an item one place at a time, for as long as no sample element changes.
+part proofs/moves
+
+import ./cascade { Bid, Rank, bid, looks_same, stronger, winner }
+import ./sheets { Entry }
+
+// How a sample element would look different.
+pub data Change { element: Int, property: Text, from: Text, to: Text }
+
+// Why two neighbors can't trade places.
+pub type Stop = kept | change(Change)
+
+// `stop` says why the item didn't go all the way.
+pub data Trip { reached: Size, stop: Stop? }
+
+pub fn is_kept(item: Entry) -> Bool { item.kind is :kept(_) }
+
+// The items after the one at `at` has traded places with the next.
+spec fn swapped(items: [Entry], at: Int) -> [Entry] {
+  if not 0 <= at < items.size - 1 { return items }
+  items[..at] + [items[at + 1], items[at]] + items[at + 2..]
+}
+
+// `after` is `before` with one item moved, and the rest in their order.
+spec fn is_move(before: [Entry], after: [Entry], from: Int, to: Int) -> Bool {
+  after.size == before.size
+    and 0 <= from < before.size
+    and 0 <= to < before.size
+    and every at in 0..before.size {
+      identical(
+        after[at],
+        before[
+          if at == to {
+            from
+          } else if from <= at < to {
+            at + 1
+          } else if to < at <= from {
+            at - 1
+          } else {
+            at
+          }
+        ],
+      )
+    }
+}
+
+spec fn really_happens(change: Change, before: [Entry], after: [Entry]) -> Bool {
+  winner(before, change.element, change.property)?.value == change.from
+    and winner(after, change.element, change.property)?.value == change.to
+    and change.from != change.to
+}
+
+// The item at `at` can't trade places with the next, for the reason given.
+spec fn is_true_stop(stop: Stop, items: [Entry], at: Int) -> Bool {
+  0 <= at < items.size - 1 and match stop {
+    :kept => is_kept(items[at]) or is_kept(items[at + 1])
+    :change(change) => really_happens(change, items, swapped(items, at))
+  }
+}
+
+// Moves the item at `from` as far toward `to` as is safe.
+pub fn travel(edit items: List<Entry>, from: Size, to: Size) -> Trip {
+  require from < items.size and to < items.size
+  claim looks_same(old items, items)
+  claim is_move(old items, items, from, result.reached)
+  claim min(from, to) <= result.reached <= max(from, to)
+
+  // Nothing passes a rule that isn't understood, and it doesn't move itself.
+  claim result.reached == from
+    or every at in min(from, result.reached)..=max(from, result.reached) {
+      not is_kept((old items)[at])
+    }
+
+  // It only stops short if the next step really isn't safe.
+  claim match result.stop {
+    none => result.reached == to
+    some(stop) => result.reached != to
+      and is_true_stop(stop, items, if to < from { result.reached - 1 } else { result.reached })
+  }
+
+  var at = from
+  while at != to {
+    invariant min(from, to) <= at <= max(from, to)
+    invariant looks_same(old items, items) and is_move(old items, items, from, at)
+    invariant at == from
+      or every passed in min(from, at)..=max(from, at) { not is_kept((old items)[passed]) }
+
+    next = if to < at { at - 1 } else { at + 1 }
+    if try_swap(edit items, min(at, next)) is some(stop) { return Trip { reached: at, stop } }
+    at = next
+  }
+
+  Trip { reached: at, stop: none }
+}
+
+// Has the item at `at` trade places with the next, or else says why it can't.
+fn try_swap(edit items: List<Entry>, at: Size) -> Stop? {
+  require at < items.size - 1
+  claim looks_same(old items, items)
+  claim match result {
+    some(stop) => identical(items, old items) and is_true_stop(stop, items, at)
+    none => is_move(old items, items, at, at + 1)
+      and not is_kept(items[at])
+      and not is_kept(items[at + 1])
+  }
+
+  if is_kept(items[at]) or is_kept(items[at + 1]) { return :kept }
+  if change_by_swap(items, at) is some(change) { return :change(change) }
+  items.swap(at, at + 1)
+  prove identical(items, swapped(old items, at))
+  none
+}
+
+// Order only matters where two rules tie, disagree and are beaten by no other.
+spec fn order_decides(items: [Entry], at: Int, element: Int, property: Str) -> Bool {
+  0 <= at < items.size - 1
+    and bid(items[at], element, property) is some(upper)
+    and bid(items[at + 1], element, property) is some(lower)
+    and upper.rank == lower.rank
+    and upper.value != lower.value
+    and not (winner(items[..at], element, property) is some(earlier) and earlier.rank > upper.rank)
+    and not (winner(items[at + 2..], element, property) is some(later) and later.rank >= upper.rank)
+}
+
+fn change_by_swap(items: [Entry], at: Size) -> Change? {
+  require at < items.size - 1
+  claim match result {
+    some(change) => really_happens(change, items, swapped(items, at))
+    none => looks_same(items, swapped(items, at))
+  }
+
+  if find_contest(items, at) is some(change) {
+    proof swap_effect(items, at, change.element, change.property)
+    return change
+  }
+
+  prove every element: Int, property: Text {
+    winner(items, element, property) == winner(swapped(items, at), element, property)
+  } by {
+    swap_effect(items, at, element, property)
+  }
+
+  none
+}
+
+fn find_contest(items: [Entry], at: Size) -> Change? {
+  require at < items.size - 1
+  claim match result {
+    some(change) => order_decides(items, at, change.element, change.property)
+      and bid(items[at], change.element, change.property)?.value == change.to
+      and bid(items[at + 1], change.element, change.property)?.value == change.from
+    none => every element: Int, property: Text { not order_decides(items, at, element, property) }
+  }
+
+  :rule(upper) = items[at].kind else return none
+  :rule(lower) = items[at + 1].kind else return none
+  for property, setting in upper.settings {
+    invariant every element: Int, done: Text {
+      _rest.has(done) or not order_decides(items, at, element, done)
+    }
+
+    rival = lower.settings.get(property) else continue
+    if rival.is_important != setting.is_important or rival.value == setting.value { continue }
+    for element, specificity in upper.matches {
+      invariant every done: Int {
+        _rest.has(done) or not order_decides(items, at, done, property)
+      }
+
+      if lower.matches.get(element) != specificity { continue }
+      rank = (setting.is_important, specificity)
+      if is_outbid(items[at + 2..], element, property, rank, loses_ties: true) { continue }
+      if is_outbid(items[..at], element, property, rank, loses_ties: false) { continue }
+      return Change { element, property, from: rival.value, to: setting.value }
+    }
+  }
+
+  none
+}
+
+// Whether any of `rivals` beats a bid of this rank.
+fn is_outbid(rivals: [Entry], element: Int, property: Str, rank: Rank, loses_ties: Bool) -> Bool {
+  claim result
+    == (winner(rivals, element, property) is some(best)
+      and (best.rank > rank or (loses_ties and best.rank == rank)))
+
+  for at, rival in rivals {
+    invariant not (winner(rivals[..at], element, property) is some(best)
+      and (best.rank > rank or (loses_ties and best.rank == rank)))
+
+    offer = bid(rival, element, property) else continue
+    if offer.rank > rank or (loses_ties and offer.rank == rank) {
+      proof split_winner(rivals, at + 1, element, property)
+      return true
+    }
+  }
+
+  false
+}
