@@ -69,7 +69,7 @@ fn parse_item(css: Str, gap: Str, page: Outline) -> Item {
   (lead, rest) = (css[..start], css[start..])
   size = rule_size(rest) else return Item { kind: :kept(:unfinished), gap, lead, source: rest }
   source = rest[..size]
-  Item { kind: understand(source, page), gap, lead, source, trail: line_end_comment(rest[size..]) }
+  Item { kind: understand(source, page), gap, lead, source, trail: line_end_comments(rest[size..]) }
 }
 
 fn comment_at(css: Str, at: Size) -> Str? {
@@ -92,12 +92,13 @@ fn is_heading_at(css: Str, at: Size) -> Bool {
   comment_at(css, at) is some(comment) and heading_name(comment) is not none
 }
 
-fn line_end_comment(css: Str) -> Str {
-  start = css.skip(0, blanks)
-  comment = comment_at(css, start) else return ""
-  end = start + comment.size
-  ends_line = css.get(css.skip(end, blanks)) is none | some('\r' | '\n')
-  if ends_line and heading_name(comment) is none { css[..end] } else { "" }
+fn line_end_comments(css: Str) -> Str {
+  var end = 0
+  while comment_at(css, css.skip(end, blanks)) is some(comment) and heading_name(comment) is none {
+    end = css.skip(end, blanks) + comment.size
+  }
+
+  if css.get(css.skip(end, blanks)) is none | some('\r' | '\n') { css[..end] } else { "" }
 }
 
 fn is_at_rule(css: Str) -> Bool {

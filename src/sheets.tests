@@ -30,6 +30,8 @@ test "a comment belongs to the rule below it or on its line, unless a blank line
     == ["c /* 1 */", "r /* 2 */\n/* 3 */\na\{} /* 4 */", `r b{}`, `r /* 5 */ i{}`, "c /* 6 */"]
 }
 
+expect summary(`a{} /* 1 */ /* 2 */`) == [`r a{} /* 1 */ /* 2 */`]
+
 test "a comment with == is a heading" {
   expect summary("/* 1 */\n/* == Base == */\na\{} /*===Nav===*/\n/* Forms\n ===== */ /* ==== */")
     == ["c /* 1 */", "h Base", `r a{}`, "h Nav", "h Forms", "c /* ==== */"]
