@@ -1,4 +1,6 @@
 // Which rule wins a property on a sample element.
+part proofs/cascade
+
 import ./selectors { Specificity }
 import ./sheets { Entry }
 

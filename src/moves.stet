@@ -1,7 +1,7 @@
 // Moves an item one place at a time, for as long as no sample element changes.
 part proofs/moves
 
-import ./cascade { Bid, Rank, bid, looks_same, stronger, winner }
+import ./cascade { Rank, bid, looks_same, winner }
 import ./sheets { Entry }
 
 // How a sample element would look different.
@@ -22,7 +22,7 @@ spec fn swapped(items: [Entry], at: Int) -> [Entry] {
 }
 
 // `after` is `before` with one item moved, and the rest in their order.
-spec fn is_move(before: [Entry], after: [Entry], from: Int, to: Int) -> Bool {
+pub spec fn is_move(before: [Entry], after: [Entry], from: Int, to: Int) -> Bool {
   after.size == before.size
     and 0 <= from < before.size
     and 0 <= to < before.size
@@ -189,7 +189,7 @@ fn is_outbid(rivals: [Entry], element: Int, property: Str, rank: Rank, loses_tie
 
     offer = bid(rival, element, property) else continue
     if offer.rank > rank or (loses_ties and offer.rank == rank) {
-      proof split_winner(rivals, at + 1, element, property)
+      proof cascade.split_winner(rivals, at + 1, element, property)
       return true
     }
   }

@@ -1,0 +1,123 @@
+// Merges two rules that have the same selectors or the same declarations.
+part proofs/merges
+
+import ./cascade { bid, looks_same, stronger, winner }
+import ./joining
+import ./moves { Stop, is_kept, travel }
+import ./outline { Outline }
+import ./sheets { Entry }
+
+pub table Likeness  | description: Str {
+  same_selectors    | "same selectors"
+  same_declarations | "same declarations"
+}
+
+// Two rules that are alike. `first` is above `second`.
+pub data Pair { first: Size, second: Size, likeness: Likeness } where first < second
+
+// Where the rules of a pair became neighbors, or why they can't.
+pub type Meeting = met(at: Size) | stopped(Stop)
+
+// Makes the two rules one, and returns where it is. If that isn't safe, nothing changes.
+pub fn merge(edit items: List<Entry>, pair: Pair, page: Outline, newline: Str) -> Meeting {
+  require pair.second < items.size
+  claim looks_same(old items, items)
+  claim if result is :stopped(_) { identical(items, old items) }
+
+  // Only the items from one rule to the other are touched, and all of those are understood.
+  claim if result is :met(at) {
+    pair.first <= at < pair.second
+      and items.size == (old items).size - 1
+      and identical(items[..pair.first], (old items)[..pair.first])
+      and identical(items[pair.second..], (old items)[pair.second + 1..])
+      and every between in pair.first + 1..pair.second { not is_kept((old items)[between]) }
+  }
+
+  var draft = copy items
+  meeting = bring_together(edit draft, pair)
+  :met(at) = meeting else return meeting
+  (upper, lower) = (draft[at].value, draft[at + 1].value)
+  css = match pair.likeness {
+    :same_selectors => joining.join_bodies(upper, lower, newline)
+    :same_declarations => joining.join_selectors(upper, lower, newline)
+  }
+
+  // Reading the new text back means that what's checked is what will be saved.
+  merged = read_back(css, upper.gap, page)
+  replace_pair(edit draft, at, merged)
+  items = draft
+  meeting
+}
+
+fn read_back(css: Str, gap: Str, page: Outline) -> Entry {
+  parsed = sheets.parse(css, page).items
+  [item] = parsed else panic("a merged rule is one item")
+  Frozen.of(sheets.Item { ..item.value, gap })
+}
+
+// They meet at the first rule if they can, or else at the second, or else in between.
+fn bring_together(edit items: List<Entry>, pair: Pair) -> Meeting {
+  require pair.second < items.size
+  claim looks_same(old items, items) and items.size == (old items).size
+  claim every at in 0..items.size {
+    pair.first <= at <= pair.second or identical(items[at], (old items)[at])
+  }
+
+  claim if result is :met(at) {
+    pair.first <= at < pair.second
+      and identical(items[at], (old items)[pair.first])
+      and identical(items[at + 1], (old items)[pair.second])
+      and every between in pair.first + 1..pair.second { not is_kept((old items)[between]) }
+  }
+
+  var raised = copy items
+  if travel(edit raised, pair.second, pair.first + 1).stop is none {
+    items = raised
+    return :met(pair.first)
+  }
+
+  at = travel(edit items, pair.first, pair.second - 1).reached
+  if travel(edit items, pair.second, at + 1).stop is some(stop) { :stopped(stop) } else { :met(at) }
+}
+
+fn replace_pair(edit items: List<Entry>, at: Size, merged: Entry) {
+  require at < items.size - 1
+  claim looks_same(old items, items)
+  claim identical(items, (old items)[..at] + [merged] + (old items)[at + 2..])
+
+  if not stands_for(merged, items[at], items[at + 1]) { panic("a merged rule does what both did") }
+  proof replacement_looks_same(items, at, merged)
+  items[at] = merged
+  _ = items.remove(at + 1)
+}
+
+spec fn bids_as(merged: Entry, upper: Entry, lower: Entry, element: Int, property: Str) -> Bool {
+  bid(merged, element, property)
+    == stronger(bid(upper, element, property), bid(lower, element, property))
+}
+
+// Whether `merged` offers every element just what the two rules did between them.
+fn stands_for(merged: Entry, upper: Entry, lower: Entry) -> Bool {
+  claim if result {
+    every element: Int, property: Text { bids_as(merged, upper, lower, element, property) }
+  }
+
+  agrees_on(merged, merged, upper, lower)
+    and agrees_on(upper, merged, upper, lower)
+    and agrees_on(lower, merged, upper, lower)
+}
+
+// Compares the bids wherever `bidder` makes one.
+fn agrees_on(bidder: Entry, merged: Entry, upper: Entry, lower: Entry) -> Bool {
+  claim if result {
+    every element: Int, property: Text {
+      bid(bidder, element, property) is none or bids_as(merged, upper, lower, element, property)
+    }
+  }
+
+  :rule(rule) = bidder.kind else return false
+  rule.matches.all((element, _) => rule.settings.all((property, _) => {
+    bid(merged, element, property)
+      == stronger(bid(upper, element, property), bid(lower, element, property))
+  }))
+}
