@@ -49,6 +49,12 @@ pub fn merge(edit items: List<Entry>, pair: Pair, page: Outline, newline: Str) -
   meeting
 }
 
+// Returns why `merge` would refuse, or none if it's safe.
+pub fn check(items: [Entry], pair: Pair) -> Stop? {
+  var draft = copy items
+  if bring_together(edit draft, pair) is :stopped(stop) { stop } else { none }
+}
+
 fn read_back(css: Str, gap: Str, page: Outline) -> Entry {
   parsed = sheets.parse(css, page).items
   [item] = parsed else panic("a merged rule is one item")

@@ -95,3 +95,19 @@ pub fn Rule.selector_text(self) -> Text { @selectors.map(selector => selector.te
 pub fn Rule.body_text(self) -> Text { @declarations.map(each => each.text()).join("; ") }
 
 pub fn one_line(text: Str) -> Text { text.split_in(spaces).filter(word => word != "").join(" ") }
+
+// Rules have the same key if they list the same selectors, in any order.
+pub fn Rule.selectors_key(self) -> List<Text> { sorted_set(@selectors.map(each => each.text())) }
+
+// Rules have the same key if they have the same declarations, in any order that has the same
+// effect.
+pub fn Rule.declarations_key(self) -> List<Text> {
+  outcome = @settings.map((property, setting) => "{property} is {setting.value}")
+  sorted_set(@declarations.map(each => each.text()) + outcome)
+}
+
+fn sorted_set(take texts: List<Text>) -> List<Text> {
+  texts.sort()
+  texts.dedup()
+  texts
+}
