@@ -1,4 +1,4 @@
-// tidier OUTLINE
+// tidier SHEET OUTLINE
 //
 // An outliner for a style sheet, which only makes the moves and merges that leave every sample
 // element looking the same.
@@ -7,23 +7,45 @@ import io
 import screen_io { ScreenIo }
 import terminal
 import extra/term_ui as ui
-import ./outline { Outline }
+import ./app { App }
+import ./outline
+import ./sheets
 import ./view
 
 // Tidies a style sheet without changing how any sample element looks.
 data Options {
+  sheet: cli.File,    // the style sheet
   outline: cli.File,  // the sample elements, one on each line, such as p.note
 }
 
-Options is cli.Cli { outline as "OUTLINE" }
+Options is cli.Cli { sheet as "SHEET", outline as "OUTLINE" }
 
 // How long the program has to finish after a signal such as SIGTERM.
 const time_to_stop = 5s
 
-fn run_on_screen(edit page: Outline) -> ui.Ending {
+type LoadError { message: LogLine }
+
+fn load(options: Options) -> App {
+  page = outline.parse(io.read_text(options.outline.path())) catch e {
+    fail LoadError { message: "can't read the outline: {e}" }
+  }
+
+  css = io.read_text(options.sheet.path()) catch e {
+    fail LoadError { message: "can't read the sheet: {e}" }
+  }
+
+  sheet = sheets.parse(css, page)
+  if not sheet.items.any(item => item.is_rule()) {
+    fail LoadError { message: "the sheet has no rules" }
+  }
+
+  App.new(sheet, page)
+}
+
+fn run_on_screen(edit state: App) -> ui.Ending {
   (ending, received) = terminal.full_screen(time_to_stop, screen => with ScreenIo = screen.io() {
-    ui.run(edit page, (edit draft, edit provider) => with ui.View = edit provider {
-      view.show(draft)
+    ui.run(edit state, (edit draft, edit provider) => with ui.View = edit provider {
+      view.show(edit draft)
     })
   })
 
@@ -34,11 +56,8 @@ fn run_on_screen(edit page: Outline) -> ui.Ending {
 
 fn main() -> u8 {
   options = cli.read<Options>("tidier") catch e { return cli.report(e) }
-  var page = outline.parse(io.read_text(options.outline.path())) catch e {
-    return io.report(1, "tidier: can't read the outline: {e}")
-  }
-
-  ending = run_on_screen(edit page) catch e {
+  var state = load(options) catch e { return io.report(1, "tidier: {e.message}") }
+  ending = run_on_screen(edit state) catch e {
     return io.report(1, "tidier: can't use the terminal: {e}")
   }
 

@@ -3,13 +3,16 @@ import sockets { FakeSignals }
 import system { FakeDisk, FakeEnv, FakeLog, FakeStdin, FakeStdout }
 import unix { FakeTerminal }
 
+const css = "p \{ top: 0 }\nmain \{ left: 0 }\n"
+
 fn disk_with_inputs() -> FakeDisk {
   var disk = FakeDisk.new()
   disk.files["page.txt"] = copy "main\n  p.note\n".bytes
+  disk.files["site.css"] = copy css.bytes
   disk
 }
 
-with Env = FakeEnv { vars: Map(), arguments: ["page.txt"] },
+with Env = FakeEnv { vars: Map(), arguments: ["site.css", "page.txt"] },
   Fs, Disk, FileInfo, FileControl = disk_with_inputs(),
   Log = FakeLog.new(),
   Signals = FakeSignals.new(),
@@ -48,4 +51,12 @@ test "a mistake in the outline is reported with its line" {
   run_as_written()
   Fs.files["page.txt"] = copy "main\n  <p>\n".bytes
   expect main() == 1 and has_logged("can't read the outline: line 2: expected a tag")
+}
+
+test "so is a sheet that's empty, or isn't UTF-8" {
+  run_as_written()
+  Fs.files["site.css"] = copy "/* soon */".bytes
+  expect main() == 1 and has_logged("the sheet has no rules")
+  Fs.files["site.css"] = [0xff]
+  expect main() == 1 and has_logged("can't read the sheet")
 }

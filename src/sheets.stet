@@ -124,6 +124,8 @@ fn understand(source: Str, page: Outline) -> Kind {
   :rule(rule)
 }
 
+pub fn Item.is_rule(self) -> Bool { @kind is :rule(_) | :kept(_) }
+
 pub fn Item.text(self) -> Text { "{@lead}{@source}{@trail}" }
 
 // What the screen calls an item.

@@ -1,13 +1,101 @@
 // What the screen shows, and what each key does.
 import extra/term_ui as ui
-import ./outline { Outline }
+import extra/tui { Run, Style }
+import ./app { App }
+import ./reach { Blocker }
+import ./sheets { Item }
+import ./wording
 
-pub fn show(page: Outline) {
-  ui.panel("Sample elements", () => ui.scroll_list("samples", page.elements.size, at => {
-    element = page.elements[at]
-    ui.label("  ".repeat(element.depth) + element.name.text())
-  }))
+const safe = Style { color: :green }
+const unsafe = Style { color: :red, bold: true }
+const caution = Style { color: :yellow }
+const muted = Style { dim: true }
 
-  if ui.is_pressed(:char('q'), help: "quit") { ui.quit() }
-  ui.key_help()
+// This runs again after every key, so the state is only changed inside a handler.
+pub fn show(edit state: App) {
+  ui.row(height: :fill, () => {
+    ui.panel(wording.rule_count(state.items()), width: :weighted(5), () => rule_list(edit state))
+    ui.panel("Samples", width: :weighted(2), () => sample_list(edit state))
+  })
+
+  ui.panel(wording.item_name(state.items(), state.cursor), height: :fixed(7), () => details(state))
+  ui.label("q quit", style: muted)
+  if ui.is_pressed(:char('q')) { ui.quit() }
+}
+
+fn rule_list(edit state: App) {
+  selected = ui.list("rules", state.items().size, state.cursor, at => {
+    number = Run { text: "{at + 1} ".pad_start("{state.items().size} ".size + 1), style: muted }
+    ui.styled_text(
+      [reach_mark(state, at), number] + item_runs(state.items()[at].value),
+      wraps: false,
+    )
+  })
+
+  if selected != state.cursor { state.select(selected) }
+}
+
+// Together these draw a bar beside the rows that the selection can safely go to.
+fn reach_mark(state: App, at: Size) -> Run {
+  limits = state.reach
+  if at == state.cursor { return Run { text: "●", style: safe } }
+  if limits.top <= at < limits.end { return Run { text: "┃", style: safe } }
+  if limits.above?.by == at or limits.below?.by == at { return Run { text: "✗", style: unsafe } }
+  Run { text: " " }
+}
+
+fn item_runs(item: Item) -> List<Run> {
+  title = item.title()
+  match item.kind {
+    :heading(_) => [Run { text: title, style: Style { color: :cyan, bold: true } }]
+    :rule(rule) => [
+      Run { text: "  {title.pad_end(15)} " },
+      Run { text: rule.body_text(), style: muted },
+    ]
+    :kept(_) => [Run { text: "■ {title.pad_end(15)} kept word for word", style: caution }]
+    :comment => [Run { text: "  {title}", style: muted }]
+  }
+}
+
+fn sample_list(edit state: App) {
+  threatened = state.threatened_elements()
+  state.sample = ui.list("samples", state.page.elements.size, state.sample, at => {
+    element = state.page.elements[at]
+    is_matched = state.items()[state.cursor].kind is :rule(rule) and rule.matches.has(at)
+    (mark, style) = match (threatened.has(at), is_matched) {
+      (true, _) => ("✗", unsafe)
+      (false, true) => ("•", safe)
+      (false, false) => (" ", Style {})
+    }
+
+    ui.label("{mark} {" ".repeat(element.depth)}{element.name.text()}", style: style)
+  })
+}
+
+fn details(state: App) {
+  items = state.items()
+  match items[state.cursor].kind {
+    :kept(obstacle) => {
+      ui.text("This rule isn't understood, because {obstacle.text()}.", style: caution)
+      return ui.text("It's kept word for word, and nothing moves past it.")
+    }
+    :rule(rule) if rule.matches.is_empty() => {
+      ui.label("Matches no sample, so the outline can't tell what it would change.", style: caution)
+    }
+    :rule(rule) => ui.label("Matches {rule.matches.size.with_noun("sample", "samples")}.")
+    :heading(_) => ui.label("Moves as a whole, past other sections.")
+    :comment => ui.label("A comment, which styles nothing.")
+  }
+
+  selection_end = state.cursor + reach.selection_size(items, state.cursor)
+  limit_lines(state, "↑", state.reach.top, state.cursor, state.reach.above)
+  limit_lines(state, "↓", selection_end, state.reach.end, state.reach.below)
+}
+
+// The selection can pass the items from `start` to `end`.
+fn limit_lines(state: App, arrow: Str, start: Size, end: Size, blocker: Blocker?) {
+  items = state.items()
+  ui.label("{arrow} {wording.distance(items, items[start..end], blocker)}")
+  why = blocker.map(limit => wording.reason(state.page.value, items, state.cursor, limit))
+  ui.label("  {why else ""}", style: Style { color: :red })
 }

@@ -1,0 +1,43 @@
+// Says in plain words how far something can go, and what stops it.
+import ./moves { Change }
+import ./outline { Outline }
+import ./reach { Blocker }
+import ./sheets { Entry }
+
+// Names an item with its number, since two rules can have the same selector.
+pub fn item_name(items: [Entry], at: Size) -> Text {
+  title = items[at].title()
+  if items[at].kind is :heading(_) { "section “{title}”" } else { "{title} (#{at + 1})" }
+}
+
+pub fn rule_count(items: [Entry]) -> Text {
+  items.count(item => item.is_rule()).with_noun("rule", "rules")
+}
+
+// The ancestors come last, so that they're what a narrow screen cuts off.
+pub fn change(page: Outline, change: Change) -> Text {
+  element = page.elements[change.element]
+  place = if element.parent is some(parent) { ", in {page.path(parent)}" } else { "" }
+  "{element.name.text()} would change {change.property}: {change.from} → {change.to}{place}"
+}
+
+// Why the item at `mover` can't pass the blocker.
+pub fn reason(page: Outline, items: [Entry], mover: Size, blocker: Blocker) -> Text {
+  match blocker.stop {
+    :change(found) => change(page, found)
+    :kept if items[mover].kind is :kept(_) => "a rule that isn't understood stays where it is"
+    :kept if items[mover].kind is :heading(_) =>
+      "one of the sections has a rule that isn't understood"
+    :kept => "nothing moves past a rule that isn't understood"
+  }
+}
+
+// `passed` is the items that can be passed in one direction.
+pub fn distance(items: [Entry], passed: [Entry], blocker: Blocker?) -> Text {
+  match (passed.any(item => item.is_rule()), blocker) {
+    (false, none) => "No rules to pass"
+    (true, none) => "Safe all the way, past {rule_count(passed)}"
+    (false, some(limit)) => "Can't pass {item_name(items, limit.by)}:"
+    (true, some(limit)) => "Safe past {rule_count(passed)}, but not {item_name(items, limit.by)}:"
+  }
+}
