@@ -1,14 +1,20 @@
 // The outliner's state and what each command does to it. Nothing here draws or touches a file.
+import ./cascade { looks_same }
 import ./history { History }
 import ./outline { Outline }
-import ./reach { Reach }
+import ./reach { Blocker, Direction, Distance, Reach }
 import ./sheets { Entry, Margins, Sheet }
+import ./wording
+
+// What the last command has to say.
+pub type Notice = done(Text) | refused(Text)
 
 pub type App {
   pub readonly page: Frozen<Outline>,
   pub readonly cursor: Size = 0,  // a position among the items
   pub readonly reach: Reach,      // of the item at the cursor
   pub sample: Size = 0,           // the selected element
+  pub notice: Notice? = none,
   margins: Margins,
   history: History,
 }
@@ -33,6 +39,7 @@ pub fn App.items(self) -> [Entry] { @history.current.value }
 // Moves the cursor, and selects an element that limits the item there.
 pub fn App.select(edit self, position: Size) {
   @cursor = position
+  @notice = none
   @reach = reach.measure(@items(), position)
   if @threatened_elements().first() is some(element) { @sample = element }
 }
@@ -43,3 +50,38 @@ pub fn App.threatened_elements(self) -> List<Int> {
     if blocker?.stop is some(:change(change)) { change.element } else { none }
   })
 }
+
+// Makes an edit, and leaves the cursor at `position`.
+fn App.commit(edit self, take items: List<Entry>, position: Size) {
+  proved require looks_same(@history.current.value, items)
+
+  @history.record(items, @cursor)
+  @select(position)
+}
+
+fn App.refuse_move(edit self, blocker: Blocker) {
+  reason = wording.reason(@page.value, @items(), @cursor, blocker)
+  @refuse("Not moved: {reason}")
+}
+
+pub fn App.move(edit self, direction: Direction, distance: Distance) {
+  var items = copy @items()
+  journey = reach.go(edit items, @cursor, direction, distance)
+  if journey.position != @cursor {
+    @commit(items, journey.position)
+  } else if journey.blocker is some(blocker) {
+    @refuse_move(blocker)
+  }
+}
+
+pub fn App.undo(edit self) {
+  position = @history.undo(@cursor) else return @refuse("Nothing to undo.")
+  @select(position)
+}
+
+pub fn App.redo(edit self) {
+  position = @history.redo(@cursor) else return @refuse("Nothing to redo.")
+  @select(position)
+}
+
+fn App.refuse(edit self, message: Str) { @notice = :refused(message) }

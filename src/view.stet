@@ -19,19 +19,48 @@ pub fn show(edit state: App) {
   })
 
   ui.panel(wording.item_name(state.items(), state.cursor), height: :fixed(7), () => details(state))
-  ui.label("q quit", style: muted)
-  if ui.is_pressed(:char('q')) { ui.quit() }
+  status_line(state)
+  shortcuts(edit state)
+}
+
+fn status_line(state: App) {
+  match state.notice {
+    some(:done(message)) => ui.label(message, style: safe)
+    some(:refused(message)) => ui.label(message, style: unsafe)
+    none => ui.label("J K move  u undo  q quit", style: muted)
+  }
+}
+
+fn is_typed(letter: Char) -> Bool { ui.is_pressed(:char(letter)) }
+
+fn shortcuts(edit state: App) {
+  if is_typed('K') or ui.is_pressed(:up, mods: :shift) { state.move(:up, :one_step) }
+  if is_typed('J') or ui.is_pressed(:down, mods: :shift) { state.move(:down, :one_step) }
+  if is_typed('[') { state.move(:up, :all_the_way) }
+  if is_typed(']') { state.move(:down, :all_the_way) }
+  if is_typed('u') { state.undo() }
+  if is_typed('U') { state.redo() }
+  if is_typed('q') { ui.quit() }
+}
+
+// Lets j and k do what the arrows do in a list.
+fn with_letter_keys(selected: Size, count: Size) -> Size {
+  if is_typed('j') and selected + 1 < count { return selected + 1 }
+  if is_typed('k') and selected > 0 { return selected - 1 }
+  selected
 }
 
 fn rule_list(edit state: App) {
-  selected = ui.list("rules", state.items().size, state.cursor, at => {
-    number = Run { text: "{at + 1} ".pad_start("{state.items().size} ".size + 1), style: muted }
+  count = state.items().size
+  listed = ui.list("rules", count, state.cursor, at => {
+    number = Run { text: "{at + 1} ".pad_start("{count} ".size + 1), style: muted }
     ui.styled_text(
       [reach_mark(state, at), number] + item_runs(state.items()[at].value),
       wraps: false,
     )
   })
 
+  selected = with_letter_keys(listed, count)
   if selected != state.cursor { state.select(selected) }
 }
 
@@ -70,6 +99,8 @@ fn sample_list(edit state: App) {
 
     ui.label("{mark} {" ".repeat(element.depth)}{element.name.text()}", style: style)
   })
+
+  state.sample = with_letter_keys(state.sample, state.page.elements.size)
 }
 
 fn details(state: App) {

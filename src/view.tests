@@ -1,5 +1,5 @@
 // A Session runs the view with no terminal.
-import ./helpers { sample_page }
+import ./helpers { sample_page, titles }
 import ./outline
 
 const down = "\x1b[B"
@@ -33,6 +33,12 @@ fn screen_after(keys: Str) -> Text {
   screen.press(keys)
 }
 
+fn order_after(keys: Str) -> Text {
+  var screen = open()
+  _ = screen.press(keys)
+  titles(screen.state.items())
+}
+
 test "a rule's reach is drawn, with the element that would change beyond it" {
   screen = screen_after(down)
   for expected in [
@@ -57,4 +63,27 @@ test "a rule that isn't understood says why, and limits its neighbors" {
 
 test "a rule that matches no sample has a warning" {
   expect screen_after(down.repeat(7)).contains("Matches no sample")
+}
+
+const as_loaded = "Text | .note | h1 | Alerts | .warning | .note | a:hover | table"
+
+test "J and K move a rule one place, and the brackets as far as it can go" {
+  moved_once = "Text | h1 | .note | Alerts | .warning | .note | a:hover | table"
+  expect order_after(each("jJ", "jjK", "j\x1b[1;2B", "jjjkkJ")) == moved_once
+  expect order_after("j]") == "Text | h1 | Alerts | .note | .warning | .note | a:hover | table"
+  expect order_after("jjjjj[") == ".note | Text | .note | h1 | Alerts | .warning | a:hover | table"
+}
+
+test "an unsafe move is refused, with its reason" {
+  expect order_after("j]J") == order_after("j]")
+  expect screen_after("j]J").contains("Not moved: p.note.warning would change color: red → gray")
+  expect order_after("jjjjjJ") == as_loaded
+  expect screen_after("jjjjjJ").contains("Not moved: nothing moves past a rule that isn't")
+  expect screen_after("jjjjjjK").contains("Not moved: a rule that isn't understood stays where")
+  expect screen_after("J").contains("Not moved: p.note.warning would change color")
+}
+
+test "u undoes a move, and U does it again" {
+  expect order_after("jJJuu") == as_loaded and order_after("jJJuuU") == order_after("jJ")
+  expect screen_after("jJu").contains("● 2 ") and screen_after("u").contains("Nothing to undo")
 }
