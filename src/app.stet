@@ -1,13 +1,22 @@
 // The outliner's state and what each command does to it. Nothing here draws or touches a file.
+part section_commands
+
 import ./cascade { looks_same }
 import ./history { History }
 import ./outline { Outline }
 import ./reach { Blocker, Direction, Distance, Reach }
+import ./sections { Section, is_heading }
 import ./sheets { Entry, Margins, Sheet }
 import ./wording
 
 // What the last command has to say.
 pub type Notice = done(Text) | refused(Text)
+
+// A question that takes the keys until it's answered.
+pub type Dialog =
+  | new_section(name: Text)
+  | rename_section(name: Text)
+  | gather(choices: Frozen<List<Section>>, selected: Size)
 
 pub type App {
   pub readonly page: Frozen<Outline>,
@@ -15,6 +24,7 @@ pub type App {
   pub readonly reach: Reach,      // of the item at the cursor
   pub sample: Size = 0,           // the selected element
   pub notice: Notice? = none,
+  pub dialog: Dialog? = none,
   margins: Margins,
   history: History,
 }
@@ -35,6 +45,8 @@ pub fn App.new(take sheet: Sheet, take page: Outline) -> App {
 }
 
 pub fn App.items(self) -> [Entry] { @history.current.value }
+
+pub fn App.selected(self) -> read Entry { @history.current.value[@cursor] }
 
 // Moves the cursor, and selects an element that limits the item there.
 pub fn App.select(edit self, position: Size) {

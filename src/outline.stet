@@ -26,8 +26,10 @@ fn starts_name(byte: u8) -> Bool { byte.is_letter() or byte == '_' or byte >= 0x
 
 pub fn is_name_byte(byte: u8) -> Bool { starts_name(byte) or byte.is_digit() or byte == '-' }
 
-// Whether this is a CSS identifier with no escapes.
+// Whether this is a CSS identifier with no escapes. A stray byte-order mark, as joining two files
+// leaves, would stop being part of a name if its rule came first.
 pub fn is_name(text: Str) -> Bool {
+  if text.contains("\u{feff}") { return false }
   first = text.trim_prefix("-").get(0) else return false
   (starts_name(first) or first == '-') and text.bytes.all(byte => is_name_byte(byte))
 }

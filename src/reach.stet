@@ -87,3 +87,8 @@ pub fn measure(items: [Entry], from: Size) -> Reach {
   end = down.position + selection_size(items, from)
   Reach { top: up.position, end, above: up.blocker, below: down.blocker }
 }
+
+// Returns what keeps a single item out of a section, or none if it can get in.
+pub fn Reach.blocker_before(self, section: Section) -> Blocker? {
+  if section.end < @top { @above } else if section.start >= @end { @below } else { none }
+}

@@ -30,3 +30,4 @@ test "other kinds of selector aren't understood" {
 }
 
 expect selector(" NAV.menu\t a ").text() == "nav.menu a"
+expect parse("\u{feff}body") is none

@@ -1,13 +1,17 @@
 // What the screen shows, and what each key does.
+part dialogs
+
 import extra/term_ui as ui
 import extra/tui { Run, Style }
 import ./app { App }
 import ./reach { Blocker }
+import ./sections { Section }
 import ./sheets { Item }
 import ./wording
 
 const safe = Style { color: :green }
 const unsafe = Style { color: :red, bold: true }
+const warning = Style { color: :red }
 const caution = Style { color: :yellow }
 const muted = Style { dim: true }
 
@@ -21,13 +25,14 @@ pub fn show(edit state: App) {
   ui.panel(wording.item_name(state.items(), state.cursor), height: :fixed(7), () => details(state))
   status_line(state)
   shortcuts(edit state)
+  show_dialog(edit state)
 }
 
 fn status_line(state: App) {
   match state.notice {
     some(:done(message)) => ui.label(message, style: safe)
     some(:refused(message)) => ui.label(message, style: unsafe)
-    none => ui.label("J K move  u undo  q quit", style: muted)
+    none => ui.label("J K move  g gather  n new section  u undo  q quit", style: muted)
   }
 }
 
@@ -38,6 +43,10 @@ fn shortcuts(edit state: App) {
   if is_typed('J') or ui.is_pressed(:down, mods: :shift) { state.move(:down, :one_step) }
   if is_typed('[') { state.move(:up, :all_the_way) }
   if is_typed(']') { state.move(:down, :all_the_way) }
+  if is_typed('g') { state.start_gathering() }
+  if is_typed('n') { state.start_new_section() }
+  if is_typed('r') { state.start_renaming() }
+  if is_typed('x') { state.remove_heading() }
   if is_typed('u') { state.undo() }
   if is_typed('U') { state.redo() }
   if is_typed('q') { ui.quit() }
@@ -90,7 +99,7 @@ fn sample_list(edit state: App) {
   threatened = state.threatened_elements()
   state.sample = ui.list("samples", state.page.elements.size, state.sample, at => {
     element = state.page.elements[at]
-    is_matched = state.items()[state.cursor].kind is :rule(rule) and rule.matches.has(at)
+    is_matched = state.selected().kind is :rule(rule) and rule.matches.has(at)
     (mark, style) = match (threatened.has(at), is_matched) {
       (true, _) => ("✗", unsafe)
       (false, true) => ("•", safe)
@@ -128,5 +137,5 @@ fn limit_lines(state: App, arrow: Str, start: Size, end: Size, blocker: Blocker?
   items = state.items()
   ui.label("{arrow} {wording.distance(items, items[start..end], blocker)}")
   why = blocker.map(limit => wording.reason(state.page.value, items, state.cursor, limit))
-  ui.label("  {why else ""}", style: Style { color: :red })
+  ui.label("  {why else ""}", style: warning)
 }

@@ -87,3 +87,36 @@ test "u undoes a move, and U does it again" {
   expect order_after("jJJuu") == as_loaded and order_after("jJJuuU") == order_after("jJ")
   expect screen_after("jJu").contains("● 2 ") and screen_after("u").contains("Nothing to undo")
 }
+
+test "n starts a section at the cursor, r renames it and x removes its heading" {
+  expect order_after("jjn Titles \r") == as_loaded.replace("h1", "Titles | h1")
+  expect order_after("r 2\r") == as_loaded.replace("Text", "Text 2")
+  expect order_after("x") == as_loaded.replace("Text | ", "")
+  expect order_after(each("nTitles\x1b", "jx", "jr", "n*/\r", "n\r")) == as_loaded
+  expect screen_after("n*/\r").contains("A name can't")
+}
+
+test "g shows which sections a rule can get to, and takes it there" {
+  screen = screen_after("jjjjg")
+  expect screen.contains("✓ Text") and screen.contains("✓ Alerts")
+  expect order_after("jjgj\r") == "Text | .note | Alerts | .warning | .note | h1 | a:hover | table"
+}
+
+test "a section that's out of reach says why, and is refused" {
+  screen = screen_after("jjjjjjjg")
+  expect screen.contains("✗ Text") and screen.contains("Can't pass a:hover (#7):")
+  expect order_after("jjjjjjjg\r") == as_loaded
+  expect screen_after("jjjjjjjg\r").contains("Not moved: nothing moves past")
+}
+
+test "nothing is put above @charset, which only counts as the first thing in a file" {
+  var screen = open(`@charset "utf-8"; p {}`)
+  expect screen.press("n").contains("@charset has to stay") and screen.state.dialog is none
+  screen = open(`/* == A == */ @charset "latin1"; p {}`)
+  expect screen.press("x").contains("would take effect") and screen.state.items().size == 3
+}
+
+test "a sheet with no sections says how to make one" {
+  var screen = open(`p {}`)
+  expect screen.press("g").contains("Press n")
+}
