@@ -20,11 +20,13 @@ pub type Dialog =
 
 pub type App {
   pub readonly page: Frozen<Outline>,
-  pub readonly cursor: Size = 0,  // a position among the items
-  pub readonly reach: Reach,      // of the item at the cursor
-  pub sample: Size = 0,           // the selected element
+  pub readonly cursor: Size = 0,                          // a position among the items
+  pub readonly reach: Reach,                              // of the item at the cursor
+  pub readonly rows: Frozen<List<Size>> = Frozen.of([]),  // the positions that aren't folded away
+  pub sample: Size = 0,                                   // the selected element
   pub notice: Notice? = none,
   pub dialog: Dialog? = none,
+  folded: Set<Text> = Set(),  // the names of sections
   margins: Margins,
   history: History,
 }
@@ -48,10 +50,10 @@ pub fn App.items(self) -> [Entry] { @history.current.value }
 
 pub fn App.selected(self) -> read Entry { @history.current.value[@cursor] }
 
-// Moves the cursor, and selects an element that limits the item there.
+// Moves the cursor, brings it into sight and selects an element that limits the item there.
 pub fn App.select(edit self, position: Size) {
   @cursor = position
-  @notice = none
+  @unfold_to_cursor()
   @reach = reach.measure(@items(), position)
   if @threatened_elements().first() is some(element) { @sample = element }
 }

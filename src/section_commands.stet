@@ -1,4 +1,4 @@
-// The commands that make and fill sections.
+// The commands that make, fill and fold sections.
 part of app
 
 pub fn App.start_new_section(edit self) {
@@ -78,4 +78,37 @@ pub fn App.gather(edit self, section: Section) {
 
   @commit(items, trip.reached)
   @notice = :done("Moved into {name}. No sample changed.")
+}
+
+pub fn App.is_folded(self, at: Size) -> Bool {
+  @items()[at].kind is :heading(name) and @folded.has(name)
+}
+
+// Folds the section around the cursor, or unfolds it.
+pub fn App.toggle_fold(edit self) {
+  section = sections.around(@items(), @cursor) else return @refuse("This isn't in a section.")
+  name = @items()[section.start].title()
+  if @folded.has(name) { _ = @folded.swap_remove(name) } else { @folded.add(name) }
+  @select(section.start)
+}
+
+// Folds every section, or unfolds them if they're all folded.
+pub fn App.toggle_all_folds(edit self) {
+  names = Set.of(sections.all(@items()).map(section => @items()[section.start].title()))
+  @folded = if @folded.has_all(names) { Set() } else { names }
+  @select(sections.around(@items(), @cursor)?.start else @cursor)
+}
+
+fn App.unfold_to_cursor(edit self) {
+  if sections.around(@items(), @cursor) is some(section) and section.start != @cursor {
+    _ = @folded.swap_remove(@items()[section.start].title())
+  }
+
+  var rows = List<Size>(), is_hidden = false
+  for at, item in @items() {
+    if is_heading(item) { is_hidden = @is_folded(at) }
+    if is_heading(item) or not is_hidden { rows.push(at) }
+  }
+
+  @rows = Frozen.of(rows)
 }

@@ -4,7 +4,7 @@ part dialogs
 import extra/term_ui as ui
 import extra/tui { Run, Style }
 import ./app { App }
-import ./reach { Blocker }
+import ./reach { Blocker, Reach }
 import ./sections { Section }
 import ./sheets { Item }
 import ./wording
@@ -13,10 +13,17 @@ const safe = Style { color: :green }
 const unsafe = Style { color: :red, bold: true }
 const warning = Style { color: :red }
 const caution = Style { color: :yellow }
+const heading = Style { color: :cyan, bold: true }
 const muted = Style { dim: true }
 
 // This runs again after every key, so the state is only changed inside a handler.
 pub fn show(edit state: App) {
+  // A notice stays until the next key.
+  ui.intercept_keys(_ => {
+    state.notice = none
+    false
+  })
+
   ui.row(height: :fill, () => {
     ui.panel(wording.rule_count(state.items()), width: :weighted(5), () => rule_list(edit state))
     ui.panel("Samples", width: :weighted(2), () => sample_list(edit state))
@@ -32,7 +39,7 @@ fn status_line(state: App) {
   match state.notice {
     some(:done(message)) => ui.label(message, style: safe)
     some(:refused(message)) => ui.label(message, style: unsafe)
-    none => ui.label("J K move  g gather  n new section  u undo  q quit", style: muted)
+    none => ui.label("J K move  g gather  n new section  Space fold  u undo  q quit", style: muted)
   }
 }
 
@@ -47,6 +54,8 @@ fn shortcuts(edit state: App) {
   if is_typed('n') { state.start_new_section() }
   if is_typed('r') { state.start_renaming() }
   if is_typed('x') { state.remove_heading() }
+  if is_typed(' ') { state.toggle_fold() }
+  if is_typed('z') { state.toggle_all_folds() }
   if is_typed('u') { state.undo() }
   if is_typed('U') { state.redo() }
   if is_typed('q') { ui.quit() }
@@ -60,32 +69,42 @@ fn with_letter_keys(selected: Size, count: Size) -> Size {
 }
 
 fn rule_list(edit state: App) {
-  count = state.items().size
-  listed = ui.list("rules", count, state.cursor, at => {
-    number = Run { text: "{at + 1} ".pad_start("{count} ".size + 1), style: muted }
-    ui.styled_text(
-      [reach_mark(state, at), number] + item_runs(state.items()[at].value),
-      wraps: false,
-    )
-  })
-
-  selected = with_letter_keys(listed, count)
-  if selected != state.cursor { state.select(selected) }
+  rows = copy state.rows
+  previous = rows.value.partition_point(at => at < state.cursor)
+  listed = ui.list("rules", rows.value.size, previous, row => item_row(state, rows.value[row]))
+  selected = with_letter_keys(listed, rows.value.size)
+  if selected != previous { state.select(rows.value[selected]) }
 }
 
-// Together these draw a bar beside the rows that the selection can safely go to.
-fn reach_mark(state: App, at: Size) -> Run {
-  limits = state.reach
-  if at == state.cursor { return Run { text: "●", style: safe } }
-  if limits.top <= at < limits.end { return Run { text: "┃", style: safe } }
-  if limits.above?.by == at or limits.below?.by == at { return Run { text: "✗", style: unsafe } }
-  Run { text: " " }
+fn item_row(state: App, at: Size) {
+  items = state.items()
+  size = if state.is_folded(at) { reach.selection_size(items, at) } else { 1 }
+  number = "{at + 1}".pad_start("{items.size}".size)
+  var runs = [reach_mark(state, at, at + size), Run { text: " {number} ", style: muted }]
+    + item_runs(items[at].value, state.is_folded(at))
+  if size > 1 {
+    runs.push(Run { text: "  {wording.rule_count(items[at..at + size])}", style: muted })
+  }
+
+  ui.styled_text(runs, wraps: false)
 }
 
-fn item_runs(item: Item) -> List<Run> {
+// Together these draw a bar beside the rows that the selection can safely go to. The row stands for
+// the items from `start` to `end`, which is more than one if it's a folded section.
+fn reach_mark(state: App, start: Size, end: Size) -> Run {
+  Reach { top, end: bottom, above, below } = state.reach
+  if start == state.cursor { return Run { text: "●", style: safe } }
+  if [above, below].any(limit => limit is some(blocker) and start <= blocker.by < end) {
+    return Run { text: "✗", style: unsafe }
+  }
+
+  Run { text: if top <= start < bottom { "┃" } else { " " }, style: safe }
+}
+
+fn item_runs(item: Item, is_folded: Bool) -> List<Run> {
   title = item.title()
   match item.kind {
-    :heading(_) => [Run { text: title, style: Style { color: :cyan, bold: true } }]
+    :heading(_) => [Run { text: "{if is_folded { "▸" } else { "▾" }} {title}", style: heading }]
     :rule(rule) => [
       Run { text: "  {title.pad_end(15)} " },
       Run { text: rule.body_text(), style: muted },

@@ -120,3 +120,18 @@ test "a sheet with no sections says how to make one" {
   var screen = open(`p {}`)
   expect screen.press("g").contains("Press n")
 }
+
+test "Space folds a section, and z folds them all" {
+  screen = screen_after("j ")
+  expect screen.contains("● 1 ▸ Text  2 rules") and not screen.contains("color: gray")
+  expect screen_after("j  ").contains("color: gray")
+  expect screen_after("zj").contains("● 4 ▸ Alerts  4 rules")
+    and screen_after("zz") == screen_after("")
+}
+
+test "a folded section is marked if it holds the limit, and opens when a rule moves in" {
+  expect screen_after("jjj kk").contains("✗ 4 ▸ Alerts")
+  expect screen_after("jjj kk]").contains("● 4   .note")
+}
+
+test "a notice goes at the next key" { expect not screen_after("uk").contains("Nothing to undo") }
