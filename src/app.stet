@@ -3,6 +3,8 @@ part section_commands
 
 import ./cascade { looks_same }
 import ./history { History }
+import ./merges { Pair }
+import ./offers { Offer }
 import ./outline { Outline }
 import ./reach { Blocker, Direction, Distance, Reach }
 import ./sections { Section, is_heading }
@@ -17,6 +19,7 @@ pub type Dialog =
   | new_section(name: Text)
   | rename_section(name: Text)
   | gather(choices: Frozen<List<Section>>, selected: Size)
+  | merge(choices: Frozen<List<Offer>>, selected: Size)
 
 pub type App {
   pub readonly page: Frozen<Outline>,
@@ -85,6 +88,32 @@ pub fn App.move(edit self, direction: Direction, distance: Distance) {
     @commit(items, journey.position)
   } else if journey.blocker is some(blocker) {
     @refuse_move(blocker)
+  }
+}
+
+// Lists the merges, starting at one that the selected rule is part of.
+pub fn App.offer_merges(edit self) {
+  choices = offers.find(@items())
+  if choices.is_empty() {
+    return @refuse("No two rules have the same selectors or declarations.")
+  }
+
+  own = choices.find_where(offer => offer.pair.first == @cursor or offer.pair.second == @cursor)
+  @dialog = :merge(Frozen.of(choices), own else 0)
+}
+
+// The list stays open while it has a safe merge left.
+pub fn App.merge(edit self, pair: Pair) {
+  var items = copy @items()
+  match merges.merge(edit items, pair, @page.value, @margins.newline) {
+    :stopped(stop) => @refuse("Not merged: {wording.merge_reason(@page.value, stop)}")
+    :met(at) => {
+      @commit(items, at)
+      @notice = :done("Merged into {wording.item_name(@items(), at)}. No sample changed.")
+      choices = offers.find(@items())
+      has_more = choices.any(offer => offer.stop is none)
+      @dialog = if has_more { :merge(Frozen.of(choices), 0) } else { none }
+    }
   }
 }
 

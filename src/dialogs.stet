@@ -25,6 +25,11 @@ fn show_dialog(edit state: App) {
       "Gather into a section",
       (edit current) => { section_choices(edit current, choices, selected) },
     )
+    some(:merge(choices, selected)) => {
+      title =
+        choices.value.count(offer => offer.stop is none).with_noun("safe merge", "safe merges")
+      dialog(edit state, title, (edit current) => merge_choices(edit current, choices, selected))
+    }
   }
 }
 
@@ -60,4 +65,30 @@ fn section_choices(edit state: App, choices: Frozen<List<Section>>, previous: Si
   })
 
   if ui.is_pressed(:enter) { state.gather(choices.value[selected]) }
+}
+
+fn merge_choices(edit state: App, choices: Frozen<List<Offer>>, previous: Size) {
+  count = choices.value.size
+  listed = ui.list("merges", count, previous, height: :fixed(min(count, 10)), at => {
+    Offer { pair, stop } = choices.value[at]
+    names = [pair.first, pair.second].map(rule => wording.item_name(state.items(), rule))
+    likeness = Run { text: "  {pair.likeness.description}", style: muted }
+    ui.styled_text([verdict(stop is none), Run { text: names.join(" + ") }, likeness], wraps: false)
+  })
+
+  selected = with_letter_keys(listed, count)
+  state.dialog = :merge(choices, selected)
+  offer = choices.value[selected]
+
+  ui.separator()
+  for at in [offer.pair.first, offer.pair.second] {
+    ui.label(rules.one_line(state.items()[at].source))
+  }
+
+  ui.column(height: :fixed(2), () => match offer.stop {
+    none => ui.text("Enter merges them. No sample will change.", style: safe)
+    some(stop) => ui.text(wording.merge_reason(state.page.value, stop), style: warning)
+  })
+
+  if ui.is_pressed(:enter) { state.merge(offer.pair) }
 }

@@ -4,7 +4,9 @@ part dialogs
 import extra/term_ui as ui
 import extra/tui { Run, Style }
 import ./app { App }
+import ./offers { Offer }
 import ./reach { Blocker, Reach }
+import ./rules
 import ./sections { Section }
 import ./sheets { Item }
 import ./wording
@@ -39,7 +41,8 @@ fn status_line(state: App) {
   match state.notice {
     some(:done(message)) => ui.label(message, style: safe)
     some(:refused(message)) => ui.label(message, style: unsafe)
-    none => ui.label("J K move  g gather  n new section  Space fold  u undo  q quit", style: muted)
+    none =>
+      ui.label("J K move  g gather  n section  m merge  Space fold  u undo  q quit", style: muted)
   }
 }
 
@@ -56,6 +59,7 @@ fn shortcuts(edit state: App) {
   if is_typed('x') { state.remove_heading() }
   if is_typed(' ') { state.toggle_fold() }
   if is_typed('z') { state.toggle_all_folds() }
+  if is_typed('m') { state.offer_merges() }
   if is_typed('u') { state.undo() }
   if is_typed('U') { state.redo() }
   if is_typed('q') { ui.quit() }

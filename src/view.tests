@@ -135,3 +135,24 @@ test "a folded section is marked if it holds the limit, and opens when a rule mo
 }
 
 test "a notice goes at the next key" { expect not screen_after("uk").contains("Nothing to undo") }
+
+test "m lists the merges, and Enter makes one" {
+  screen = screen_after("m")
+  expect screen.contains("2 safe merges") and screen.contains("✓ .note (#2) + .note (#6)  same sel")
+  expect order_after("m\r") == "Text | .note | h1 | Alerts | .warning | a:hover | table"
+  expect screen_after("m\r").contains("Merged into .note (#2)")
+}
+
+test "the list starts at the selected rule, and stays open while a safe merge is left" {
+  expect order_after("jjm\r") == "Text | .note | h1, .note | Alerts | .warning | a:hover | table"
+  var screen = open(`p { top: 0 } p { left: 0 } p { right: 0 }`)
+  expect screen.press("m\r").contains("1 safe merge")
+  expect screen.press("\r").contains("top: 0; left: 0; right: 0") and screen.state.dialog is none
+  expect screen.press("m").contains("No two rules")
+}
+
+test "an unsafe merge says why, and is refused" {
+  var screen = open(`.note { top: 0 } .warning { inset: 1px } .note { left: 0 }`)
+  expect screen.press("m").contains("p.note.warning would change left: 0 → 1px")
+  expect screen.press("\r").contains("Not merged") and screen.state.items().size == 3
+}

@@ -1,5 +1,5 @@
 // Says in plain words how far something can go, and what stops it.
-import ./moves { Change }
+import ./moves { Change, Stop }
 import ./outline { Outline }
 import ./reach { Blocker }
 import ./sheets { Entry }
@@ -29,6 +29,13 @@ pub fn reason(page: Outline, items: [Entry], mover: Size, blocker: Blocker) -> T
     :kept if items[mover].kind is :heading(_) =>
       "one of the sections has a rule that isn't understood"
     :kept => "nothing moves past a rule that isn't understood"
+  }
+}
+
+pub fn merge_reason(page: Outline, stop: Stop) -> Text {
+  match stop {
+    :change(found) => change(page, found)
+    :kept => "a rule that isn't understood is between them"
   }
 }
 
