@@ -20,13 +20,17 @@ pub type Dialog =
   | rename_section(name: Text)
   | gather(choices: Frozen<List<Section>>, selected: Size)
   | merge(choices: Frozen<List<Offer>>, selected: Size)
+  | confirm_replace
+  | confirm_quit
 
 pub type App {
   pub readonly page: Frozen<Outline>,
   pub readonly cursor: Size = 0,                          // a position among the items
   pub readonly reach: Reach,                              // of the item at the cursor
   pub readonly rows: Frozen<List<Size>> = Frozen.of([]),  // the positions that aren't folded away
-  pub sample: Size = 0,                                   // the selected element
+  pub readonly saved_css: Frozen<Text>,                   // what was last loaded or saved
+  pub readonly has_unsaved_work: Bool = false,
+  pub sample: Size = 0,  // the selected element
   pub notice: Notice? = none,
   pub dialog: Dialog? = none,
   folded: Set<Text> = Set(),  // the names of sections
@@ -41,6 +45,7 @@ pub fn App.new(take sheet: Sheet, take page: Outline) -> App {
   var app = App {
     page: Frozen.of(page),
     reach: reach.measure(items, 0),
+    saved_css: Frozen.of(sheets.render(items, margins)),
     margins,
     history: History.new(items),
   }
@@ -73,7 +78,32 @@ fn App.commit(edit self, take items: List<Entry>, position: Size) {
   proved require looks_same(@history.current.value, items)
 
   @history.record(items, @cursor)
+  @after_edit(position)
+}
+
+fn App.after_edit(edit self, position: Size) {
+  @has_unsaved_work = sheets.render(@items(), @margins) != @saved_css.value
   @select(position)
+}
+
+// Returns the text to save, having checked that it's read back as the same rules.
+pub fn App.checked_css(self) -> Text {
+  css = sheets.render(@items(), @margins)
+  reread = sheets.parse(css, @page.value).items
+  if rule_sources(reread) != rule_sources(@items()) {
+    panic("a sheet reads back as it was written")
+  }
+
+  css
+}
+
+fn rule_sources(items: [Entry]) -> List<Text> {
+  items.filter(item => item.is_rule()).map(item => copy item.source)
+}
+
+pub fn App.mark_saved(edit self, take css: Text) {
+  @saved_css = Frozen.of(css)
+  @has_unsaved_work = false
 }
 
 fn App.refuse_move(edit self, blocker: Blocker) {
@@ -119,12 +149,12 @@ pub fn App.merge(edit self, pair: Pair) {
 
 pub fn App.undo(edit self) {
   position = @history.undo(@cursor) else return @refuse("Nothing to undo.")
-  @select(position)
+  @after_edit(position)
 }
 
 pub fn App.redo(edit self) {
   position = @history.redo(@cursor) else return @refuse("Nothing to redo.")
-  @select(position)
+  @after_edit(position)
 }
 
 fn App.refuse(edit self, message: Str) { @notice = :refused(message) }

@@ -1,43 +1,57 @@
 // The boxes that open over the screen. Esc closes each of them.
 part of view
 
-fn show_dialog(edit state: App) {
-  match copy state.dialog {
-    none => {}
-    some(:new_section(name)) => dialog(
-      edit state,
-      "New section, from here down",
-      (edit current) => {
+fn show_dialog(edit state: App, output: Path) {
+  opened = copy state.dialog else return
+  title = dialog_title(opened)
+  ui.dialog(title, title, width: :percent(90), () => {
+    match opened {
+      :new_section(name) => {
         var typed = name
         is_done = ui.text_input("name", edit typed)
-        current.dialog = :new_section(typed)
-        if is_done { current.add_section(typed) }
-      },
-    )
-    some(:rename_section(name)) => dialog(edit state, "Rename the section", (edit current) => {
-      var typed = name
-      is_done = ui.text_input("name", edit typed)
-      current.dialog = :rename_section(typed)
-      if is_done { current.rename_section(typed) }
-    })
-    some(:gather(choices, selected)) => dialog(
-      edit state,
-      "Gather into a section",
-      (edit current) => { section_choices(edit current, choices, selected) },
-    )
-    some(:merge(choices, selected)) => {
-      title =
-        choices.value.count(offer => offer.stop is none).with_noun("safe merge", "safe merges")
-      dialog(edit state, title, (edit current) => merge_choices(edit current, choices, selected))
+        state.dialog = :new_section(typed)
+        if is_done { state.add_section(typed) }
+      }
+      :rename_section(name) => {
+        var typed = name
+        is_done = ui.text_input("name", edit typed)
+        state.dialog = :rename_section(typed)
+        if is_done { state.rename_section(typed) }
+      }
+      :gather(choices, selected) => section_choices(edit state, choices, selected)
+      :merge(choices, selected) => merge_choices(edit state, choices, selected)
+      :confirm_replace => replace_question(edit state, output)
+      :confirm_quit => quit_question(edit state, output)
     }
+
+    if ui.is_pressed(:escape) { state.dialog = none }
+  })
+}
+
+fn dialog_title(dialog: Dialog) -> Text {
+  match dialog {
+    :new_section(_) => "New section, from here down"
+    :rename_section(_) => "Rename the section"
+    :gather(_, _) => "Gather into a section"
+    :merge(choices, _) => {
+      choices.value.count(offer => offer.stop is none).with_noun("safe merge", "safe merges")
+    }
+    :confirm_replace => "Replace the file?"
+    :confirm_quit => "Save before quitting?"
   }
 }
 
-fn dialog(edit state: App, title: Str, content: fn(edit App)) {
-  ui.dialog(title, title, width: :percent(90), () => {
-    content(edit state)
-    if ui.is_pressed(:escape) { state.dialog = none }
-  })
+fn replace_question(edit state: App, output: Path) {
+  ui.text("{output.display()} holds something other than what was last loaded or saved.")
+  ui.label("y replace it  n leave it", style: muted)
+  if is_typed('y') { _ = saving.save(edit state, output, may_replace: true) }
+  if is_typed('n') { state.dialog = none }
+}
+
+fn quit_question(edit state: App, output: Path) {
+  ui.label("s save and quit  d discard the changes  Esc go back", style: muted)
+  if is_typed('s') and saving.save(edit state, output, may_replace: false) { ui.quit() }
+  if is_typed('d') { ui.quit() }
 }
 
 fn verdict(is_safe: Bool) -> Run {

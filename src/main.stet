@@ -1,4 +1,4 @@
-// tidier SHEET OUTLINE
+// tidier SHEET OUTLINE [-o FILE]
 //
 // An outliner for a style sheet, which only makes the moves and merges that leave every sample
 // element looking the same.
@@ -16,9 +16,10 @@ import ./view
 data Options {
   sheet: cli.File,    // the style sheet
   outline: cli.File,  // the sample elements, one on each line, such as p.note
+  out: cli.File?,     // save to this file, and not over SHEET
 }
 
-Options is cli.Cli { sheet as "SHEET", outline as "OUTLINE" }
+Options is cli.Cli { sheet as "SHEET", outline as "OUTLINE", out as "-o --out" }
 
 // How long the program has to finish after a signal such as SIGTERM.
 const time_to_stop = 5s
@@ -42,10 +43,10 @@ fn load(options: Options) -> App {
   App.new(sheet, page)
 }
 
-fn run_on_screen(edit state: App) -> ui.Ending {
+fn run_on_screen(edit state: App, output: Path) -> ui.Ending {
   (ending, received) = terminal.full_screen(time_to_stop, screen => with ScreenIo = screen.io() {
     ui.run(edit state, (edit draft, edit provider) => with ui.View = edit provider {
-      view.show(edit draft)
+      view.show(edit draft, output)
     })
   })
 
@@ -57,7 +58,8 @@ fn run_on_screen(edit state: App) -> ui.Ending {
 fn main() -> u8 {
   options = cli.read<Options>("tidier") catch e { return cli.report(e) }
   var state = load(options) catch e { return io.report(1, "tidier: {e.message}") }
-  ending = run_on_screen(edit state) catch e {
+  output = options.out?.path() else options.sheet.path()
+  ending = run_on_screen(edit state, output) catch e {
     return io.report(1, "tidier: can't use the terminal: {e}")
   }
 

@@ -60,3 +60,18 @@ test "so is a sheet that's empty, or isn't UTF-8" {
   Fs.files["site.css"] = [0xff]
   expect main() == 1 and has_logged("can't read the sheet")
 }
+
+const tidied = "main \{ left: 0 }\np \{ top: 0 }\n"
+
+test "the sheet is saved in place" {
+  run_as_written()
+  Stdin.after(1s, "Jsq")
+  expect main() == 0 and Fs.files["site.css"] == tidied
+}
+
+test "with -o, the original is left alone" {
+  run_as_written()
+  Env.arguments = ["site.css", "page.txt", "-o", "tidy.css"]
+  Stdin.after(1s, "Jsq")
+  expect main() == 0 and Fs.files["tidy.css"] == tidied and Fs.files["site.css"] == css
+}

@@ -3,10 +3,11 @@ part dialogs
 
 import extra/term_ui as ui
 import extra/tui { Run, Style }
-import ./app { App }
+import ./app { App, Dialog }
 import ./offers { Offer }
 import ./reach { Blocker, Reach }
 import ./rules
+import ./saving
 import ./sections { Section }
 import ./sheets { Item }
 import ./wording
@@ -19,36 +20,40 @@ const heading = Style { color: :cyan, bold: true }
 const muted = Style { dim: true }
 
 // This runs again after every key, so the state is only changed inside a handler.
-pub fn show(edit state: App) {
+pub fn show(edit state: App, output: Path) {
   // A notice stays until the next key.
   ui.intercept_keys(_ => {
     state.notice = none
     false
   })
 
+  title = wording.rule_count(state.items())
+    + if state.has_unsaved_work { ", not saved" } else { "" }
   ui.row(height: :fill, () => {
-    ui.panel(wording.rule_count(state.items()), width: :weighted(5), () => rule_list(edit state))
+    ui.panel(title, width: :weighted(5), () => rule_list(edit state))
     ui.panel("Samples", width: :weighted(2), () => sample_list(edit state))
   })
 
   ui.panel(wording.item_name(state.items(), state.cursor), height: :fixed(7), () => details(state))
   status_line(state)
-  shortcuts(edit state)
-  show_dialog(edit state)
+  shortcuts(edit state, output)
+  show_dialog(edit state, output)
 }
 
 fn status_line(state: App) {
   match state.notice {
     some(:done(message)) => ui.label(message, style: safe)
     some(:refused(message)) => ui.label(message, style: unsafe)
-    none =>
-      ui.label("J K move  g gather  n section  m merge  Space fold  u undo  q quit", style: muted)
+    none => ui.label(
+      "J K move  g gather  n section  m merge  Space fold  u undo  s save  q quit",
+      style: muted,
+    )
   }
 }
 
 fn is_typed(letter: Char) -> Bool { ui.is_pressed(:char(letter)) }
 
-fn shortcuts(edit state: App) {
+fn shortcuts(edit state: App, output: Path) {
   if is_typed('K') or ui.is_pressed(:up, mods: :shift) { state.move(:up, :one_step) }
   if is_typed('J') or ui.is_pressed(:down, mods: :shift) { state.move(:down, :one_step) }
   if is_typed('[') { state.move(:up, :all_the_way) }
@@ -62,7 +67,12 @@ fn shortcuts(edit state: App) {
   if is_typed('m') { state.offer_merges() }
   if is_typed('u') { state.undo() }
   if is_typed('U') { state.redo() }
-  if is_typed('q') { ui.quit() }
+  if is_typed('s') { _ = saving.save(edit state, output, may_replace: false) }
+  if not state.has_unsaved_work {
+    if is_typed('q') { ui.quit() }
+  } else if is_typed('q') or ui.is_pressed(:char('c'), mods: :ctrl) {
+    state.dialog = :confirm_quit
+  }
 }
 
 // Lets j and k do what the arrows do in a list.

@@ -1,6 +1,9 @@
 // A Session runs the view with no terminal.
+import system { FakeDisk, FakeLog }
 import ./helpers { sample_page, titles }
 import ./outline
+
+with Fs, Disk, FileInfo, FileControl = FakeDisk.new(), Log = FakeLog.new()
 
 const down = "\x1b[B"
 
@@ -25,7 +28,9 @@ fn open(sheet: Str = css) -> Screen {
 // Returns the text on the screen after these keys.
 fn Screen.press(edit self, keys: Str) -> Text {
   @session.send_keys(keys)
-  @session.render((edit provider) => with ui.View = edit provider { show(edit @state) }).text()
+  @session
+    .render((edit provider) => with ui.View = edit provider { show(edit @state, "site.css") })
+    .text()
 }
 
 fn screen_after(keys: Str) -> Text {
@@ -155,4 +160,44 @@ test "an unsafe merge says why, and is refused" {
   var screen = open(`.note { top: 0 } .warning { inset: 1px } .note { left: 0 }`)
   expect screen.press("m").contains("p.note.warning would change left: 0 → 1px")
   expect screen.press("\r").contains("Not merged") and screen.state.items().size == 3
+}
+
+fn saved() -> Text? { Fs.files.get("site.css")?.utf8_lossy() }
+
+const two_rules = "p \{ top: 0 }\nh1 \{ left: 0 }\n"
+const turned_around = "h1 \{ left: 0 }\np \{ top: 0 }\n"
+
+test "the title says when there's unsaved work, and s saves it" {
+  Fs.files["site.css"] = copy two_rules.bytes
+  var screen = open(two_rules)
+  expect screen.press("J").contains("2 rules, not saved")
+  expect not screen.press("u").contains("not saved")
+  expect not screen.press("Us").contains("not saved") and saved() == turned_around
+  expect screen.press("us").contains("Saved site.css") and saved() == two_rules
+}
+
+test "a file that someone else has changed is only replaced after y" {
+  var screen = open(two_rules)
+  Fs.files["site.css"] = copy "theirs".bytes
+  expect screen.press("Js").contains("Replace the file?")
+  expect screen.press("nqs").contains("Replace the file?") and not screen.session.has_quit()
+  expect saved() == "theirs"
+  expect screen.press("y").contains("Saved") and saved() == turned_around
+}
+
+test "q or Ctrl-C asks about unsaved work" {
+  var screen = open(two_rules)
+  expect screen.press(each("Jq", "J\x03")).contains("Save before quitting?")
+  expect not screen.session.has_quit()
+  (key, expected): (Str, Text?) = each(("s", turned_around), ("d", none))
+  _ = screen.press(key)
+  expect screen.session.has_quit() and saved() == expected
+}
+
+test "if the disk is full, the file is left alone and the program stays open" {
+  Fs.files["site.css"] = copy two_rules.bytes
+  Fs.free_bytes = 0
+  var screen = open(two_rules)
+  expect screen.press("Jqs").contains("Not saved:") and not screen.session.has_quit()
+  expect saved() == two_rules and screen.state.has_unsaved_work
 }
