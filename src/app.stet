@@ -14,12 +14,13 @@ import ./wording
 // What the last command has to say.
 pub type Notice = done(Text) | refused(Text)
 
-// A question that takes the keys until it's answered.
+// A box that takes the keys until it's closed.
 pub type Dialog =
   | new_section(name: Text)
   | rename_section(name: Text)
   | gather(choices: Frozen<List<Section>>, selected: Size)
   | merge(choices: Frozen<List<Offer>>, selected: Size)
+  | reading(title: Text, lines: Frozen<List<Text>>)
   | confirm_replace
   | confirm_quit
 
@@ -71,6 +72,10 @@ pub fn App.threatened_elements(self) -> List<Int> {
   [@reach.below, @reach.above].filter_map(blocker => {
     if blocker?.stop is some(:change(change)) { change.element } else { none }
   })
+}
+
+pub fn App.read(edit self, title: Str, take lines: List<Text>) {
+  @dialog = :reading(title, Frozen.of(lines))
 }
 
 // Makes an edit, and leaves the cursor at `position`.

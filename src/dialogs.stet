@@ -20,6 +20,16 @@ fn show_dialog(edit state: App, output: Path) {
       }
       :gather(choices, selected) => section_choices(edit state, choices, selected)
       :merge(choices, selected) => merge_choices(edit state, choices, selected)
+      :reading(_, lines) => {
+        height = min(lines.value.size + 2, 18)
+        ui.scroll_list(
+          "lines",
+          lines.value.size,
+          height: :fixed(height),
+          at => ui.text(lines.value[at]),
+        )
+        if ui.is_pressed(:enter) or is_typed('q') { state.dialog = none }
+      }
       :confirm_replace => replace_question(edit state, output)
       :confirm_quit => quit_question(edit state, output)
     }
@@ -36,6 +46,7 @@ fn dialog_title(dialog: Dialog) -> Text {
     :merge(choices, _) => {
       choices.value.count(offer => offer.stop is none).with_noun("safe merge", "safe merges")
     }
+    :reading(title, _) => title
     :confirm_replace => "Replace the file?"
     :confirm_quit => "Save before quitting?"
   }

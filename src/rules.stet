@@ -86,6 +86,19 @@ fn Declaration.apply_to(self, edit settings: Map<Text, Setting>) {
   }
 }
 
+// Returns the declaration that gives a longhand property its value in this rule.
+pub fn Rule.source_of(self, longhand: Str) -> Declaration? {
+  setting = try @settings.get(longhand)
+  copy @declarations.last_where(
+    each => each.is_important == setting.is_important and each.longhands().has(longhand)
+  )
+}
+
+pub fn Declaration.longhands(self) -> List<Text> {
+  shares = properties.expand(@property, @value) else panic("a rule's properties are all known")
+  shares.map(((longhand, _)) => copy longhand)
+}
+
 pub fn Declaration.text(self) -> Text {
   "{@property}: {@value}" + if @is_important { " !important" } else { "" }
 }

@@ -10,6 +10,7 @@ import ./rules
 import ./saving
 import ./sections { Section }
 import ./sheets { Item }
+import ./winners
 import ./wording
 
 const safe = Style { color: :green }
@@ -18,6 +19,23 @@ const warning = Style { color: :red }
 const caution = Style { color: :yellow }
 const heading = Style { color: :cyan, bold: true }
 const muted = Style { dim: true }
+
+const help = """
+  ↑ ↓ j k   select, and Tab to go between the rules and the samples
+  Enter     read a rule in full, or a sample's winning values
+  J K       move a rule or a section down or up (also Shift-↓ ↑)
+  ] [       move it down or up as far as is safe
+  g         gather the rule into a section
+  n r x     start a section here, rename one, remove a heading
+  Space z   fold this section, or all of them
+  m         list the merges
+  u U       undo, redo
+  s q       save, quit
+
+  ┃ the selection can safely go here     ✗ it can't pass this
+  • a sample that the rule matches       ✗ one that would change
+  ■ a rule that isn't understood
+  """
 
 // This runs again after every key, so the state is only changed inside a handler.
 pub fn show(edit state: App, output: Path) {
@@ -34,7 +52,7 @@ pub fn show(edit state: App, output: Path) {
     ui.panel("Samples", width: :weighted(2), () => sample_list(edit state))
   })
 
-  ui.panel(wording.item_name(state.items(), state.cursor), height: :fixed(7), () => details(state))
+  ui.panel(wording.item_name(state.items(), state.cursor), height: :fixed(9), () => details(state))
   status_line(state)
   shortcuts(edit state, output)
   show_dialog(edit state, output)
@@ -45,7 +63,7 @@ fn status_line(state: App) {
     some(:done(message)) => ui.label(message, style: safe)
     some(:refused(message)) => ui.label(message, style: unsafe)
     none => ui.label(
-      "J K move  g gather  n section  m merge  Space fold  u undo  s save  q quit",
+      "J K move  g gather  n section  m merge  u undo  s save  q quit  ? help",
       style: muted,
     )
   }
@@ -67,6 +85,7 @@ fn shortcuts(edit state: App, output: Path) {
   if is_typed('m') { state.offer_merges() }
   if is_typed('u') { state.undo() }
   if is_typed('U') { state.redo() }
+  if is_typed('?') { state.read("Keys", lines_of(help)) }
   if is_typed('s') { _ = saving.save(edit state, output, may_replace: false) }
   if not state.has_unsaved_work {
     if is_typed('q') { ui.quit() }
@@ -74,6 +93,8 @@ fn shortcuts(edit state: App, output: Path) {
     state.dialog = :confirm_quit
   }
 }
+
+fn lines_of(text: Str) -> List<Text> { text.lines().map(line => "{line}") }
 
 // Lets j and k do what the arrows do in a list.
 fn with_letter_keys(selected: Size, count: Size) -> Size {
@@ -88,6 +109,9 @@ fn rule_list(edit state: App) {
   listed = ui.list("rules", rows.value.size, previous, row => item_row(state, rows.value[row]))
   selected = with_letter_keys(listed, rows.value.size)
   if selected != previous { state.select(rows.value[selected]) }
+  if ui.is_pressed(:enter) {
+    state.read(wording.item_name(state.items(), state.cursor), lines_of(state.selected().text()))
+  }
 }
 
 fn item_row(state: App, at: Size) {
@@ -143,6 +167,9 @@ fn sample_list(edit state: App) {
   })
 
   state.sample = with_letter_keys(state.sample, state.page.elements.size)
+  if ui.is_pressed(:enter) {
+    state.read(state.page.path(state.sample), winners.describe(state.items(), state.sample))
+  }
 }
 
 fn details(state: App) {
@@ -169,6 +196,7 @@ fn details(state: App) {
 fn limit_lines(state: App, arrow: Str, start: Size, end: Size, blocker: Blocker?) {
   items = state.items()
   ui.label("{arrow} {wording.distance(items, items[start..end], blocker)}")
-  why = blocker.map(limit => wording.reason(state.page.value, items, state.cursor, limit))
-  ui.label("  {why else ""}", style: warning)
+  ui.column(height: :fixed(2), padding: (2, 0), () => if blocker is some(limit) {
+    ui.text(wording.reason(state.page.value, items, state.cursor, limit), style: warning)
+  })
 }

@@ -201,3 +201,15 @@ test "if the disk is full, the file is left alone and the program stays open" {
   expect screen.press("Jqs").contains("Not saved:") and not screen.session.has_quit()
   expect saved() == two_rules and screen.state.has_unsaved_work
 }
+
+test "Enter on a sample lists its winning values" {
+  screen = screen_after("j\t\r")
+  expect screen.contains("main > p.note.warning") and screen.contains("color: red  ← .warning (#5)")
+  expect screen.contains("margin: 0  ← .note (#6)")
+  expect screen_after("j\tkk\r").contains("No rule that's understood")
+}
+
+test "Enter on a rule shows its own text, and ? shows the keys" {
+  expect screen_after("jjjjjj\r").contains(`a:hover { color: blue }`)
+  expect screen_after("?").contains("undo, redo") and screen_after("?q") == screen_after("")
+}
