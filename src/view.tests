@@ -213,3 +213,24 @@ test "Enter on a rule shows its own text, and ? shows the keys" {
   expect screen_after("jjjjjj\r").contains(`a:hover { color: blue }`)
   expect screen_after("?").contains("undo, redo") and screen_after("?q") == screen_after("")
 }
+
+// Random text is rarely CSS, so this is made of pieces that are, damaged ones among them.
+const pieces = [
+  "p \{ top: 0 }|p\{top:1px;/*a*/}|h1 /*b*/,\np \{\n\ttop: 0\n}|p\{}|/* c */|/*==S*/|\n|\n\n|\r\n| ",
+  "@charset 'a';|@media x \{ p \{} }|\u{feff}|;|}|'|/*|p \{ top: 0 } /* d */\n",
+]
+
+const any_keys = "jjkJK[]gnrxmm\r\r\r zuU?\tsy\x1b"
+
+type Picks = List<u8> where it.size <= 30
+
+test "no keys on any sheet cause a panic, or make a sheet that can't be saved" (
+  sheet: Picks,
+  keys: Picks,
+) {
+  fragments = pieces.flat_map(row => row.split('|').map(piece => "{piece}"))
+  var screen =
+    open(`h1 { top: 0 }` + sheet.map(pick => copy fragments[pick % fragments.size]).join(""))
+  for pick in keys { _ = screen.press("{Char(any_keys[pick % any_keys.size])}") }
+  _ = screen.state.checked_css()
+}
