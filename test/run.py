@@ -1,0 +1,94 @@
+#!/usr/bin/env python3
+"""Types into the built program, $PROGRAM, on a pseudo-terminal, and checks what it saves."""
+import fcntl
+import os
+import pty
+import random
+import select
+import struct
+import subprocess
+import termios
+import time
+
+
+def tidy(css, outline, keys):
+    """Returns the sheet that's on the disk after these keys, the last of which quits."""
+    for name, text in [("site.css", css), ("page.txt", outline)]:
+        with open(name, "w", newline="") as file:
+            file.write(text)
+
+    keyboard, terminal = pty.openpty()
+    fcntl.ioctl(terminal, termios.TIOCSWINSZ, struct.pack("4H", 24, 80, 0, 0))
+    command = [os.environ["PROGRAM"], "site.css", "page.txt"]
+    started = time.monotonic()
+    program = subprocess.Popen(command, stdin=terminal, stdout=terminal)
+    os.close(terminal)
+
+    def read():
+        assert select.select([keyboard], [], [], 60)[0], "the program stopped answering"
+        try:
+            return os.read(keyboard, 65536)
+        except OSError:
+            return b""  # On Linux, this is how a read says that the terminal was closed.
+
+    try:
+        screen = b""
+        while b"help" not in screen:
+            output = read()
+            assert output, "the program ended before it drew anything"
+            screen += output
+
+        loaded = time.monotonic()
+        os.write(keyboard, keys.encode())
+        while read():
+            pass
+        assert program.wait() == 0
+    finally:
+        program.kill()
+        os.close(keyboard)
+
+    print(f"loaded in {loaded - started:.2f} s, and {keys!r} took {time.monotonic() - loaded:.2f} s")
+    with open("site.css", newline="") as file:
+        return file.read()
+
+
+def test_small_sheet():
+    note, warning = ".note { color: gray }", ".warning { color: red }"
+    hover = "a:hover  {color:blue}"
+    lines = [note, "h1 { top: 0 }", warning, "h1 { left: 0 }", hover, ""]
+
+    # The note goes as far down as it can, and no further. Then the two h1 rules are merged.
+    saved = tidy("\r\n".join(lines), "h1\np.note.warning\n", "]Jm\rsq")
+    assert saved == "\r\n".join(["h1 { top: 0; left: 0; }", note, warning, hover, ""]), saved
+
+
+def test_large_sheet():
+    """5,000 rules and 1,000 samples, with no unknown rule to cut a search short."""
+    rng = random.Random(1)
+    tags = ["div", "p", "a", "li", "span"]
+    outline, depth = "", -1
+    for _ in range(1000):
+        depth = rng.randint(0, min(depth + 1, 8))
+        outline += f"{' ' * depth}{rng.choice(tags)}.c{rng.randrange(800)}\n"
+
+    lines = []
+    for number in range(5000):
+        if number % 250 == 0:
+            lines.append(f"/* == Part {number // 250} == */")
+        name = f".c{rng.randrange(1500)}"
+        selector = rng.choice([name, f"{name} {rng.choice(tags)}"] * 20 + [rng.choice(tags)])
+        names = rng.sample(["margin", "padding", "top", "width", "border", "font-size"], 3)
+        lines.append(f"{selector} {{ {'; '.join(f'{n}: {rng.randrange(9)}px' for n in names)} }}")
+
+    css = "\n".join(lines)
+    assert tidy(css, outline, "sq") == css
+    assert tidy(css, outline, "zjjjjjjjjjjq") == css
+    moved = tidy(css, outline, "j]g\r[jjjjjjjjjjJsq")
+    assert moved != css and sorted(moved.split("\n")) == sorted(lines)
+
+    # One merge is made, which leaves the list open, and then Ctrl-[ in full closes it.
+    assert tidy(css, outline, "jm\r\x1b[27usq").count("{") == 4999
+
+
+test_small_sheet()
+test_large_sheet()
