@@ -35,6 +35,7 @@ fn show_dialog(edit state: App, output: Path) {
     }
 
     if ui.is_pressed(:escape) { state.dialog = none }
+    guard_unsaved_work(edit state)
   })
 }
 

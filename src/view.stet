@@ -87,11 +87,17 @@ fn shortcuts(edit state: App, output: Path) {
   if is_typed('U') { state.redo() }
   if is_typed('?') { state.read("Keys", lines_of(help)) }
   if is_typed('s') { _ = saving.save(edit state, output, may_replace: false) }
-  if not state.has_unsaved_work {
-    if is_typed('q') { ui.quit() }
-  } else if is_typed('q') or ui.is_pressed(:char('c'), mods: :ctrl) {
-    state.dialog = :confirm_quit
+  if is_typed('q') {
+    if state.has_unsaved_work { state.dialog = :confirm_quit } else { ui.quit() }
   }
+
+  guard_unsaved_work(edit state)
+}
+
+// Ctrl-C asks first, as q does. A second one isn't taken, so it ends the program.
+fn guard_unsaved_work(edit state: App) {
+  should_ask = state.has_unsaved_work and state.dialog is not some(:confirm_quit)
+  if should_ask and ui.is_pressed(:char('c'), mods: :ctrl) { state.dialog = :confirm_quit }
 }
 
 fn lines_of(text: Str) -> List<Text> { text.lines().map(line => "{line}") }

@@ -187,11 +187,17 @@ test "a file that someone else has changed is only replaced after y" {
 
 test "q or Ctrl-C asks about unsaved work" {
   var screen = open(two_rules)
-  expect screen.press(each("Jq", "J\x03")).contains("Save before quitting?")
+  expect screen.press(each("Jq", "J\x03", "J?\x03", "Jn\x03")).contains("Save before quitting?")
   expect not screen.session.has_quit()
   (key, expected): (Str, Text?) = each(("s", turned_around), ("d", none))
   _ = screen.press(key)
   expect screen.session.has_quit() and saved() == expected
+}
+
+test "a second Ctrl-C quits without saving" {
+  var screen = open(two_rules)
+  _ = screen.press("J\x03\x03")
+  expect screen.session.has_quit() and saved() is none
 }
 
 test "if the disk is full, the file is left alone and the program stays open" {
