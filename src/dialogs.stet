@@ -21,11 +21,10 @@ fn show_dialog(edit state: App, output: Path) {
       :gather(choices, selected) => section_choices(edit state, choices, selected)
       :merge(choices, selected) => merge_choices(edit state, choices, selected)
       :reading(_, lines) => {
-        height = min(lines.value.size + 2, 18)
         ui.scroll_list(
           "lines",
           lines.value.size,
-          height: :fixed(height),
+          height: :at_most(18),
           at => ui.text(lines.value[at]),
         )
         if ui.is_pressed(:enter) or is_typed('q') { state.dialog = none }
