@@ -14,3 +14,20 @@
 4. A rule can go as far as I'm shown, and the element that's named really would change beyond that.
 5. Tidying loses none of my declarations or comments.
 6. The saved file is the sheet on my screen, and never replaces other work without asking me.
+
+## Other rules that a user would notice
+- Values are compared as they're written, so `#fff` and `white` count as different. Only the four sides
+  of `margin`, `padding`, `inset` and `border-width`, `-style` and `-color` are taken apart.
+- A rule isn't understood if any part of it isn't, such as a vendor's value or a missing semicolon.
+- A rule that isn't understood can't be moved, and neither can a section that holds one.
+- A comment moves with the rule just below it or on its line. One that a blank line sets apart is an
+  item of its own. A comment with `==` before or after one line of words is a heading.
+- `g` puts a rule at the end of the section, or as near to it as is safe.
+- A section can't go above the rules that come before the first heading.
+- Sections with the same name fold together. Folds aren't saved.
+- No heading can be put above a leading `@charset`, or removed if that would make one come first.
+- A rule is offered for merging with the nearest like it. The merged rule takes the first one's place
+  if it can, or else the second's, or else a place between them.
+- A merge drops a declaration that's repeated exactly, and keeps one that's overridden, as a fallback.
+- `q` and Ctrl-C ask about unsaved work. A second Ctrl-C or a signal ends the program without saving.
+- Both files have to be UTF-8. A sheet with no rules, or an outline with no elements, is refused.
