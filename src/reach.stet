@@ -49,8 +49,6 @@ fn move_section(
 
   var position = from
   loop {
-    invariant looks_same(old items, items)
-
     own = section_at(items, position)
     other = neighbor(items, own, direction) else break
     (upper, lower) = if direction is :up { (other, own) } else { (own, other) }

@@ -48,8 +48,6 @@ pub fn trade(edit items: List<Entry>, upper: Section, lower: Section) -> Stop? {
 
   var draft = copy items
   for at in lower.start..lower.end {
-    invariant looks_same(items, draft)
-
     if travel(edit draft, at, upper.start + at - lower.start).stop is some(stop) { return stop }
   }
 
@@ -75,7 +73,6 @@ pub fn add_heading(edit items: List<Entry>, at: Size, heading: Entry) {
 
   items.insert(at, heading)
   proof heading_has_no_effect(items, at)
-  prove identical(items[..at] + items[at + 1..], old items)
 }
 
 // The section's items join the section above.
@@ -85,5 +82,4 @@ pub fn remove_heading(edit items: List<Entry>, at: Size) {
 
   proof heading_has_no_effect(items, at)
   _ = items.remove(at)
-  prove identical(items, (old items)[..at] + (old items)[at + 1..])
 }

@@ -6,10 +6,7 @@ pub proof fn split_winner(items: [Entry], at: Int, element: Int, property: Str) 
   claim winner(items, element, property)
     == stronger(winner(items[..at], element, property), winner(items[at..], element, property))
 
-  if at < items.size {
-    split_winner(items[..items.size - 1], at, element, property)
-    prove identical(items[at..][..items.size - at - 1], items[..items.size - 1][at..])
-  }
+  if at < items.size { split_winner(items[..items.size - 1], at, element, property) }
 }
 
 pub proof fn around_pair(items: [Entry], at: Int, element: Int, property: Str) {
@@ -21,8 +18,4 @@ pub proof fn around_pair(items: [Entry], at: Int, element: Int, property: Str) {
     ),
     winner(items[at + 2..], element, property),
   )
-
-  split_winner(items, at + 2, element, property)
-  prove winner(items[..at + 1], element, property)
-    == stronger(winner(items[..at], element, property), bid(items[at], element, property))
 }

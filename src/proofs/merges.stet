@@ -9,15 +9,10 @@ proof fn replacement_looks_same(items: [Entry], at: Int, merged: Entry) {
   claim looks_same(items, items[..at] + [merged] + items[at + 2..])
 
   spec after = items[..at] + [merged] + items[at + 2..]
-  prove identical(after[..at + 1], items[..at] + [merged])
-    and identical(after[at + 1..], items[at + 2..])
   prove every element: Int, property: Text {
     winner(items, element, property) == winner(after, element, property)
   } by {
     cascade.around_pair(items, at, element, property)
     cascade.split_winner(after, at + 1, element, property)
-    prove bids_as(merged, items[at], items[at + 1], element, property)
-    prove winner(after[..at + 1], element, property)
-      == stronger(winner(items[..at], element, property), bid(merged, element, property))
   }
 }

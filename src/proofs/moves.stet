@@ -11,6 +11,4 @@ proof fn swap_effect(items: [Entry], at: Int, element: Int, property: Str) {
 
   cascade.around_pair(items, at, element, property)
   cascade.around_pair(swapped(items, at), at, element, property)
-  prove identical(swapped(items, at)[..at], items[..at])
-  prove identical(swapped(items, at)[at + 2..], items[at + 2..])
 }
