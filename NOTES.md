@@ -22,6 +22,8 @@
 - A rule that isn't understood can't be moved, and neither can a section that holds one.
 - A comment moves with the rule just below it or on its line. One that a blank line sets apart is an
   item of its own. A comment with `==` before or after one line of words is a heading.
+- A moved item keeps the space before it. A line break or a blank line is added where a comment would
+  otherwise be read back as belonging to something else.
 - `g` puts a rule at the end of the section, or as near to it as is safe.
 - A section can't go above the rules that come before the first heading.
 - Sections with the same name fold together. Folds aren't saved.

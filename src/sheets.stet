@@ -144,16 +144,35 @@ pub fn Item.title(self) -> Text {
 }
 
 pub fn render(items: [Entry], margins: Margins) -> Text {
-  var css = margins.opening
+  var css = margins.opening, trails = List<Span>()
   for at, item in items {
     if at > 0 {
       css.add(gap_between(items[at - 1].value, item.value, margins.newline))
     }
 
     css.add(item.text())
+    if item.is_rule() {
+      trails.push(Span { start: css.size - item.trail.size, end: css.size })
+    }
   }
 
-  css + margins.closing
+  with_line_breaks(css + margins.closing, trails, margins.newline)
+}
+
+data Span { start: Size, end: Size }
+
+// Ends the line after a rule's trail, even an empty one, wherever other comments would be read back
+// as that trail. This can depend on several items that follow, so it looks at the finished text.
+fn with_line_breaks(css: Str, trails: [Span], newline: Str) -> Text {
+  var mended = "", copied = 0
+  for Span { start, end } in trails {
+    if line_end_comments(css[start..]) != css[start..end] {
+      mended.add("{css[copied..end]}{newline}")
+      copied = css.skip(end, blanks)
+    }
+  }
+
+  mended + css[copied..]
 }
 
 // Without a blank line, a comment that stood alone would be read back as part of the next rule.

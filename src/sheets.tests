@@ -1,13 +1,15 @@
 fn read(css: Str) -> Sheet { parse(css, outline.parse("p")) }
 
-// Lists the items, each with the first letter of its kind.
-fn summary(css: Str) -> List<Text> {
-  read(css).items.map(item => match item.kind {
+fn summary(css: Str) -> List<Text> { read(css).items.map(item => labeled(item)) }
+
+// An item's text, after the first letter of its kind.
+fn labeled(item: Entry) -> Text {
+  match item.kind {
     :rule(_) => "r {item.text()}"
     :kept(_) => "k {item.text()}"
     :heading(name) => "h {name}"
     :comment => "c {item.text()}"
-  })
+  }
 }
 
 test "at-rules and unknown rules are kept whole" {
@@ -45,6 +47,43 @@ test "a byte-order mark and the spacing stay put when the first rule moves" {
 test "a comment that stood alone still does after a move" {
   sheet = read("a\{}\n/* end */")
   expect render(sheet.items.reversed(), sheet.margins) == "/* end */\n\na\{}"
+}
+
+// The sheet's text after the item at `at` has traded places with the next.
+fn swapped(css: Str, at: Size) -> Text {
+  var sheet = read(css)
+  sheet.items.swap(at, at + 1)
+  render(sheet.items, sheet.margins)
+}
+
+test "a comment that ended a rule's line still does after a move" {
+  expect swapped("a\{} /* 1 */\nb\{} i\{}", 0) == "b\{}\na\{} /* 1 */\ni\{}"
+  expect swapped("a\{} /* 1 */\r\nb\{} /*==H*/", 0) == "b\{}\r\na\{} /* 1 */\r\n/*==H*/"
+  expect swapped("a\{} /* 1 */\nb\{}\x0c", 0) == "b\{}\na\{} /* 1 */\n\x0c"
+}
+
+test "no other comment comes to end a rule's line" {
+  expect swapped("a\{}\n/*==H*/ /* 1 */\nb\{}", 0) == "/*==H*/\na\{}\n/* 1 */\nb\{}"
+  expect swapped("/*==H*/ /* 1 */\n\na\{}", 1) == "/*==H*/\n\na\{}\n/* 1 */"
+}
+
+const item_texts =
+  "a\{}|b\{} /* 1 */|/* 2 */ i\{}|/* 3 */\np\{}|/* 4 */|/* 5 */ /* 6\n*/|/*==H*/|@x;|@y\{}/* 7 */"
+
+const gaps = ["", " ", "\n", "\n\n", "\r\n", " \r", "\x0c", "\x0c\n"]
+
+test "items in any order are read back with their own comments" (
+  picks: List<(u8, u8)>,
+  swaps: List<(u8, u8)>,
+) {
+  texts = item_texts.split('|').list()
+  css = picks.map(((text, gap)) => "{texts[text % texts.size]}{gaps[gap % gaps.size]}").join("")
+  var sheet = read("h1\{}{css}")
+  expect render(sheet.items, sheet.margins) == "h1\{}{css}"
+  for (one, other) in swaps {
+    sheet.items.swap(one % sheet.items.size, other % sheet.items.size)
+    expect summary(render(sheet.items, sheet.margins)) == sheet.items.map(item => labeled(item))
+  }
 }
 
 const alphabet =

@@ -176,6 +176,12 @@ test "the title says when there's unsaved work, and s saves it" {
   expect screen.press("us").contains("Saved site.css") and saved() == two_rules
 }
 
+test "a comment is saved at the end of its own rule's line, and not before the next rule" {
+  var screen = open(".a\{color:red} /* one */\n.b\{top:0} .c\{left:0}\n")
+  _ = screen.press("Js")
+  expect saved() == ".b\{top:0}\n.a\{color:red} /* one */\n.c\{left:0}\n"
+}
+
 test "a file that someone else has changed is only replaced after y" {
   var screen = open(two_rules)
   Fs.files["site.css"] = copy "theirs".bytes
