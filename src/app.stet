@@ -91,19 +91,16 @@ fn App.after_edit(edit self, position: Size) {
   @select(position)
 }
 
-// Returns the text to save, having checked that it's read back as the same rules.
+// Returns the text to save, having checked that it's read back as the sheet on the screen.
 pub fn App.checked_css(self) -> Text {
+  claim sheets.reads_as(result, @items(), @page.value)
+
   css = sheets.render(@items(), @margins)
-  reread = sheets.parse(css, @page.value).items
-  if rule_sources(reread) != rule_sources(@items()) {
+  if not sheets.reads_as(css, @items(), @page.value) {
     panic("a sheet reads back as it was written")
   }
 
   css
-}
-
-fn rule_sources(items: [Entry]) -> List<Text> {
-  items.filter(item => item.is_rule()).map(item => copy item.source)
 }
 
 pub fn App.mark_saved(edit self, take css: Text) {

@@ -180,3 +180,15 @@ fn gap_between(above: Item, below: Item, newline: Str) -> Text {
   needs_blank_line = above.kind is :comment and below.kind is not :heading(_)
   if needs_blank_line and not has_blank_line(below.gap) { newline.repeat(2) } else { below.gap }
 }
+
+// Whether this text is read as just these rules, comments and headings, in this order, with each
+// rule's comments its own. Only the space between them may differ.
+pub fn reads_as(css: Str, items: [Entry], page: Outline) -> Bool {
+  reread = parse(css, page).items
+  reread.size == items.size and every at in 0..items.size {
+    reread[at].kind == items[at].kind
+      and reread[at].lead == items[at].lead
+      and reread[at].source == items[at].source
+      and reread[at].trail == items[at].trail
+  }
+}

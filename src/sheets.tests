@@ -1,4 +1,6 @@
-fn read(css: Str) -> Sheet { parse(css, outline.parse("p")) }
+fn page() -> Outline { outline.parse("p") }
+
+fn read(css: Str) -> Sheet { parse(css, page()) }
 
 fn summary(css: Str) -> List<Text> { read(css).items.map(item => labeled(item)) }
 
@@ -84,6 +86,39 @@ test "items in any order are read back with their own comments" (
     sheet.items.swap(one % sheet.items.size, other % sheet.items.size)
     expect summary(render(sheet.items, sheet.margins)) == sheet.items.map(item => labeled(item))
   }
+}
+
+const commented = "/*==H*/\n/* 1 */\n\n/* 2 */\na\{} /* 3 */\nb\{}\n@x;"
+
+test "the check before saving lets the spacing differ" {
+  expect reads_as(
+    commented.replace("} /* 3 */\n", "} /* 3 */\r\n\r\n  "),
+    read(commented).items,
+    page(),
+  )
+}
+
+test "the check before saving notices anything that's lost, changed or moved" {
+  (right, wrong) = each(
+    ("/*==H*/", ""),
+    ("==H", "==I"),
+    ("==H", "== H"),
+    ("/* 1 */", "/* 0 */"),
+    ("/* 1 */\n\n", "/* 1 */\n"),
+    ("/* 2 */\n", ""),
+    (" /* 3 */", ""),
+    ("/* 3 */\n", "/* 3 */ "),
+    ("b\{}", "b \{}"),
+    ("b\{}\n@x;", "@x;\nb\{}"),
+    ("@x;", ""),
+    ("@x;", "@x; i\{}"),
+  )
+
+  expect not reads_as(commented.replace(right, wrong), read(commented).items, page())
+}
+
+test "the check before saving notices a rule that's shown as doing what its text doesn't" {
+  expect not reads_as(`p{}`, read(`p{}`).items, outline.parse("h1"))
 }
 
 const alphabet =
