@@ -1,7 +1,7 @@
 // Moves an item one place at a time, for as long as no sample element changes.
 part proofs/moves
 
-import ./cascade { Rank, bid, looks_same, winner }
+import ./cascade { Rank, bid, looks_same, stronger, winner }
 import ./sheets { Entry }
 
 // How a sample element would look different.
@@ -58,10 +58,47 @@ spec fn is_true_stop(stop: Stop, items: [Entry], at: Int) -> Bool {
   }
 }
 
+// The items after those from `start` to `middle` have traded places with those from there to `end`.
+pub spec fn traded(items: [Entry], start: Int, middle: Int, end: Int) -> [Entry] {
+  if not 0 <= start <= middle <= end <= items.size { return items }
+  items[..start] + items[middle..end] + items[start..middle] + items[end..]
+}
+
+// The items after `size` of them, starting at `from`, have moved together to start at `to`.
+pub spec fn moved(items: [Entry], from: Int, size: Int, to: Int) -> [Entry] {
+  if to <= from {
+    traded(items, to, from, from + size)
+  } else {
+    traded(items, from, from + size, to + size)
+  }
+}
+
+// Every rule that moves or is passed is one that's understood.
+pub spec fn passes_no_kept(items: [Entry], from: Int, size: Int, to: Int) -> Bool {
+  every at in 0..items.size {
+    if min(from, to) <= at < max(from, to) + size { not is_kept(items[at]) }
+  }
+}
+
+pub spec fn is_safe_move(items: [Entry], from: Int, size: Int, to: Int) -> Bool {
+  to == from
+    or (passes_no_kept(items, from, size, to) and looks_same(items, moved(items, from, size, to)))
+}
+
+// The move isn't safe, for just the reason that's given.
+pub spec fn rules_out(stop: Stop, items: [Entry], from: Int, size: Int, to: Int) -> Bool {
+  to != from and match stop {
+    :kept => not passes_no_kept(items, from, size, to)
+    :change(change) => really_happens(change, items, moved(items, from, size, to))
+  }
+}
+
 // Moves the item at `from` as far toward `to` as is safe.
 pub fn travel(edit items: List<Entry>, from: Size, to: Size) -> Trip {
   require from < items.size and to < items.size
   claim looks_same(old items, items)
+  claim identical(items, moved(old items, from, 1, result.reached))
+  claim is_safe_move(old items, from, 1, result.reached)
   claim is_move(old items, items, from, result.reached)
   claim min(from, to) <= result.reached <= max(from, to)
 
@@ -78,12 +115,19 @@ pub fn travel(edit items: List<Entry>, from: Size, to: Size) -> Trip {
       and is_true_stop(stop, items, if to < from { result.reached - 1 } else { result.reached })
   }
 
+  claim if result.stop is some(stop) {
+    rules_out(stop, old items, from, 1, result.reached + if to < from { -1 } else { 1 })
+  }
+
   var at = from
   while at != to {
     // A long move is safe because each of its steps is.
     invariant looks_same(old items, items) and is_move(old items, items, from, at)
+    invariant identical(items, moved(old items, from, 1, at))
 
     next = if to < at { at - 1 } else { at + 1 }
+    proof moves_add_up(old items, from, 1, at, next)
+    prove identical(swapped(items, min(at, next)), moved(items, at, 1, next))
     if try_swap(edit items, min(at, next)) is some(stop) { return Trip { reached: at, stop } }
     at = next
   }
@@ -98,6 +142,7 @@ fn try_swap(edit items: List<Entry>, at: Size) -> Stop? {
   claim match result {
     some(stop) => identical(items, old items) and is_true_stop(stop, items, at)
     none => is_move(old items, items, at, at + 1)
+      and identical(items, swapped(old items, at))
       and not is_kept(items[at])
       and not is_kept(items[at + 1])
   }

@@ -2,7 +2,7 @@
 part proofs/sections
 
 import ./cascade { looks_same, winner }
-import ./moves { Stop, Trip, travel }
+import ./moves { Stop, Trip, is_safe_move, moved, rules_out, travel }
 import ./sheets { Entry, Item }
 
 // `start` is the heading's position, and `end` is just past the last item.
@@ -10,8 +10,27 @@ pub data Section { start: Size, end: Size } where start < end
 
 pub fn is_heading(item: Entry) -> Bool { item.kind is :heading(_) }
 
+pub spec fn has_no_heading(items: [Entry], start: Int, end: Int) -> Bool {
+  every at in 0..items.size {
+    if start <= at < end { not is_heading(items[at]) }
+  }
+}
+
+pub spec fn is_section(items: [Entry], start: Int, end: Int) -> Bool {
+  0 <= start < end <= items.size
+    and is_heading(items[start])
+    and has_no_heading(items, start + 1, end)
+    and (end == items.size or is_heading(items[end]))
+}
+
 // Returns the section that holds this position, or none above the first heading.
 pub fn around(items: [Entry], at: Size) -> Section? {
+  claim match result {
+    some(section) =>
+      is_section(items, section.start, section.end) and section.start <= at < section.end
+    none => has_no_heading(items, 0, at + 1)
+  }
+
   start = try items[..at + 1].find_last_where(item => is_heading(item))
   below = items[at + 1..]
   Section { start, end: at + 1 + (below.find_where(item => is_heading(item)) else below.size) }
@@ -29,26 +48,82 @@ pub fn all(items: [Entry]) -> List<Section> {
 // Moves an item into a section, as near to its end as is safe. If it can't get there at all,
 // nothing changes, and the trip says where it was stopped and why.
 pub fn gather(edit items: List<Entry>, from: Size, section: Section) -> Trip {
+  require from < items.size and section.end <= items.size
   claim looks_same(old items, items)
+  claim is_safe_move(old items, from, 1, result.reached)
+
+  // Where the item would be once it's just inside the section, and once it's the last there.
+  spec nearest = from.clamp(section.start, section.end)
+  spec last = if from >= section.end { section.end } else { section.end - 1 }
+  claim match result.stop {
+    none => identical(items, moved(old items, from, 1, result.reached))
+      and nearest <= result.reached <= last
+      and (result.reached == last or not is_safe_move(old items, from, 1, result.reached + 1))
+    some(stop) => identical(items, old items) and rules_out(stop, items, from, 1, nearest)
+  }
 
   var draft = copy items
   is_from_below = from >= section.end
   trip = travel(edit draft, from, if is_from_below { section.end } else { section.end - 1 })
   has_arrived = if is_from_below { trip.stop is none } else { trip.reached >= section.start }
-  if not has_arrived { return trip }
+  if not has_arrived {
+    prove if trip.stop is some(stop) { rules_out(stop, items, from, 1, nearest) } by {
+      if trip.stop is some(stop) {
+        moves.ruled_out_beyond(
+          stop,
+          items,
+          from,
+          1,
+          trip.reached + if is_from_below { -1 } else { 1 },
+          nearest,
+        )
+      }
+    }
+
+    return trip
+  }
+
   items = draft
   Trip { reached: trip.reached, stop: none }
 }
 
 // Has two neighboring sections trade places, or else changes nothing and says why they can't.
 pub fn trade(edit items: List<Entry>, upper: Section, lower: Section) -> Stop? {
-  require upper.end == lower.start
+  require upper.end == lower.start and lower.end <= items.size
   claim looks_same(old items, items)
   claim result is none or identical(items, old items)
 
+  spec size = lower.end - lower.start
+  claim match result {
+    none => identical(items, moved(old items, lower.start, size, upper.start))
+      and is_safe_move(old items, lower.start, size, upper.start)
+    some(stop) => rules_out(stop, items, lower.start, size, upper.start)
+  }
+
   var draft = copy items
   for at in lower.start..lower.end {
-    if travel(edit draft, at, upper.start + at - lower.start).stop is some(stop) { return stop }
+    invariant identical(draft, moves.traded(items, upper.start, lower.start, at))
+    invariant looks_same(items, draft)
+    invariant at == lower.start
+      or moves.passes_no_kept(items, lower.start, at - lower.start, upper.start)
+
+    to = upper.start + at - lower.start
+    spec before = draft
+    trip = travel(edit draft, at, to)
+    if trip.stop is some(stop) {
+      proof stop_holds_for_all(
+        stop,
+        items,
+        upper.start,
+        lower.start,
+        at,
+        lower.end,
+        trip.reached - 1,
+      )
+      return stop
+    }
+
+    proof moves.moves_add_up(items, upper.start, lower.start - upper.start, to, to + 1)
   }
 
   items = draft

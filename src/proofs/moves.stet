@@ -12,3 +12,187 @@ proof fn swap_effect(items: [Entry], at: Int, element: Int, property: Str) {
   cascade.around_pair(items, at, element, property)
   cascade.around_pair(swapped(items, at), at, element, property)
 }
+
+// Two moves of the same items, in the same direction, make one.
+pub proof fn moves_add_up(items: [Entry], from: Int, size: Int, via: Int, to: Int) {
+  require size >= 0 and 0 <= min(from, to) <= via <= max(from, to) <= items.size - size
+  claim identical(moved(moved(items, from, size, via), via, size, to), moved(items, from, size, to))
+}
+
+proof fn winner_of_four(
+  a: [Entry],
+  b: [Entry],
+  c: [Entry],
+  d: [Entry],
+  element: Int,
+  property: Str,
+) {
+  claim winner(a + b + c + d, element, property) == stronger(
+    stronger(
+      stronger(winner(a, element, property), winner(b, element, property)),
+      winner(c, element, property),
+    ),
+    winner(d, element, property),
+  )
+
+  cascade.joined_winner(a, b, element, property)
+  cascade.joined_winner(a + b, c, element, property)
+  cascade.joined_winner(a + b + c, d, element, property)
+}
+
+// If a trade changes a winner, then so does any trade that takes in more items, and in the same
+// way.
+pub proof fn wider_trade(
+  items: [Entry],
+  top: Int,
+  start: Int,
+  middle: Int,
+  end: Int,
+  bottom: Int,
+  element: Int,
+  property: Str,
+) {
+  require 0 <= top <= start <= middle <= end <= bottom <= items.size
+  claim winner(traded(items, start, middle, end), element, property)
+      == winner(items, element, property)
+    or winner(traded(items, start, middle, end), element, property)
+      == winner(traded(items, top, middle, bottom), element, property)
+
+  wider_above(items, top, start, middle, end, element, property)
+  wider_below(items, top, middle, end, bottom, element, property)
+}
+
+proof fn wider_above(
+  items: [Entry],
+  top: Int,
+  start: Int,
+  middle: Int,
+  end: Int,
+  element: Int,
+  property: Str,
+) {
+  require 0 <= top <= start <= middle <= end <= items.size
+  claim winner(traded(items, start, middle, end), element, property)
+      == winner(items, element, property)
+    or winner(traded(items, start, middle, end), element, property)
+      == winner(traded(items, top, middle, end), element, property)
+
+  trade_effect(items, start, middle, end, element, property)
+  trade_effect(items, top, middle, end, element, property)
+  cascade.split_range(items, 0, top, start, element, property)
+  cascade.split_range(items, top, start, middle, element, property)
+}
+
+proof fn wider_below(
+  items: [Entry],
+  start: Int,
+  middle: Int,
+  end: Int,
+  bottom: Int,
+  element: Int,
+  property: Str,
+) {
+  require 0 <= start <= middle <= end <= bottom <= items.size
+  claim winner(traded(items, start, middle, end), element, property)
+      == winner(items, element, property)
+    or winner(traded(items, start, middle, end), element, property)
+      == winner(traded(items, start, middle, bottom), element, property)
+
+  trade_effect(items, start, middle, end, element, property)
+  trade_effect(items, start, middle, bottom, element, property)
+  cascade.split_range(items, middle, end, bottom, element, property)
+  cascade.split_range(items, end, bottom, items.size, element, property)
+}
+
+proof fn trade_effect(
+  items: [Entry],
+  start: Int,
+  middle: Int,
+  end: Int,
+  element: Int,
+  property: Str,
+) {
+  require 0 <= start <= middle <= end <= items.size
+
+  spec above = winner(items[..start], element, property)
+  spec upper = winner(items[start..middle], element, property)
+  spec lower = winner(items[middle..end], element, property)
+  spec below = winner(items[end..], element, property)
+  claim winner(items, element, property) == stronger(stronger(stronger(above, upper), lower), below)
+  claim winner(traded(items, start, middle, end), element, property)
+    == stronger(stronger(stronger(above, lower), upper), below)
+
+  prove identical(items, items[..start] + items[start..middle] + items[middle..end] + items[end..])
+  winner_of_four(
+    items[..start],
+    items[start..middle],
+    items[middle..end],
+    items[end..],
+    element,
+    property,
+  )
+  winner_of_four(
+    items[..start],
+    items[middle..end],
+    items[start..middle],
+    items[end..],
+    element,
+    property,
+  )
+}
+
+// What rules a move out rules out every longer one.
+pub proof fn ruled_out_beyond(
+  stop: Stop,
+  items: [Entry],
+  from: Int,
+  size: Int,
+  near: Int,
+  far: Int,
+) {
+  require size >= 0 and 0 <= min(from, far) <= near <= max(from, far) <= items.size - size
+  require rules_out(stop, items, from, size, near)
+  claim rules_out(stop, items, from, size, far)
+
+  if stop is :change(change) {
+    longer_move(items, from, size, near, far, change.element, change.property)
+  }
+}
+
+// If a move is safe, so is every shorter one.
+pub proof fn safe_on_the_way(items: [Entry], from: Int, size: Int, near: Int, far: Int) {
+  require size >= 0 and 0 <= min(from, far) <= near <= max(from, far) <= items.size - size
+  require is_safe_move(items, from, size, far)
+  claim is_safe_move(items, from, size, near)
+
+  if near != from {
+    prove every element: Int, property: Text {
+      winner(items, element, property) == winner(moved(items, from, size, near), element, property)
+    } by {
+      longer_move(items, from, size, near, far, element, property)
+    }
+  }
+}
+
+proof fn longer_move(
+  items: [Entry],
+  from: Int,
+  size: Int,
+  near: Int,
+  far: Int,
+  element: Int,
+  property: Str,
+) {
+  require size >= 0 and 0 <= min(from, far) <= near <= max(from, far) <= items.size - size
+  require near != from
+
+  spec first = winner(moved(items, from, size, near), element, property)
+  claim first == winner(items, element, property)
+    or first == winner(moved(items, from, size, far), element, property)
+
+  if far < from {
+    wider_above(items, far, near, from, from + size, element, property)
+  } else {
+    wider_below(items, from, from + size, near + size, far + size, element, property)
+  }
+}

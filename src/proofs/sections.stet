@@ -12,3 +12,29 @@ proof fn heading_has_no_effect(items: [Entry], at: Int) {
     cascade.split_winner(without, at, element, property)
   }
 }
+
+// The lower section's items have gone up as far as the one at `at`. What stops that one would be
+// just as true if all of them went up.
+proof fn stop_holds_for_all(
+  stop: Stop,
+  items: [Entry],
+  start: Int,
+  middle: Int,
+  at: Int,
+  end: Int,
+  barred: Int,
+) {
+  require 0 <= start < middle <= at < end <= items.size
+
+  spec draft = moves.traded(items, start, middle, at)
+  spec to = start + at - middle
+
+  require to <= barred < at and looks_same(items, draft) and rules_out(stop, draft, at, 1, barred)
+
+  claim rules_out(stop, items, middle, end - middle, start)
+
+  if stop is :change(change) {
+    moves.wider_trade(draft, to, barred, at, at + 1, end, change.element, change.property)
+    moves.moves_add_up(items, start, middle - start, to, start + end - middle)
+  }
+}
