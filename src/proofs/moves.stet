@@ -196,3 +196,28 @@ proof fn longer_move(
     wider_below(items, from, from + size, near + size, far + size, element, property)
   }
 }
+
+pub proof fn safe_overall(items: [Entry], from: Int, size: Int, via: Int, to: Int) {
+  require size >= 0 and 0 <= min(from, to) <= via <= max(from, to) <= items.size - size
+  require is_safe_move(items, from, size, via)
+  require is_safe_move(moved(items, from, size, via), via, size, to)
+  claim is_safe_move(items, from, size, to)
+
+  moves_add_up(items, from, size, via, to)
+}
+
+pub proof fn ruled_out_overall(
+  stop: Stop,
+  items: [Entry],
+  from: Int,
+  size: Int,
+  via: Int,
+  to: Int,
+) {
+  require size >= 0 and 0 <= min(from, to) <= via <= max(from, to) <= items.size - size
+  require is_safe_move(items, from, size, via)
+  require rules_out(stop, moved(items, from, size, via), via, size, to)
+  claim rules_out(stop, items, from, size, to)
+
+  moves_add_up(items, from, size, via, to)
+}

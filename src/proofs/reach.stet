@@ -1,0 +1,70 @@
+part of reach
+
+// What rules out the next place rules out all those beyond it.
+proof fn barred_beyond(
+  stop: Stop,
+  items: [Entry],
+  from: Int,
+  size: Int,
+  direction: Direction,
+  position: Int,
+  next: Int,
+) {
+  require is_place(items, from, size, next) and is_beyond(next, position, direction)
+  require not is_beyond(from, position, direction) and from + size <= items.size
+  require has_no_place_between(items, from, size, position, next)
+  require rules_out(stop, items, from, size, next)
+  claim every to: Int {
+    if is_place(items, from, size, to) and is_beyond(to, position, direction) {
+      rules_out(stop, items, from, size, to)
+    }
+  } by {
+    if is_place(items, from, size, to) and is_beyond(to, position, direction) {
+      moves.ruled_out_beyond(stop, items, from, size, next, to)
+    }
+  }
+}
+
+proof fn no_place_beyond(
+  items: [Entry],
+  from: Int,
+  size: Int,
+  direction: Direction,
+  position: Int,
+) {
+  require is_section(items, from, from + size) and is_place(items, from, size, position)
+  require not is_beyond(from, position, direction)
+  require if direction is :up {
+    sections.has_no_heading(moved(items, from, size, position), 0, position)
+  } else {
+    position + size == items.size
+      or sections.has_no_heading(moved(items, from, size, position), 0, position + size + 1)
+  }
+
+  claim is_limit(items, from, size, direction, position, none)
+}
+
+// The section has gone to `position`, where its neighbor is from `start` to `end`.
+proof fn next_place(
+  items: [Entry],
+  from: Int,
+  size: Int,
+  direction: Direction,
+  position: Int,
+  start: Int,
+  end: Int,
+  next: Int,
+) {
+  require is_section(items, from, from + size) and is_place(items, from, size, position)
+  require not is_beyond(from, position, direction)
+  require is_section(moved(items, from, size, position), start, end)
+  require if direction is :up {
+    start < position <= end and next == start
+  } else {
+    start <= position + size < end and next == position + end - start
+  }
+
+  claim if direction is :up { end == position } else { start == position + size }
+  claim is_place(items, from, size, next)
+    and has_no_place_between(items, from, size, position, next)
+}
