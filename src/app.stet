@@ -6,7 +6,8 @@ import ./history { History }
 import ./merges { Pair }
 import ./offers { Offer }
 import ./outline { Outline }
-import ./reach { Blocker, Direction, Distance, Reach }
+import ./moves { moved }
+import ./reach { Blocker, Direction, Distance, Reach, size_at }
 import ./sections { Section, is_heading }
 import ./sheets { Entry, Margins, Sheet }
 import ./wording
@@ -38,9 +39,27 @@ pub type App {
   margins: Margins,
   history: History,
 }
+  // What's shown is never out of date.
+  claim reach.is_true_reach(
+    @reach,
+    @history.current.value,
+    @cursor,
+    size_at(@history.current.value, @cursor),
+  )
+  claim @has_unsaved_work == is_unsaved(@history.current.value, @margins, @saved_css.value)
+
+  // Every version is compared with the sheet that was loaded, and with the same samples.
+  claim every method {
+    identical(@history.loaded, old @history.loaded) and identical(@page, old @page)
+  }
+
+fn is_unsaved(items: [Entry], margins: Margins, saved_css: Str) -> Bool {
+  sheets.render(items, margins) != saved_css
+}
 
 pub fn App.new(take sheet: Sheet, take page: Outline) -> App {
   require not sheet.items.is_empty()
+  claim identical(result.history.loaded.value, (old sheet).items)
 
   Sheet { items, margins } = take sheet
   var app = App {
@@ -59,11 +78,15 @@ pub fn App.items(self) -> [Entry] { @history.current.value }
 
 pub fn App.selected(self) -> read Entry { @history.current.value[@cursor] }
 
-// Moves the cursor, brings it into sight and selects an element that limits the item there.
 pub fn App.select(edit self, position: Size) {
-  @cursor = position
-  @unfold_to_cursor()
   @reach = reach.measure(@items(), position)
+  @cursor = position
+  @show_selection()
+}
+
+// Brings the cursor into sight, and selects an element that limits the item there.
+fn App.show_selection(edit self) {
+  @unfold_to_cursor()
   if @threatened_elements().first() is some(element) { @sample = element }
 }
 
@@ -81,19 +104,28 @@ pub fn App.read(edit self, title: Str, take lines: List<Text>) {
 // Makes an edit, and leaves the cursor at `position`.
 fn App.commit(edit self, take items: List<Entry>, position: Size) {
   proved require looks_same(@history.current.value, items)
+  claim identical(@history.current.value, old items) and @cursor == position
 
-  @history.record(items, @cursor)
-  @after_edit(position)
+  var edited = @history
+  edited.record(items, @cursor)
+  @adopt(edited, position)
 }
 
-fn App.after_edit(edit self, position: Size) {
-  @has_unsaved_work = sheets.render(@items(), @margins) != @saved_css.value
-  @select(position)
+// Changes the sheet together with all that's worked out from it.
+fn App.adopt(edit self, take edited: History, position: Size) {
+  proved require identical(edited.loaded, @history.loaded)
+
+  @has_unsaved_work = is_unsaved(edited.current.value, @margins, @saved_css.value)
+  @reach = reach.measure(edited.current.value, position)
+  @cursor = position
+  @history = edited
+  @show_selection()
 }
 
 // Returns the text to save, having checked that it's read back as the sheet on the screen.
 pub fn App.checked_css(self) -> Text {
   claim sheets.reads_as(result, @items(), @page.value)
+  claim not is_unsaved(@items(), @margins, result)
 
   css = sheets.render(@items(), @margins)
   if not sheets.reads_as(css, @items(), @page.value) {
@@ -104,6 +136,8 @@ pub fn App.checked_css(self) -> Text {
 }
 
 pub fn App.mark_saved(edit self, take css: Text) {
+  proved require not is_unsaved(@history.current.value, @margins, css)
+
   @saved_css = Frozen.of(css)
   @has_unsaved_work = false
 }
@@ -114,8 +148,14 @@ fn App.refuse_move(edit self, blocker: Blocker) {
 }
 
 pub fn App.move(edit self, direction: Direction, distance: Distance) {
+  spec before = old @history.current.value
+  spec from = old @cursor
+  claim identical(@history.current.value, moved(before, from, size_at(before, from), @cursor))
+  claim reach.keeps_to(old @reach, before, from, direction, distance, @cursor)
+
   var items = copy @items()
   journey = reach.go(edit items, @cursor, direction, distance)
+  proof reach.journey_keeps_to_reach(@reach, journey, before, from, direction, distance)
   if journey.position != @cursor {
     @commit(items, journey.position)
   } else if journey.blocker is some(blocker) {
@@ -150,13 +190,15 @@ pub fn App.merge(edit self, pair: Pair) {
 }
 
 pub fn App.undo(edit self) {
-  position = @history.undo(@cursor) else return @refuse("Nothing to undo.")
-  @after_edit(position)
+  var edited = @history
+  position = edited.undo(@cursor) else return @refuse("Nothing to undo.")
+  @adopt(edited, position)
 }
 
 pub fn App.redo(edit self) {
-  position = @history.redo(@cursor) else return @refuse("Nothing to redo.")
-  @after_edit(position)
+  var edited = @history
+  position = edited.redo(@cursor) else return @refuse("Nothing to redo.")
+  @adopt(edited, position)
 }
 
 fn App.refuse(edit self, message: Str) { @notice = :refused(message) }

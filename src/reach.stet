@@ -110,11 +110,33 @@ pub spec fn is_true_journey(
 
 // Every place within the reach is safe, and every place outside it isn't, for the reason given.
 pub spec fn is_true_reach(reach: Reach, items: [Entry], from: Int, size: Int) -> Bool {
+  opaque
   can_go(items, from, size, :up, reach.top)
     and can_go(items, from, size, :down, reach.end - size)
     and (every to in reach.top..=reach.end - size { is_safe_move(items, from, size, to) })
     and is_limit(items, from, size, :up, reach.top, reach.above)
     and is_limit(items, from, size, :down, reach.end - size, reach.below)
+}
+
+// A move to `to` goes to the end of the reach that was shown, or else one place toward it.
+pub spec fn keeps_to(
+  reach: Reach,
+  items: [Entry],
+  from: Int,
+  direction: Direction,
+  distance: Distance,
+  to: Int,
+) -> Bool {
+  opaque
+  size = size_at(items, from)
+  furthest = if direction is :up { reach.top } else { reach.end - size }
+  match distance {
+    :all_the_way => to == furthest
+    :one_step => min(from, furthest) <= to <= max(from, furthest)
+      and (to != from or from == furthest)
+      and is_place(items, from, size, to)
+      and has_no_place_between(items, from, size, from, to)
+  }
 }
 
 pub fn go(

@@ -63,9 +63,27 @@ pub fn App.start_gathering(edit self) {
 }
 
 pub fn App.gather(edit self, section: Section) {
+  require not is_heading(@selected())
+
+  spec before = old @history.current.value
+  spec from = old @cursor
+  claim identical(@history.current.value, moved(before, from, 1, @cursor))
+
+  // It gets in exactly if the section was marked as within reach, and stays within that reach.
+  claim if (old @reach).blocker_before(section) is none {
+    from.clamp(section.start, section.end) <= @cursor
+      and @cursor <= (if from >= section.end { section.end } else { section.end - 1 })
+      and old @reach.top <= @cursor < old @reach.end
+  } else {
+    @cursor == from
+  }
+
   @dialog = none
   var items = copy @items()
   trip = sections.gather(edit items, @cursor, section)
+  proof reach.safe_is_within_reach(@reach, before, from, trip.reached)
+  proof reach.safe_is_within_reach(@reach, before, from, from)
+  proof reach.sections_are_marked_truly(@reach, before, from, section)
   if trip.stop is some(stop) {
     by = if @cursor < section.start { trip.reached + 1 } else { trip.reached - 1 }
     return @refuse_move(Blocker { by, stop })

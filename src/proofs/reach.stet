@@ -68,3 +68,40 @@ proof fn next_place(
   claim is_place(items, from, size, next)
     and has_no_place_between(items, from, size, position, next)
 }
+
+pub proof fn journey_keeps_to_reach(
+  reach: Reach,
+  journey: Journey,
+  items: [Entry],
+  from: Int,
+  direction: Direction,
+  distance: Distance,
+) {
+  require is_true_reach(reach, items, from, size_at(items, from))
+  require is_true_journey(journey, items, from, size_at(items, from), direction, distance)
+  claim keeps_to(reach, items, from, direction, distance, journey.position)
+  claim if journey.position == from {
+    identical(moved(items, from, size_at(items, from), from), items)
+  }
+}
+
+pub proof fn safe_is_within_reach(reach: Reach, items: [Entry], from: Int, to: Int) {
+  require is_true_reach(reach, items, from, 1) and not is_heading(items[from])
+  require 0 <= to < items.size
+  claim is_safe_move(items, from, 1, to) == (reach.top <= to < reach.end)
+
+  limit_rules_out(items, from, :up, reach.top, reach.above, to)
+  limit_rules_out(items, from, :down, reach.end - 1, reach.below, to)
+}
+
+proof fn limit_rules_out(
+  items: [Entry],
+  from: Int,
+  direction: Direction,
+  position: Int,
+  blocker: Blocker?,
+  to: Int,
+) {
+  require is_limit(items, from, 1, direction, position, blocker) and is_place(items, from, 1, to)
+  claim if is_beyond(to, position, direction) { not is_safe_move(items, from, 1, to) }
+}
