@@ -2,6 +2,7 @@
 part section_commands
 
 import ./cascade { looks_same }
+import ./contents { same_contents }
 import ./history { History }
 import ./merges { Pair }
 import ./offers { Offer }
@@ -104,6 +105,7 @@ pub fn App.read(edit self, title: Str, take lines: List<Text>) {
 // Makes an edit, and leaves the cursor at `position`.
 fn App.commit(edit self, take items: List<Entry>, position: Size) {
   proved require looks_same(@history.current.value, items)
+  proved require same_contents(@history.current.value, items)
   claim identical(@history.current.value, old items) and @cursor == position
 
   var edited = @history
@@ -156,6 +158,7 @@ pub fn App.move(edit self, direction: Direction, distance: Distance) {
   var items = copy @items()
   journey = reach.go(edit items, @cursor, direction, distance)
   proof reach.journey_keeps_to_reach(@reach, journey, before, from, direction, distance)
+  proof contents.safe_move_keeps(before, from, size_at(before, from), journey.position)
   if journey.position != @cursor {
     @commit(items, journey.position)
   } else if journey.blocker is some(blocker) {

@@ -1,6 +1,7 @@
 // The sheet as it's tidied, with undo. Every edit comes through here, and has to be proved
 // harmless.
 import ./cascade { looks_same }
+import ./contents { same_contents }
 import ./sheets { Entry }
 
 // `cursor` is where the edit that replaced this version was made.
@@ -16,6 +17,12 @@ pub type History {
   claim looks_same(@loaded.value, @current.value)
   claim every version in @past { looks_same(@loaded.value, version.items.value) }
   claim every version in @future { looks_same(@loaded.value, version.items.value) }
+
+  // Nothing is ever lost, and nothing gets past a rule that isn't understood.
+  claim same_contents(@loaded.value, @current.value)
+  claim every version in @past { same_contents(@loaded.value, version.items.value) }
+  claim every version in @future { same_contents(@loaded.value, version.items.value) }
+
   claim every method { identical(@loaded, old @loaded) }
 
 pub fn History.new(take items: List<Entry>) -> History {
@@ -24,7 +31,7 @@ pub fn History.new(take items: List<Entry>) -> History {
 }
 
 pub fn History.record(edit self, take items: List<Entry>, cursor: Size) {
-  proved require looks_same(@current.value, items)
+  proved require looks_same(@current.value, items) and same_contents(@current.value, items)
 
   @past.push(Version { items: @current, cursor })
   @future.clear()

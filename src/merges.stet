@@ -2,6 +2,7 @@
 part proofs/merges
 
 import ./cascade { bid, looks_same, stronger, winner }
+import ./contents { same_contents }
 import ./joining
 import ./moves { Stop, is_kept, travel }
 import ./outline { Outline }
@@ -21,7 +22,7 @@ pub type Meeting = met(at: Size) | stopped(Stop)
 // Makes the two rules one, and returns where it is. If that isn't safe, nothing changes.
 pub fn merge(edit items: List<Entry>, pair: Pair, page: Outline, newline: Str) -> Meeting {
   require pair.second < items.size
-  claim looks_same(old items, items)
+  claim looks_same(old items, items) and same_contents(old items, items)
   claim if result is :stopped(_) { identical(items, old items) }
 
   // Only the items from one rule to the other are touched, and all of those are understood.
@@ -64,7 +65,8 @@ fn read_back(css: Str, gap: Str, page: Outline) -> Entry {
 // They meet at the first rule if they can, or else at the second, or else in between.
 fn bring_together(edit items: List<Entry>, pair: Pair) -> Meeting {
   require pair.second < items.size
-  claim looks_same(old items, items) and items.size == (old items).size
+  claim looks_same(old items, items) and same_contents(old items, items)
+  claim items.size == (old items).size
   claim every at in 0..items.size {
     pair.first <= at <= pair.second or identical(items[at], (old items)[at])
   }
@@ -88,10 +90,15 @@ fn bring_together(edit items: List<Entry>, pair: Pair) -> Meeting {
 
 fn replace_pair(edit items: List<Entry>, at: Size, merged: Entry) {
   require at < items.size - 1
-  claim looks_same(old items, items)
+  claim looks_same(old items, items) and same_contents(old items, items)
   claim identical(items, (old items)[..at] + [merged] + (old items)[at + 2..])
 
   if not stands_for(merged, items[at], items[at + 1]) { panic("a merged rule does what both did") }
+  if not contents.keeps_all(merged, items[at], items[at + 1]) {
+    panic("a merged rule says all that both did")
+  }
+
+  proof contents.merging_keeps(items, at, merged)
   proof replacement_looks_same(items, at, merged)
   items[at] = merged
   _ = items.remove(at + 1)

@@ -2,6 +2,7 @@
 part proofs/moves
 
 import ./cascade { Rank, bid, looks_same, stronger, winner }
+import ./contents { same_contents }
 import ./sheets { Entry }
 
 // How a sample element would look different.
@@ -101,6 +102,9 @@ pub fn travel(edit items: List<Entry>, from: Size, to: Size) -> Trip {
   claim is_safe_move(old items, from, 1, result.reached)
   claim is_move(old items, items, from, result.reached)
   claim min(from, to) <= result.reached <= max(from, to)
+  claim same_contents(old items, items) by {
+    contents.safe_move_keeps(old items, from, 1, result.reached)
+  }
 
   // Nothing passes a rule that isn't understood, and it doesn't move itself.
   claim result.reached == from

@@ -94,6 +94,7 @@ pub fn App.gather(edit self, section: Section) {
     return @refuse("It's already as far into {name} as it can go.")
   }
 
+  proof contents.safe_move_keeps(before, from, 1, trip.reached)
   @commit(items, trip.reached)
   @notice = :done("Moved into {name}. No sample changed.")
 }

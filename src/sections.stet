@@ -2,6 +2,7 @@
 part proofs/sections
 
 import ./cascade { looks_same, winner }
+import ./contents { same_contents }
 import ./moves { Stop, Trip, is_safe_move, moved, rules_out, travel }
 import ./sheets { Entry, Item }
 
@@ -144,7 +145,8 @@ pub fn new_heading(name: Str, newline: Str) -> Entry? {
 
 pub fn add_heading(edit items: List<Entry>, at: Size, heading: Entry) {
   require at <= items.size and is_heading(heading)
-  claim looks_same(old items, items)
+  claim looks_same(old items, items) and same_contents(old items, items)
+  claim identical(items, (old items)[..at] + [heading] + (old items)[at..])
 
   items.insert(at, heading)
   proof heading_has_no_effect(items, at)
@@ -153,7 +155,8 @@ pub fn add_heading(edit items: List<Entry>, at: Size, heading: Entry) {
 // The section's items join the section above.
 pub fn remove_heading(edit items: List<Entry>, at: Size) {
   require at < items.size and is_heading(items[at])
-  claim looks_same(old items, items)
+  claim looks_same(old items, items) and same_contents(old items, items)
+  claim identical(items, (old items)[..at] + (old items)[at + 1..])
 
   proof heading_has_no_effect(items, at)
   _ = items.remove(at)

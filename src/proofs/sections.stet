@@ -3,7 +3,9 @@ part of sections
 proof fn heading_has_no_effect(items: [Entry], at: Int) {
   require 0 <= at < items.size and is_heading(items[at])
   claim looks_same(items, items[..at] + items[at + 1..])
+  claim same_contents(items, items[..at] + items[at + 1..])
 
+  contents.heading_holds_nothing(items, at)
   spec without = items[..at] + items[at + 1..]
   prove every element: Int, property: Text {
     winner(items, element, property) == winner(without, element, property)

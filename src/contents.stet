@@ -1,0 +1,118 @@
+// All that a sheet says, whether or not it styles a sample. Tidying may not lose any of it, add to
+// it, or carry it past a rule that isn't understood.
+part proofs/contents
+
+import ./moves { is_kept, is_safe_move, moved, traded }
+import ./rules { Declaration, Rule }
+import ./selectors { Selector }
+import ./sheets { Entry }
+import ./tokens
+
+// Headings aren't here, since there are commands to add and remove them.
+pub type Content =
+  | kept(lead: Text, source: Text, trail: Text)
+  | selector(Selector)
+  | declaration(Selector, Declaration)
+  | comment(Text)
+
+// Every comment above an item, inside it or after it.
+fn comments_of(item: Entry) -> List<Text> {
+  tokens.pieces(item.text()).filter(piece => piece.kind is :comment).map(piece => "{piece.text}")
+}
+
+fn selects(item: Entry, selector: Selector) -> Bool {
+  item.kind is :rule(rule) and rule.selectors.has(selector)
+}
+
+fn declares(item: Entry, declaration: Declaration) -> Bool {
+  item.kind is :rule(rule) and rule.declarations.has(declaration)
+}
+
+pub spec fn count_in(item: Entry, content: Content) -> Int {
+  claim result >= 0
+
+  if item.kind is :heading(_) { return 0 }
+  is_there = match content {
+    :comment(text) => return copies(comments_of(item), text)
+    :kept(lead, source, trail) =>
+      is_kept(item) and item.lead == lead and item.source == source and item.trail == trail
+    :selector(selector) => selects(item, selector)
+    :declaration(selector, declaration) => selects(item, selector) and declares(item, declaration)
+  }
+
+  if is_there { 1 } else { 0 }
+}
+
+// The rules that aren't understood cut a sheet into stretches, each of which ends with one of them.
+// This counts within the stretch that has `stretch` such rules above it.
+pub spec fn tally(items: [Entry], stretch: Int, content: Content) -> Int {
+  claim result >= 0
+
+  last = items.last() else return 0
+  above = items[..items.size - 1]
+  is_in_stretch = above.count(item => is_kept(item)) == stretch
+  tally(above, stretch, content) + if is_in_stretch { count_in(last, content) } else { 0 }
+}
+
+// A merge may drop the repeat of a selector or a declaration, but of nothing else.
+pub spec fn is_as_much(content: Content, before: Int, after: Int) -> Bool {
+  match content {
+    :selector(_) | :declaration(_, _) => (before > 0) == (after > 0)
+    :kept(_, _, _) | :comment(_) => before == after
+  }
+}
+
+pub spec fn same_contents(before: [Entry], after: [Entry]) -> Bool {
+  every stretch: Int, content: Content {
+    is_as_much(content, tally(before, stretch, content), tally(after, stretch, content))
+  }
+}
+
+pub spec fn holds_both(merged: Entry, upper: Entry, lower: Entry) -> Bool {
+  not is_kept(merged) and not is_kept(upper) and not is_kept(lower) and every content: Content {
+    is_as_much(
+      content,
+      count_in(upper, content) + count_in(lower, content),
+      count_in(merged, content),
+    )
+  }
+}
+
+// Whether `merged` has every selector, declaration and comment of the two rules, and no other.
+pub fn keeps_all(merged: Entry, upper: Entry, lower: Entry) -> Bool {
+  claim if result { holds_both(merged, upper, lower) }
+
+  :rule(both) = merged.kind else return false
+  :rule(first) = upper.kind else return false
+  :rule(second) = lower.kind else return false
+  has_same_statements(both, first, second)
+    and has_same_comments(comments_of(merged), comments_of(upper), comments_of(lower))
+}
+
+fn has_same_statements(both: Rule, first: Rule, second: Rule) -> Bool {
+  declarations = both.declarations + first.declarations + second.declarations
+  (both.selectors + first.selectors + second.selectors).all(selector => {
+    in_both = both.selectors.has(selector)
+    in_first = first.selectors.has(selector)
+    in_second = second.selectors.has(selector)
+    in_both == (in_first or in_second) and declarations.all(declaration => {
+      both.declarations.has(declaration)
+        == ((in_first and first.declarations.has(declaration))
+          or (in_second and second.declarations.has(declaration)))
+    })
+  })
+}
+
+fn copies(comments: [Text], text: Str) -> Int { comments.count(each => each == text) }
+
+fn has_same_comments(both: [Text], first: [Text], second: [Text]) -> Bool {
+  claim if result {
+    every text: Text {
+      copies(both, text) == copies(first, text) + copies(second, text)
+    }
+  }
+
+  (both + first + second).all(
+    text => copies(both, text) == copies(first, text) + copies(second, text)
+  )
+}
