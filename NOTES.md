@@ -31,5 +31,6 @@
 - A rule is offered for merging with the nearest like it. The merged rule takes the first one's place
   if it can, or else the second's, or else a place between them.
 - A merge drops a declaration that's repeated exactly, and keeps one that's overridden, as a fallback.
+  Two rules don't have the same declarations if their fallbacks are in a different order.
 - `q` and Ctrl-C ask about unsaved work. A second Ctrl-C or a signal ends the program without saving.
 - Both files have to be UTF-8. A sheet with no rules, or an outline with no elements, is refused.

@@ -6,6 +6,8 @@ import ./contents { same_contents }
 import ./joining
 import ./moves { Stop, is_kept, travel }
 import ./outline { Outline }
+import ./rules { Declaration, fallbacks }
+import ./selectors { Selector }
 import ./sheets { Entry }
 
 pub table Likeness  | description: Str {
@@ -92,10 +94,15 @@ fn replace_pair(edit items: List<Entry>, at: Size, merged: Entry) {
   require at < items.size - 1
   claim looks_same(old items, items) and same_contents(old items, items)
   claim identical(items, (old items)[..at] + [merged] + (old items)[at + 2..])
+  claim keeps_fallback_order(merged, (old items)[at], (old items)[at + 1])
 
   if not stands_for(merged, items[at], items[at + 1]) { panic("a merged rule does what both did") }
   if not contents.keeps_all(merged, items[at], items[at + 1]) {
     panic("a merged rule says all that both did")
+  }
+
+  if not keeps_fallback_order(merged, items[at], items[at + 1]) {
+    panic("a merged rule falls back as both did")
   }
 
   proof contents.merging_keeps(items, at, merged)
@@ -133,4 +140,18 @@ fn agrees_on(bidder: Entry, merged: Entry, upper: Entry, lower: Entry) -> Bool {
     bid(merged, element, property)
       == stronger(bid(upper, element, property), bid(lower, element, property))
   }))
+}
+
+// Whether each selector gets its competing declarations in the order that it did. The bids can't
+// show this for a fallback, or for a selector that matches no sample.
+fn keeps_fallback_order(merged: Entry, upper: Entry, lower: Entry) -> Bool {
+  :rule(rule) = merged.kind else return false
+  own = fallbacks(rule.declarations)
+  rule.selectors.all(selector => {
+    own == fallbacks(declared_for(selector, upper) + declared_for(selector, lower))
+  })
+}
+
+fn declared_for(selector: Selector, item: Entry) -> List<Declaration> {
+  if item.kind is :rule(rule) and rule.selectors.has(selector) { rule.declarations } else { [] }
 }

@@ -21,6 +21,14 @@ test "rules differ if one has a fallback or is important" {
   expect listed(`p { top: 0 } h1 { top: 1px; top: 0 } main { top: 0 !important }`) == []
 }
 
+test "rules differ if their fallbacks are in another order" {
+  expect listed(`p { top: 1px; top: 2px; top: 0 } h1 { top: 2px; top: 1px; top: 0 }`) == []
+  expect listed(`p { top: 0; top: 1px; top: 0 } h1 { top: 1px; top: 0 }`)
+    == ["0 1 same_declarations safe"]
+  expect listed(`p { top: 0 !important; top: 1px } h1 { top: 1px; top: 0 !important }`)
+    == ["0 1 same_declarations safe"]
+}
+
 test "a rule and its copy are offered once" {
   expect listed(`p { top: 0 } p { top: 0 }`) == ["0 1 same_selectors safe"]
 }

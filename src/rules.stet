@@ -113,10 +113,25 @@ pub fn one_line(text: Str) -> Text { text.split_in(spaces).filter(word => word !
 pub fn Rule.selectors_key(self) -> List<Text> { sorted_set(@selectors.map(each => each.text())) }
 
 // Rules have the same key if they have the same declarations, in any order that has the same
-// effect.
+// effect, even in a browser that needs their fallbacks.
 pub fn Rule.declarations_key(self) -> List<Text> {
-  outcome = @settings.map((property, setting) => "{property} is {setting.value}")
-  sorted_set(@declarations.map(each => each.text()) + outcome)
+  sorted_set(fallbacks(@declarations)
+    .map(((longhand, _), chain) => { "{longhand} is {chain.map(each => each.text()).join("; ")}" }))
+}
+
+// The declarations that set each longhand, with and without !important. A browser uses the last one
+// that it understands, so a declaration that's repeated only counts where it comes last.
+pub fn fallbacks(declarations: [Declaration]) -> Map<(Text, Bool), List<Declaration>> {
+  var chains = Map<(Text, Bool), List<Declaration>>()
+  for declaration in declarations {
+    for longhand in declaration.longhands() {
+      edit chain = chains.get_or_insert((longhand, declaration.is_important), [])
+      chain.retain(earlier => earlier != declaration)
+      chain.push(declaration)
+    }
+  }
+
+  chains
 }
 
 fn sorted_set(take texts: List<Text>) -> List<Text> {
