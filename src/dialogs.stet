@@ -2,9 +2,9 @@
 part of view
 
 fn show_dialog(edit state: App, output: Path) {
-  opened = copy state.dialog else return
-  title = dialog_title(opened)
+  title = dialog_title(state.dialog else return)
   ui.dialog(title, title, width: :percent(90), () => {
+    opened = copy state.dialog else return
     match opened {
       :new_section(name) => {
         var typed = name
@@ -53,6 +53,9 @@ fn dialog_title(dialog: Dialog) -> Text {
 }
 
 fn replace_question(edit state: App, output: Path) {
+  proved require state.dialog is some(:confirm_replace)
+  claim before saving.save(_, _, _) { is_typed('y') returned true }
+
   ui.text("{output.display()} holds something other than what was last loaded or saved.")
   ui.label("y replace it  n leave it", style: muted)
   if is_typed('y') { _ = saving.save(edit state, output, may_replace: true) }

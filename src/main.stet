@@ -9,8 +9,12 @@ import terminal
 import extra/term_ui as ui
 import ./app { App }
 import ./outline
+import ./saving
 import ./sheets
 import ./view
+
+// Nothing is written except by `save`, which asks before it replaces other work.
+claim never uses files except [files.read, saving.save]
 
 // Tidies a style sheet without changing how any sample element looks.
 data Options {

@@ -69,6 +69,14 @@ test "the sheet is saved in place" {
   expect main() == 0 and Fs.files["site.css"] == tidied
 }
 
+test "with -o, a file that holds something else is only replaced after y, even the outline" {
+  run_as_written()
+  Env.arguments = ["site.css", "page.txt", "-o", "page.txt"]
+  (keys, expected) = each(("Jsnqd", "main\n  p.note\n"), ("Jsyq", tidied))
+  Stdin.after(1s, keys)
+  expect main() == 0 and Fs.files["page.txt"] == expected and Fs.files["site.css"] == css
+}
+
 test "with -o, the original is left alone" {
   run_as_written()
   Env.arguments = ["site.css", "page.txt", "-o", "tidy.css"]
