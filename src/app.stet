@@ -179,6 +179,11 @@ pub fn App.offer_merges(edit self) {
 
 // The list stays open while it has a safe merge left.
 pub fn App.merge(edit self, pair: Pair) {
+  claim identical(
+    sections.headings(@history.current.value),
+    sections.headings(old @history.current.value),
+  )
+
   var items = copy @items()
   match merges.merge(edit items, pair, @page.value, @margins.newline) {
     :stopped(stop) => @refuse("Not merged: {wording.merge_reason(@page.value, stop)}")

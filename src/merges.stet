@@ -7,6 +7,7 @@ import ./joining
 import ./moves { Stop, is_kept, travel }
 import ./outline { Outline }
 import ./rules { Declaration, fallbacks }
+import ./sections { headings, is_heading }
 import ./selectors { Selector }
 import ./sheets { Entry }
 
@@ -25,6 +26,7 @@ pub type Meeting = met(at: Size) | stopped(Stop)
 pub fn merge(edit items: List<Entry>, pair: Pair, page: Outline, newline: Str) -> Meeting {
   require pair.second < items.size
   claim looks_same(old items, items) and same_contents(old items, items)
+  claim identical(headings(items), headings(old items))
   claim if result is :stopped(_) { identical(items, old items) }
 
   // Only the items from one rule to the other are touched, and all of those are understood.
@@ -69,6 +71,10 @@ fn bring_together(edit items: List<Entry>, pair: Pair) -> Meeting {
   require pair.second < items.size
   claim looks_same(old items, items) and same_contents(old items, items)
   claim items.size == (old items).size
+  claim is_heading((old items)[pair.first])
+    or is_heading((old items)[pair.second])
+    or identical(headings(items), headings(old items))
+
   claim every at in 0..items.size {
     pair.first <= at <= pair.second or identical(items[at], (old items)[at])
   }
@@ -80,20 +86,34 @@ fn bring_together(edit items: List<Entry>, pair: Pair) -> Meeting {
       and every between in pair.first + 1..pair.second { not is_kept((old items)[between]) }
   }
 
+  spec are_rules = not is_heading(items[pair.first]) and not is_heading(items[pair.second])
   var raised = copy items
   if travel(edit raised, pair.second, pair.first + 1).stop is none {
+    prove if are_rules { identical(headings(raised), headings(items)) } by {
+      sections.move_keeps_headings(items, pair.second, pair.first + 1)
+    }
+
     items = raised
     return :met(pair.first)
   }
 
   at = travel(edit items, pair.first, pair.second - 1).reached
-  if travel(edit items, pair.second, at + 1).stop is some(stop) { :stopped(stop) } else { :met(at) }
+  spec lowered = items
+  trip = travel(edit items, pair.second, at + 1)
+  prove if are_rules { identical(headings(items), headings(old items)) } by {
+    sections.move_keeps_headings(old items, pair.first, at)
+    sections.move_keeps_headings(lowered, pair.second, trip.reached)
+  }
+
+  if trip.stop is some(stop) { :stopped(stop) } else { :met(at) }
 }
 
 fn replace_pair(edit items: List<Entry>, at: Size, merged: Entry) {
   require at < items.size - 1
   claim looks_same(old items, items) and same_contents(old items, items)
   claim identical(items, (old items)[..at] + [merged] + (old items)[at + 2..])
+  claim not is_heading((old items)[at]) and not is_heading((old items)[at + 1])
+  claim identical(headings(items), headings(old items))
   claim keeps_fallback_order(merged, (old items)[at], (old items)[at + 1])
 
   if not stands_for(merged, items[at], items[at + 1]) { panic("a merged rule does what both did") }
@@ -106,6 +126,7 @@ fn replace_pair(edit items: List<Entry>, at: Size, merged: Entry) {
   }
 
   proof contents.merging_keeps(items, at, merged)
+  proof replacement_keeps_headings(items, at, merged)
   proof replacement_looks_same(items, at, merged)
   items[at] = merged
   _ = items.remove(at + 1)

@@ -11,6 +11,8 @@ pub data Section { start: Size, end: Size } where start < end
 
 pub fn is_heading(item: Entry) -> Bool { item.kind is :heading(_) }
 
+pub spec fn headings(items: [Entry]) -> [Entry] { items.filter(item => is_heading(item)) }
+
 pub spec fn has_no_heading(items: [Entry], start: Int, end: Int) -> Bool {
   every at in 0..items.size {
     if start <= at < end { not is_heading(items[at]) }

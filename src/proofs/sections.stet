@@ -40,3 +40,12 @@ proof fn stop_holds_for_all(
     moves.moves_add_up(items, start, middle - start, to, start + end - middle)
   }
 }
+
+pub proof fn move_keeps_headings(items: [Entry], from: Int, to: Int) {
+  require 0 <= from < items.size and 0 <= to < items.size and not is_heading(items[from])
+  claim identical(headings(moved(items, from, 1, to)), headings(items))
+
+  (start, middle, end) = if to <= from { (to, from, from + 1) } else { (from, from + 1, to + 1) }
+  prove identical(items, items[..start] + items[start..middle] + items[middle..end] + items[end..])
+  prove headings(items[from..from + 1]).is_empty()
+}
