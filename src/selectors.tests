@@ -31,3 +31,30 @@ test "other kinds of selector aren't understood" {
 
 expect selector(" NAV.menu\t a ").text() == "nav.menu a"
 expect parse("\u{feff}body") is none
+
+// Every sequence of one to `longest` of these words.
+fn sequences(words: [Str], longest: Int) -> List<List<Text>> {
+  if longest == 0 { return [] }
+  shorter: List<List<Text>> = [[]] + sequences(words, longest - 1)
+  shorter.flat_map(start => words.map(word => start + ["{word}"]))
+}
+
+// Tries every way to find the patterns among the names, with the last one at the end. Each name
+// here is one letter, so a pattern fits if the element has all of its characters.
+fn plainly_matches(patterns: [Text], path: [Text]) -> Bool {
+  (last, outer) = (patterns[patterns.size - 1], patterns[..patterns.size - 1])
+  last.bytes.all(byte => path[path.size - 1].has(byte))
+    and (outer.is_empty() or any depth in 1..path.size { plainly_matches(outer, path[..depth]) })
+}
+
+test "every short selector matches and ranks as it plainly should, on every short path" {
+  for path in sequences(["i", "p.a", "i.a.b"], 4) {
+    page = outline.parse(List.filled_by(path.size, at => " ".repeat(at) + path[at]).join("\n"))
+    for patterns in sequences(["i", ".a", "i.b"], 4) {
+      text = patterns.join(" ")
+      rank: Specificity? = (text.count("."), text.count("i"))
+      expected = if plainly_matches(patterns, path) { rank } else { none }
+      expect match_all([selector(text)], page).get(path.size - 1) == expected
+    }
+  }
+}

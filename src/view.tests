@@ -236,13 +236,16 @@ const any_keys = "jjkJK[]gnrxmm\r\r\r zuU?\tsy\x1b"
 
 type Picks = List<u8> where it.size <= 30
 
-test "no keys on any sheet cause a panic, or make a sheet that can't be saved" (
+test "no keys on any sheet cause a panic, lose a comment or make a sheet that can't be saved" (
   sheet: Picks,
   keys: Picks,
 ) {
   fragments = pieces.flat_map(row => row.split('|').map(piece => "{piece}"))
-  var screen =
-    open(`h1 { top: 0 }` + sheet.map(pick => copy fragments[pick % fragments.size]).join(""))
+  loaded = `h1 { top: 0 }` + sheet.map(pick => copy fragments[pick % fragments.size]).join("")
+  var screen = open(loaded)
   for pick in keys { _ = screen.press("{Char(any_keys[pick % any_keys.size])}") }
-  _ = screen.state.checked_css()
+  tidied = screen.state.checked_css()
+  for text in ["/*a*/", "/*b*/", "/* c */", "/* d */", "@charset 'a';", `@media x { p {} }`] {
+    expect tidied.count(text) == loaded.count(text)
+  }
 }
