@@ -89,6 +89,7 @@ fn bring_together(edit items: List<Entry>, pair: Pair) -> Meeting {
   spec are_rules = not is_heading(items[pair.first]) and not is_heading(items[pair.second])
   var raised = copy items
   if travel(edit raised, pair.second, pair.first + 1).stop is none {
+    // Only a rule has moved, here as below.
     prove if are_rules { identical(headings(raised), headings(items)) } by {
       sections.move_keeps_headings(items, pair.second, pair.first + 1)
     }

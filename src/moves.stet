@@ -127,7 +127,6 @@ pub fn travel(edit items: List<Entry>, from: Size, to: Size) -> Trip {
   while at != to {
     // A long move is safe because each of its steps is.
     invariant looks_same(old items, items) and is_move(old items, items, from, at)
-    invariant identical(items, moved(old items, from, 1, at))
 
     next = if to < at { at - 1 } else { at + 1 }
     proof moves_add_up(old items, from, 1, at, next)

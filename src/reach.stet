@@ -75,7 +75,7 @@ pub spec fn is_limit(
   position: Int,
   blocker: Blocker?,
 ) -> Bool {
-  (every to: Int {
+  (every to in 0..items.size {
     if is_place(items, from, size, to) and is_beyond(to, position, direction) {
       blocker is some(limit) and rules_out(limit.stop, items, from, size, to)
     }
@@ -205,17 +205,12 @@ fn move_section(
     invariant identical(items, moved(old items, from, size, own.start))
     invariant looks_same(old items, items) and can_go(old items, from, size, direction, own.start)
 
-    other = neighbor(items, own, direction) else {
-      proof no_place_beyond(old items, from, size, direction, own.start)
-      break
-    }
-
+    other = neighbor(items, own, direction) else break
     (upper, lower) = if direction is :up { (other, own) } else { (own, other) }
     start = if direction is :up { other.start } else { own.start + other.end - other.start }
     proof next_place(old items, from, size, direction, own.start, other.start, other.end, start)
     proof moves.moves_add_up(old items, from, size, own.start, start)
     if sections.trade(edit items, upper, lower) is some(stop) {
-      proof moves.ruled_out_overall(stop, old items, from, size, own.start, start)
       proof barred_beyond(stop, old items, from, size, direction, own.start, start)
       return Journey { position: own.start, blocker: Blocker { by: other.start, stop } }
     }

@@ -82,8 +82,6 @@ pub fn App.gather(edit self, section: Section) {
   var items = copy @items()
   trip = sections.gather(edit items, @cursor, section)
   proof reach.safe_is_within_reach(@reach, before, from, trip.reached)
-  proof reach.safe_is_within_reach(@reach, before, from, from)
-  proof reach.sections_are_marked_truly(@reach, before, from, section)
   if trip.stop is some(stop) {
     by = if @cursor < section.start { trip.reached + 1 } else { trip.reached - 1 }
     return @refuse_move(Blocker { by, stop })

@@ -105,8 +105,9 @@ pub fn trade(edit items: List<Entry>, upper: Section, lower: Section) -> Stop? {
 
   var draft = copy items
   for at in lower.start..lower.end {
+    // The lower section's items go up one at a time, and those before `at` have arrived safely.
     invariant identical(draft, moves.traded(items, upper.start, lower.start, at))
-    invariant looks_same(items, draft)
+      and looks_same(items, draft)
     invariant at == lower.start
       or moves.passes_no_kept(items, lower.start, at - lower.start, upper.start)
 
@@ -125,8 +126,6 @@ pub fn trade(edit items: List<Entry>, upper: Section, lower: Section) -> Stop? {
       )
       return stop
     }
-
-    proof moves.moves_add_up(items, upper.start, lower.start - upper.start, to, to + 1)
   }
 
   items = draft

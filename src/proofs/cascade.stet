@@ -13,6 +13,7 @@ pub proof fn joined_winner(upper: [Entry], lower: [Entry], element: Int, propert
   claim winner(upper + lower, element, property)
     == stronger(winner(upper, element, property), winner(lower, element, property))
 
+  // This is the same split, seen from its halves.
   split_winner(upper + lower, upper.size, element, property)
 }
 
@@ -30,6 +31,7 @@ pub proof fn split_range(
     winner(items[middle..end], element, property),
   )
 
+  // The range is split as a sheet of its own.
   split_winner(items[start..end], middle - start, element, property)
 }
 

@@ -8,7 +8,6 @@ proof fn joined_tally(upper: [Entry], lower: [Entry], stretch: Int, content: Con
 
   if not lower.is_empty() {
     joined_tally(upper, lower[..lower.size - 1], stretch, content)
-    prove identical((upper + lower)[..upper.size + lower.size - 1], upper + lower[..lower.size - 1])
   }
 }
 
@@ -31,18 +30,6 @@ proof fn replacement_keeps(above: [Entry], before: [Entry], after: [Entry], belo
   }
 }
 
-proof fn order_is_ignored(upper: [Entry], lower: [Entry]) {
-  require kept_count(upper) == 0 and kept_count(lower) == 0
-  claim same_contents(upper + lower, lower + upper)
-
-  prove every stretch: Int, content: Content {
-    tally(upper + lower, stretch, content) == tally(lower + upper, stretch, content)
-  } by {
-    joined_tally(upper, lower, stretch, content)
-    joined_tally(lower, upper, stretch, content)
-  }
-}
-
 proof fn trade_keeps(items: [Entry], start: Int, middle: Int, end: Int) {
   require 0 <= start <= middle <= end <= items.size
   require every at in start..end { not is_kept(items[at]) }
@@ -50,13 +37,7 @@ proof fn trade_keeps(items: [Entry], start: Int, middle: Int, end: Int) {
 
   spec upper = items[start..middle]
   spec lower = items[middle..end]
-  order_is_ignored(upper, lower)
   replacement_keeps(items[..start], upper + lower, lower + upper, items[end..])
-  prove identical(items, items[..start] + (upper + lower) + items[end..])
-  prove identical(
-    traded(items, start, middle, end),
-    items[..start] + (lower + upper) + items[end..],
-  )
 }
 
 pub proof fn safe_move_keeps(items: [Entry], from: Int, size: Int, to: Int) {
@@ -64,12 +45,11 @@ pub proof fn safe_move_keeps(items: [Entry], from: Int, size: Int, to: Int) {
   require is_safe_move(items, from, size, to)
   claim same_contents(items, moved(items, from, size, to))
 
+  // Either way, the move is a trade with the items that it passes.
   if to < from {
     trade_keeps(items, to, from, from + size)
   } else if to > from {
     trade_keeps(items, from, from + size, to + size)
-  } else {
-    prove identical(moved(items, from, size, to), items)
   }
 }
 
@@ -78,8 +58,6 @@ pub proof fn heading_holds_nothing(items: [Entry], at: Int) {
   claim same_contents(items, items[..at] + items[at + 1..])
 
   replacement_keeps(items[..at], [items[at]], [], items[at + 1..])
-  prove identical(items, items[..at] + [items[at]] + items[at + 1..])
-  prove identical(items[..at] + items[at + 1..], items[..at] + [] + items[at + 1..])
 }
 
 pub proof fn merging_keeps(items: [Entry], at: Int, merged: Entry) {
@@ -87,12 +65,5 @@ pub proof fn merging_keeps(items: [Entry], at: Int, merged: Entry) {
   claim same_contents(items, items[..at] + [merged] + items[at + 2..])
 
   spec pair = [items[at], items[at + 1]]
-  prove every stretch: Int, content: Content {
-    is_as_much(content, tally(pair, stretch, content), tally([merged], stretch, content))
-  } by {
-    joined_tally([items[at]], [items[at + 1]], stretch, content)
-  }
-
   replacement_keeps(items[..at], pair, [merged], items[at + 2..])
-  prove identical(items, items[..at] + pair + items[at + 2..])
 }

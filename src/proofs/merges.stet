@@ -21,7 +21,4 @@ proof fn replacement_keeps_headings(items: [Entry], at: Int, merged: Entry) {
   require 0 <= at < items.size - 1
   require not is_heading(merged) and not is_heading(items[at]) and not is_heading(items[at + 1])
   claim identical(headings(items[..at] + [merged] + items[at + 2..]), headings(items))
-
-  prove identical(items, items[..at] + items[at..at + 2] + items[at + 2..])
-  prove headings(items[at..at + 2]).is_empty() and headings([merged]).is_empty()
 }

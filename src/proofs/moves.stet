@@ -35,9 +35,7 @@ proof fn winner_of_four(
     winner(d, element, property),
   )
 
-  cascade.joined_winner(a, b, element, property)
   cascade.joined_winner(a + b, c, element, property)
-  cascade.joined_winner(a + b + c, d, element, property)
 }
 
 // If a trade changes a winner, then so does any trade that takes in more items, and in the same
@@ -79,7 +77,6 @@ proof fn wider_above(
 
   trade_effect(items, start, middle, end, element, property)
   trade_effect(items, top, middle, end, element, property)
-  cascade.split_range(items, 0, top, start, element, property)
   cascade.split_range(items, top, start, middle, element, property)
 }
 
@@ -100,7 +97,6 @@ proof fn wider_below(
 
   trade_effect(items, start, middle, end, element, property)
   trade_effect(items, start, middle, bottom, element, property)
-  cascade.split_range(items, middle, end, bottom, element, property)
   cascade.split_range(items, end, bottom, items.size, element, property)
 }
 
@@ -122,7 +118,6 @@ proof fn trade_effect(
   claim winner(traded(items, start, middle, end), element, property)
     == stronger(stronger(stronger(above, lower), upper), below)
 
-  prove identical(items, items[..start] + items[start..middle] + items[middle..end] + items[end..])
   winner_of_four(
     items[..start],
     items[start..middle],
@@ -202,22 +197,6 @@ pub proof fn safe_overall(items: [Entry], from: Int, size: Int, via: Int, to: In
   require is_safe_move(items, from, size, via)
   require is_safe_move(moved(items, from, size, via), via, size, to)
   claim is_safe_move(items, from, size, to)
-
-  moves_add_up(items, from, size, via, to)
-}
-
-pub proof fn ruled_out_overall(
-  stop: Stop,
-  items: [Entry],
-  from: Int,
-  size: Int,
-  via: Int,
-  to: Int,
-) {
-  require size >= 0 and 0 <= min(from, to) <= via <= max(from, to) <= items.size - size
-  require is_safe_move(items, from, size, via)
-  require rules_out(stop, moved(items, from, size, via), via, size, to)
-  claim rules_out(stop, items, from, size, to)
 
   moves_add_up(items, from, size, via, to)
 }

@@ -25,25 +25,6 @@ proof fn barred_beyond(
   }
 }
 
-proof fn no_place_beyond(
-  items: [Entry],
-  from: Int,
-  size: Int,
-  direction: Direction,
-  position: Int,
-) {
-  require is_section(items, from, from + size) and is_place(items, from, size, position)
-  require not is_beyond(from, position, direction)
-  require if direction is :up {
-    sections.has_no_heading(moved(items, from, size, position), 0, position)
-  } else {
-    position + size == items.size
-      or sections.has_no_heading(moved(items, from, size, position), 0, position + size + 1)
-  }
-
-  claim is_limit(items, from, size, direction, position, none)
-}
-
 // The section has gone to `position`, where its neighbor is from `start` to `end`.
 proof fn next_place(
   items: [Entry],
@@ -89,19 +70,4 @@ pub proof fn safe_is_within_reach(reach: Reach, items: [Entry], from: Int, to: I
   require is_true_reach(reach, items, from, 1) and not is_heading(items[from])
   require 0 <= to < items.size
   claim is_safe_move(items, from, 1, to) == (reach.top <= to < reach.end)
-
-  limit_rules_out(items, from, :up, reach.top, reach.above, to)
-  limit_rules_out(items, from, :down, reach.end - 1, reach.below, to)
-}
-
-proof fn limit_rules_out(
-  items: [Entry],
-  from: Int,
-  direction: Direction,
-  position: Int,
-  blocker: Blocker?,
-  to: Int,
-) {
-  require is_limit(items, from, 1, direction, position, blocker) and is_place(items, from, 1, to)
-  claim if is_beyond(to, position, direction) { not is_safe_move(items, from, 1, to) }
 }

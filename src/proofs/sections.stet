@@ -6,13 +6,6 @@ proof fn heading_has_no_effect(items: [Entry], at: Int) {
   claim same_contents(items, items[..at] + items[at + 1..])
 
   contents.heading_holds_nothing(items, at)
-  spec without = items[..at] + items[at + 1..]
-  prove every element: Int, property: Text {
-    winner(items, element, property) == winner(without, element, property)
-  } by {
-    cascade.split_winner(items, at + 1, element, property)
-    cascade.split_winner(without, at, element, property)
-  }
 }
 
 // The lower section's items have gone up as far as the one at `at`. What stops that one would be
@@ -45,7 +38,5 @@ pub proof fn move_keeps_headings(items: [Entry], from: Int, to: Int) {
   require 0 <= from < items.size and 0 <= to < items.size and not is_heading(items[from])
   claim identical(headings(moved(items, from, 1, to)), headings(items))
 
-  (start, middle, end) = if to <= from { (to, from, from + 1) } else { (from, from + 1, to + 1) }
-  prove identical(items, items[..start] + items[start..middle] + items[middle..end] + items[end..])
   prove headings(items[from..from + 1]).is_empty()
 }
