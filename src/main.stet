@@ -13,8 +13,9 @@ import ./saving
 import ./sheets
 import ./view
 
-// Nothing is written except by `save`, which asks before it replaces other work.
+// Nothing is written, or called saved, except by `save`, which asks before it replaces other work.
 claim never uses files except [files.read, saving.save]
+claim never uses App.mark_saved except [saving.save]
 
 // Tidies a style sheet without changing how any sample element looks.
 data Options {
