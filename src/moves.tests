@@ -42,6 +42,11 @@ test "a shorthand competes with its longhands" {
     == stopped(1, 3, "margin-left", "1em", "0")
 }
 
+test "a shorthand competes with them even if a minifier has run its values together" {
+  // The right margin is -15px in the first rule.
+  expect trip(`h1{margin:0-15px 10px} h1{margin-right:10px}`, 0, 1).stop is not none
+}
+
 test "nothing passes a rule that isn't understood, and it stays where it is" {
   css = `p { top: 0 } h1 { top: 0 } a:hover { left: 0 } main {}`
   expect trip(css, 0, 3) == Trip { reached: 1, stop: :kept }
