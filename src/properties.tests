@@ -21,6 +21,37 @@ test "a value that isn't taken apart stays whole, and names its shorthand" {
     == [("flex-direction", "row (by flex-flow)"), ("flex-wrap", "row (by flex-flow)")]
 }
 
+const box_values = ["0", "1em", "-15px", "+2px", ".5em", "1.5rem", "5%", "auto", "red", "#fff"]
+
+// For one to four values, which of them goes to the top, right, bottom and left.
+const value_by_side = [[0, 0, 0, 0], [0, 1, 0, 1], [0, 1, 2, 1], [0, 1, 2, 3]]
+
+// Whether a browser still reads two values if there's no space between them.
+fn can_touch(left: Str, right: Str) -> Bool {
+  left.ends_with("%")
+    or right[0] is '+' | '#'
+    or (right[0] == '.' and left != "0")
+    or (right[0] == '-' and left == "0")
+}
+
+type BoxPicks = List<(u8, Bool)> where 1 <= it.size <= 4
+
+test "however a box's values are spaced, each side gets its own or the value stays whole" (
+  picks: BoxPicks,
+) {
+  given = picks.map(((pick, _)) => box_values[pick % box_values.size])
+  var text = ""
+  for at, (_, is_minified) in picks {
+    if at > 0 and not (is_minified and can_touch(given[at - 1], given[at])) { text.add(" ") }
+    text.add(given[at])
+  }
+
+  own = value_by_side[given.size - 1].map(at => "{given[at]}")
+  expect values("margin", given.join(" ")) == own
+  expect values("margin", text) == own
+    or values("margin", text) == List.filled(4, "{text} (by margin)")
+}
+
 expect expand("word-wrap", "normal") == [("overflow-wrap", "normal")]
 
 test "a property that might overlap others is unknown" {
