@@ -17,7 +17,8 @@
 
 ## Other rules that a user would notice
 - Values are compared as they're written, so `#fff` and `white` count as different. Only the four sides
-  of `margin`, `padding`, `inset` and `border-width`, `-style` and `-color` are taken apart.
+  of `margin`, `padding`, `inset` and `border-width`, `-style` and `-color` are taken apart, and only
+  if they're plain values with spaces between them. So `0-15px` and `0 calc(1em)` stay whole.
 - A rule isn't understood if any part of it isn't, such as a vendor's value or a missing semicolon.
 - A rule that isn't understood can't be moved, and neither can a section that holds one.
 - A comment moves with the rule just below it or on its line. One that a blank line sets apart is an

@@ -2,6 +2,7 @@
 // `margin-top`, so a property that isn't listed here could compete with anything.
 //
 // Before adding a property, check that each shorthand that sets or resets it lists it too.
+import ./tokens
 
 // Shorthands whose one to four values are for the top, right, bottom and left.
 const box_shorthands = """
@@ -106,9 +107,10 @@ pub fn expand(property: Str, value: Str) -> List<(Text, Text)>? {
 }
 
 fn side_values(value: Str) -> [Str; 4]? {
-  // A function such as var() can stand for any number of values.
-  if value.has('(') { return none }
   words = value.words().list()
+
+  // Any other word, such as var(--gaps), might stand for several values.
+  if not words.all(word => tokens.is_one_value(word)) { return none }
   match words {
     [all] => [all, all, all, all]
     [vertical, horizontal] => [vertical, horizontal, vertical, horizontal]

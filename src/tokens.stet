@@ -1,6 +1,6 @@
 // Finds where the pieces of CSS begin and end, as a browser does even in a damaged sheet. A brace
 // or a semicolon means nothing inside a comment, a string, a url() or brackets.
-import ./outline { is_name_byte }
+import ./outline { is_name, is_name_byte }
 import ./selectors { spaces }
 
 pub type Kind =
@@ -15,6 +15,7 @@ pub type Kind =
 pub data Token { kind: Kind, end: Size }
 
 const line_breaks = ascii_set("\r\n\x0c")
+const letters = ascii_set_where(byte => byte.is_letter())
 const not_in_urls = ascii_set(" \t\r\n\x0c\"'(\\")
 
 // Returns the token that starts at `start`.
@@ -156,4 +157,12 @@ pub fn simplified(css: Str) -> Text? {
   }
 
   text
+}
+
+// Whether this is surely just one keyword, hex color, or number with its unit. Values don't always
+// have a space between them, so `0-15px` is two.
+pub fn is_one_value(word: Str) -> Bool {
+  if word.strip_prefix("#") is some(digits) { return digits.bytes.all(byte => is_name_byte(byte)) }
+  number = word.strip_suffix("%") else word.trim_end_chars(letters)
+  is_name(word) or number.to_float() is not none
 }
