@@ -23,4 +23,13 @@ test "a line is one tag and its classes" {
   expect parse("body\n{line}") fails :bad_element(2)
 }
 
+test "a no-break space isn't taken as part of a name" {
+  line = each("\u{a0}\u{a0}p", "  p.note\u{a0}")
+  expect parse("main\n{line}") fails _
+}
+
+test "a drawn tree isn't taken as part of a tag" {
+  expect parse("ul\n{each("├──li", "--li", "__li")}") fails :bad_element(2)
+}
+
 expect parse("\n// nothing yet\n") fails :no_elements
