@@ -1,3 +1,5 @@
+import unicode
+
 fn paths(text: Str) -> List<Text> {
   page = parse(text)
   List.filled_by(page.elements.size, at => page.path(at))
@@ -30,6 +32,29 @@ test "a no-break space isn't taken as part of a name" {
 
 test "a drawn tree isn't taken as part of a tag" {
   expect parse("ul\n{each("├──li", "--li", "__li")}") fails :bad_element(2)
+}
+
+fn parsed(text: Str) -> Outline? {
+  parse(text) catch _ { none }
+}
+
+test "a character that can't be seen never changes the samples, wherever it is" {
+  plain = "ul\n  li.a.b\n\n  li"
+  for code in 0..=0x10ffff {
+    unseen = Char.of(u32(code)) else continue
+    if unseen is ' ' | '\t' | '\n' { continue }  // These are meant to.
+    if not unseen.is_space() and not unicode.is_default_ignorable(unseen) { continue }
+    for at in 0..=plain.size {
+      page = parsed("{plain[..at]}{unseen}{plain[at..]}")
+      expect page is none or page == parse(plain)
+    }
+  }
+}
+
+test "whatever is before a tag, a sample is one that HTML could have" (mark: Char) {
+  for element in parsed("ul\n{mark}li")?.elements else [] {
+    expect element.name.tag?.get(0) is some('a'..='z')
+  }
 }
 
 expect parse("\n// nothing yet\n") fails :no_elements
