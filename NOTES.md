@@ -35,3 +35,5 @@
   Two rules don't have the same declarations if their fallbacks are in a different order.
 - `q` and Ctrl-C ask about unsaved work. A second Ctrl-C or a signal ends the program without saving.
 - Both files have to be UTF-8. A sheet with no rules, or an outline with no elements, is refused.
+- A sample's tag starts with a letter from a to z, as in HTML. An outline is refused if a sample's line
+  has a no-break space or an invisible character.

@@ -1,4 +1,5 @@
 // The sample page: one element on each line, indented beneath the element that holds it.
+import unicode
 
 // A tag and classes, as in `p.note.wide`. Elements and selectors are both written with these.
 pub data Compound { tag: Text?, classes: List<Text> }
@@ -8,7 +9,11 @@ pub data Element { name: Compound, parent: Size?, depth: Size }
 
 pub type Outline { pub readonly elements: List<Element> }
 
-pub type OutlineError = no_elements | bad_element(line: Int) | bad_indent(line: Int)
+pub type OutlineError =
+  | no_elements
+  | bad_element(line: Int)
+  | bad_indent(line: Int)
+  | unseen_character(line: Int)
 
 OutlineError is Shown {
   fn text(self) -> LogLine {
@@ -16,6 +21,7 @@ OutlineError is Shown {
       :no_elements => "it has no sample elements"
       :bad_element(line) => "line {line}: expected a tag and any classes, such as p.note"
       :bad_indent(line) => "line {line}: the indent doesn't line up with the lines above"
+      :unseen_character(line) => "line {line}: there's a no-break space or an invisible character"
     }
   }
 }
@@ -51,6 +57,18 @@ pub fn parse_compound(text: Str) -> Compound? {
 
 pub fn Compound.text(self) -> Text { ([@tag else ""] + @classes).join(".") }
 
+// This is stricter than a selector. If a stray character became part of a name, the sample would
+// look right on the screen, but the wrong rules would match it.
+fn parse_element(text: Str, line: Int) -> Compound {
+  if text.char_list().any(char => is_unseen(char)) { fail OutlineError.unseen_character(line) }
+  if text.get(0)?.is_letter() != true { fail OutlineError.bad_element(line) }
+  parse_compound(text) else fail OutlineError.bad_element(line)
+}
+
+fn is_unseen(char: Char) -> Bool {
+  (char.is_space() and char is not ' ' | '\t') or unicode.is_default_ignorable(char)
+}
+
 // An element that later lines may be indented beneath.
 type Ancestor { position: Size, indent: Str }
 
@@ -59,8 +77,7 @@ pub fn parse(text: Str) -> Outline {
   for index, line in text.trim_prefix("\u{feff}").lines() {
     if line.is_blank() or line.trim().starts_with("//") { continue }
     indent = line[..line.skip(0, indentation)]
-    name = parse_compound(line.trim()) else fail OutlineError.bad_element(index + 1)
-    if name.tag is none { fail OutlineError.bad_element(index + 1) }
+    name = parse_element(line[indent.size..].trim_end(), index + 1)
 
     if ancestors.find_where(ancestor => ancestor.indent == indent) is some(sibling) {
       ancestors.truncate(sibling)

@@ -14,6 +14,8 @@ test "blank lines, comments, tabs, CR LF and a byte-order mark are fine" {
   expect paths("\u{feff}// home\r\nul\r\n\r\n\tli \r\n") == ["ul", "ul > li"]
 }
 
+expect paths("my-café.été.見出し") == ["my-café.été.見出し"]
+
 test "an indent that could mean two things is refused" {
   expect parse("ul\n    li\n  li") fails :bad_indent(3)
   expect parse("ul\n  li\n\tli") fails :bad_indent(3)
@@ -27,7 +29,7 @@ test "a line is one tag and its classes" {
 
 test "a no-break space isn't taken as part of a name" {
   line = each("\u{a0}\u{a0}p", "  p.note\u{a0}")
-  expect parse("main\n{line}") fails _
+  expect parse("main\n{line}") fails :unseen_character(2)
 }
 
 test "a drawn tree isn't taken as part of a tag" {
