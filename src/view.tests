@@ -221,6 +221,13 @@ test "Enter on a sample lists its winning values" {
   expect screen_after("j\tkk\r").contains("No rule that's understood")
 }
 
+test "the list says so if it has left out a rule that isn't understood" {
+  // In a browser, the paragraphs are blue.
+  var screen = open(`p { color: red } p { color: blue; -webkit-transition: none }`)
+  listed = screen.press("\tj\r")
+  expect listed.contains("color: red  ← p (#1)") and listed.contains("may override")
+}
+
 test "Enter on a rule shows its own text, and ? shows the keys" {
   expect screen_after("jjjjjj\r").contains(`a:hover { color: blue }`)
   expect screen_after("?").contains("undo, redo") and screen_after("?q") == screen_after("")
