@@ -1,4 +1,6 @@
 import ./helpers { read_items }
+import ./model { Line }
+import ./outline
 
 test "a shorthand is listed once, and says so if it only wins in part" {
   items = read_items(
@@ -14,3 +16,29 @@ test "a shorthand is listed once, and says so if it only wins in part" {
 
 expect describe(read_items(`h1 { top: 0 !important; top: 1px }`), 3)
   == ["top: 0 !important  ← h1 (#1)"]
+
+type Lines = List<Line> where 1 <= it.size <= 6
+
+test "the list is what a browser would use, or else it begins with a warning" (
+  generated: Lines,
+  pick: u8,
+) {
+  lines = List.filled_by(generated.size, at => Line { ..generated[at], shape: 0 }.text(at))
+
+  // A browser makes the same of this rule as before, but the program no longer understands it.
+  var disguised = copy lines
+  edit rule = disguised[pick % lines.size]
+  rule = each(
+    "@media all \{ {rule} }",
+    "#unused, {rule}",
+    rule.replace("}", "; -webkit-appearance: none }"),
+  )
+
+  page = outline.parse(model.page)
+  for element in 0..page.elements.size {
+    whole = describe(sheets.parse(lines.join("\n"), page).items, element)
+    listed = describe(sheets.parse(disguised.join("\n"), page).items, element)
+    expect not whole[0].contains("may override")
+    expect listed == whole or listed[0].contains("may override")
+  }
+}
