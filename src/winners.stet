@@ -1,11 +1,19 @@
 // Lists the declarations that give a sample element its look.
 import ./cascade
+import ./moves { is_kept }
 import ./rules { Declaration }
 import ./sheets { Entry }
 import ./wording
 
-// Returns a line for each declaration that wins, with the rule that it's in.
+// The warning comes first, so that it's seen however long the list is.
 pub fn describe(items: [Entry], element: Size) -> List<Text> {
+  lines = winning_lines(items, element)
+  if not items.any(item => is_kept(item)) { return lines }
+  ["■ Rules that aren't understood may override or add to these."] + lines
+}
+
+// Returns a line for each declaration that wins, with the rule that it's in.
+fn winning_lines(items: [Entry], element: Size) -> List<Text> {
   var longhands_won = Map<(Size, Declaration), List<Text>>()
   for longhand in longhands_set(items, element) {
     at = cascade.find_winner(items, element, longhand) else panic("a rule sets it")
