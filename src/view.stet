@@ -39,6 +39,9 @@ const help = """
 
 // This runs again after every key, so the state is only changed inside a handler.
 pub fn show(edit state: App, output: Path) {
+  // No other key, in any dialog, replaces other work.
+  claim before saving.save(_, _, may_replace) { not may_replace or is_typed('y') returned true }
+
   // A notice stays until the next key.
   ui.intercept_keys(_ => {
     state.notice = none
