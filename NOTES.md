@@ -3,9 +3,15 @@
 ## Open questions
 - **What if a browser rejects a value?** The spec doesn't say how much the program should know about
   values. It takes each one as valid, so a misspelled `color: bleu` counts as a winner, and can hide
-  a tie between the two rules beneath it.
+  a tie between the two rules beneath it. Swapping those is called safe, though a browser shows the
+  change. The alternative is to refuse every such swap, even where the winner is valid.
+- **Do old browsers count?** Two rules that tie and end with the same value can swap, even if their
+  fallbacks differ, as `color: red; color: oklch(…)` and `color: blue; color: oklch(…)` do. A browser
+  that needs the fallback shows the change. The alternative is to compare fallbacks too.
+- **Should `html` and `body` be assumed?** They aren't. If the outline leaves them out, `body .a` matches
+  nothing and moves freely. The screen says so when that rule is selected, but not when another passes it.
 - **May an unsafe move be forced?** The spec only says what's called safe. The program refuses the
-  rest, so the saved sheet always looks like the loaded one.
+  rest, even one that only turns `#fff` into `white`.
 
 ## Rules that must always hold
 1. No move or merge changes a winning value on any of my sample elements.
@@ -21,6 +27,7 @@
   if they're plain values with spaces between them. So `0-15px` and `0 calc(1em)` stay whole.
 - A rule isn't understood if any part of it isn't, such as a vendor's value or a missing semicolon.
 - A rule that isn't understood can't be moved, and neither can a section that holds one.
+- If the sheet has such a rule, each sample's list of winning values warns that it may override them.
 - A comment moves with the rule just below it or on its line. One that a blank line sets apart is an
   item of its own. A comment with `==` before or after one line of words is a heading.
 - A moved item keeps the space before it. A line break or a blank line is added where a comment would
