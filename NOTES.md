@@ -1,23 +1,18 @@
 # Notes
 
 ## Open questions
-- **What if a browser rejects a value?** The spec doesn't say how much the program should know about
-  values. It takes each one as valid, so a misspelled `color: bleu` counts as a winner, and can hide
-  a tie between the two rules beneath it. Swapping those is called safe, though a browser shows the
-  change. The alternative is to refuse every such swap, even where the winner is valid.
-- **Do old browsers count?** Two rules that tie and end with the same value can swap, even if their
-  fallbacks differ, as `color: red; color: oklch(…)` and `color: blue; color: oklch(…)` do. A browser
-  that needs the fallback shows the change. The alternative is to compare fallbacks too.
-- **Should `html` and `body` be assumed?** They aren't. If the outline leaves them out, `body .a` matches
-  nothing and moves freely. The screen says so when that rule is selected, but not when another passes it.
-- **May an unsafe move be forced?** The spec only says what's called safe. The program refuses the
-  rest, even one that only turns `#fff` into `white`.
+- **Should a reason tell apart two ancestors of the same name?** It names a sample by its own line, as
+  the ticket does. So in nested lists, `When li is hovered` doesn't say which `li`. It's always the
+  sample that would change, or one of its ancestors.
 
 ## Rules that must always hold
-1. No move or merge changes a winning value on any of my sample elements.
-2. The more specific selector wins, and the later rule settles a tie.
+1. No move or merge changes a winning value of any sample, or of its `::before` or `::after`, in any
+   situation. A situation that can't occur blocks nothing.
+2. The more specific selector wins, and the later rule settles a tie. An id beats any number of
+   classes, a state counts as a class, and `*` as nothing.
 3. A rule that the program can't understand is saved word for word, and nothing moves past it.
-4. A rule can go as far as I'm shown, and the element that's named really would change beyond that.
+4. A rule can go as far as I'm shown, and the change that's named really happens beyond that, in the
+   situation that's named.
 5. Tidying loses none of my declarations or comments.
 6. The saved file is the sheet on my screen, and never replaces other work without asking me.
 
@@ -26,6 +21,13 @@
   of `margin`, `padding`, `inset` and `border-width`, `-style` and `-color` are taken apart, and only
   if they're plain values with spaces between them. So `0-15px` and `0 calc(1em)` stay whole.
 - A rule isn't understood if any part of it isn't, such as a vendor's value or a missing semicolon.
+- A reason names the outermost sample that has to be hovered or active. A link that it doesn't call
+  visited isn't. Leave out any state that it names, and that change no longer happens.
+- Selectors are the same whatever their spacing, the case of their tags and states, or the colons of
+  `::before`. But `a:hover:focus` isn't the same as `a:focus:hover`, nor `*.note` as `.note`.
+- A selector that can never match, such as `#a#b` or `a:link:visited`, is understood and marked `?`.
+- The title leaves out the count of rules that match no sample when there are none.
+- In a sample's list, `h` and `a` reach its ancestors too, and `f` and `v` don't.
 - A rule that isn't understood can't be moved, and neither can a section that holds one.
 - If the sheet has such a rule, each sample's list of winning values warns that it may override them.
 - A comment moves with the rule just below it or on its line. One that a blank line sets apart is an
