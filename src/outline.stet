@@ -1,8 +1,12 @@
 // The sample page: one element on each line, indented beneath the element that holds it.
 import unicode
 
-// A tag and classes, as in `p.note.wide`. Elements and selectors are both written with these.
-pub data Compound { tag: Text?, classes: List<Text> }
+// What may follow a tag.
+pub type Qualifier = id(Text) | class(Text)
+
+// A tag and its qualifiers, as in `ul#nav.menu`. Elements and selectors are both written with
+// these.
+pub data Compound { tag: Text?, qualifiers: List<Qualifier> }
 
 // `parent` is a position in the outline, before this element's own.
 pub data Element { name: Compound, parent: Size?, depth: Size }
@@ -19,7 +23,8 @@ OutlineError is Shown {
   fn text(self) -> LogLine {
     match self {
       :no_elements => "it has no sample elements"
-      :bad_element(line) => "line {line}: expected a tag and any classes, such as p.note"
+      :bad_element(line) =>
+        "line {line}: expected a tag, any classes and at most one id, such as ul#nav.menu"
       :bad_indent(line) => "line {line}: the indent doesn't line up with the lines above"
       :unseen_character(line) => "line {line}: there's a no-break space or an invisible character"
     }
@@ -27,6 +32,7 @@ OutlineError is Shown {
 }
 
 const indentation = ascii_set(" \t")
+const qualifier_marks = ascii_set("#.")
 
 fn starts_name(byte: u8) -> Bool { byte.is_letter() or byte == '_' or byte >= 0x80 }
 
@@ -40,29 +46,49 @@ pub fn is_name(text: Str) -> Bool {
   (starts_name(first) or first == '-') and text.bytes.all(byte => is_name_byte(byte))
 }
 
-// As in HTML, case matters in a class but not in a tag.
+// As in HTML, case matters in an id or a class but not in a tag.
 pub fn parse_compound(text: Str) -> Compound? {
-  (tag, rest) = text.cut('.')
-  classes: List<Text> = if rest is some(names) {
-    names.split('.').map(name => "{name}")
-  } else {
-    []
+  tag = text[..next_mark(text, 0)]
+  var qualifiers = List<Qualifier>(), start = tag.size
+  while start < text.size {
+    end = next_mark(text, start + 1)
+    qualifiers.push(try parse_qualifier(text[start], text[start + 1..end]))
+    start = end
   }
 
-  if not classes.all(name => is_name(name)) { return none }
-  if tag.is_empty() and not classes.is_empty() { return Compound { tag: none, classes } }
-  if not is_name(tag) { return none }
-  Compound { tag: tag.lower_ascii(), classes }
+  if tag.is_empty() and not qualifiers.is_empty() { return Compound { tag: none, qualifiers } }
+  if tag != "*" and not is_name(tag) { return none }
+  Compound { tag: tag.lower_ascii(), qualifiers }
 }
 
-pub fn Compound.text(self) -> Text { ([@tag else ""] + @classes).join(".") }
+fn next_mark(text: Str, start: Size) -> Size {
+  if text[start..].find_in(qualifier_marks) is some(offset) { start + offset } else { text.size }
+}
+
+fn parse_qualifier(mark: u8, name: Str) -> Qualifier? {
+  if not is_name(name) { return none }
+  if mark == '#' { :id(name) } else { :class(name) }
+}
+
+fn Qualifier.text(self) -> Text {
+  match self {
+    :id(name) => "#{name}"
+    :class(name) => ".{name}"
+  }
+}
+
+pub fn Compound.text(self) -> Text {
+  (@tag else "") + @qualifiers.map(each => each.text()).join("")
+}
 
 // This is stricter than a selector. If a stray character became part of a name, the sample would
 // look right on the screen, but the wrong rules would match it.
 fn parse_element(text: Str, line: Int) -> Compound {
   if text.char_list().any(char => is_unseen(char)) { fail OutlineError.unseen_character(line) }
   if text.get(0)?.is_letter() != true { fail OutlineError.bad_element(line) }
-  parse_compound(text) else fail OutlineError.bad_element(line)
+  name = parse_compound(text) else fail OutlineError.bad_element(line)
+  if name.qualifiers.count(each => each is :id(_)) > 1 { fail OutlineError.bad_element(line) }
+  name
 }
 
 fn is_unseen(char: Char) -> Bool {

@@ -16,14 +16,33 @@ test "blank lines, comments, tabs, CR LF and a byte-order mark are fine" {
 
 expect paths("my-café.été.見出し") == ["my-café.été.見出し"]
 
+test "an id can be anywhere among the classes, and samples may share one" {
+  expect paths("ul#nav.menu\n  li.a#nav.b") == ["ul#nav.menu", "ul#nav.menu > li.a#nav.b"]
+}
+
 test "an indent that could mean two things is refused" {
   expect parse("ul\n    li\n  li") fails :bad_indent(3)
   expect parse("ul\n  li\n\tli") fails :bad_indent(3)
   expect parse("  ul\nli") fails :bad_indent(2)
 }
 
-test "a line is one tag and its classes" {
-  line = each(".note", "p.", "p..a", "p.1st", "div#main", "ul li", "<p>", "-")
+test "a line is one tag, its classes and at most one id" {
+  line = each(
+    ".note",
+    "p.",
+    "p..a",
+    "p.1st",
+    "p#a#b",
+    "p#a.b#a",
+    "p#",
+    "#a",
+    "*",
+    "a:hover",
+    "p::before",
+    "ul li",
+    "<p>",
+    "-",
+  )
   expect parse("body\n{line}") fails :bad_element(2)
 }
 

@@ -1,4 +1,4 @@
-const sample = "main\n  div.a\n    div.b\n      p.a.b\n  p"
+const sample = "main\n  div#top.a\n    div.b\n      p.a.b\n  p"
 
 fn selector(text: Str) -> Selector { parse(text) else panic("{text} isn't a selector") }
 
@@ -15,20 +15,46 @@ test "ancestors match at any depth, in order, and each only once" {
 }
 
 test "classes are counted before tags, and a repeated class counts again" {
-  expect selector("main div.a .b.b").specificity() == (3, 2)
+  expect selector("main div.a .b.b").specificity() == (0, 3, 2)
   expect selector(".a").specificity() > selector("html body main div p").specificity()
 }
 
 test "in a list, only the selectors that match an element count for it" {
   matches = match_all([selector("p"), selector(".a.b"), selector("main p")], outline.parse(sample))
-  expect matches == Map.of_pairs([(3, (2, 0)), (4, (0, 2))])
+  expect matches == Map.of_pairs([(3, (0, 2, 0)), (4, (0, 0, 2))])
 }
 
 test "other kinds of selector aren't understood" {
-  expect parse(each("", "*", "#id", "a:hover", "a > b", "a+b", "[x]", `.a\:b`, ".1", "a\x0bb"))
+  expect parse(each("", "a:hover", "a+b", "[x]", `.a\:b`, ".1", "a\x0bb")) is none
+}
+
+test "nor are malformed ones" {
+  expect parse(each("> a", "a >", "a > > b", "a>>b", ">", "#1a", "#", "a#", "*a", "a*", "**", ".*"))
     is none
 }
 
+test "the end of an HTML comment isn't a parent" {
+  expect parse(each("--> p", "a -->p", ".-->p")) is none
+  expect selector(".a-->p").text() == ".a-- > p"
+}
+
+test "an id's case matters, and * fits any tag" {
+  expect matched(each("#top", "div.a#top", "*#top", "#top#top")) == [1]
+  expect matched(each("#TOP", ".top", "#a", "#top#other")) == []
+  expect matched("*") == [0, 1, 2, 3, 4] and matched("#top *") == [2, 3]
+}
+
+test "an id beats any number of classes, and * counts as nothing" {
+  expect selector("#a").specificity() > selector("p" + ".a".repeat(300)).specificity()
+  expect selector("* > *.a #b").specificity() == (1, 1, 0)
+}
+
+test "> means the direct parent, which needn't be the nearest ancestor that fits" {
+  expect matched("main>p") == [4] and matched("#top > p") == []
+  expect matched("main > div p") == [3]
+}
+
+expect selector("UL.menu#Nav>*>a").text() == "ul.menu#Nav > * > a"
 expect selector(" NAV.menu\t a ").text() == "nav.menu a"
 expect parse("\u{feff}body") is none
 
@@ -43,16 +69,23 @@ fn sequences(words: [Str], longest: Int) -> List<List<Text>> {
 // here is one letter, so a pattern fits if the element has all of its characters.
 fn plainly_matches(patterns: [Text], path: [Text]) -> Bool {
   (last, outer) = (patterns[patterns.size - 1], patterns[..patterns.size - 1])
-  last.bytes.all(byte => path[path.size - 1].has(byte))
-    and (outer.is_empty() or any depth in 1..path.size { plainly_matches(outer, path[..depth]) })
+  last.bytes.all(byte => byte is '>' | '*' or path[path.size - 1].has(byte))
+    and (outer.is_empty() or any depth in 1..path.size {
+      (depth == path.size - 1 or not last.has('>')) and plainly_matches(outer, path[..depth])
+    })
+}
+
+fn nested(path: [Text]) -> Outline {
+  outline.parse(List.filled_by(path.size, at => " ".repeat(at) + path[at]).join("\n"))
 }
 
 test "every short selector matches and ranks as it plainly should, on every short path" {
-  for path in sequences(["i", "p.a", "i.a.b"], 4) {
-    page = outline.parse(List.filled_by(path.size, at => " ".repeat(at) + path[at]).join("\n"))
-    for patterns in sequences(["i", ".a", "i.b"], 4) {
-      text = patterns.join(" ")
-      rank: Specificity? = (text.count("."), text.count("i"))
+  words = each(["i", ".a", "i.b"], ["#c", ">i", "*"], [".a", ">*", "i"])
+  for path in sequences(["i", "p.a", "i.a#c.b"], 4) {
+    page = nested(path)
+    for patterns in sequences(words, 4) {
+      text = patterns.join(" ").trim_prefix(">")
+      rank: Specificity? = (text.count("#"), text.count("."), text.count("i"))
       expected = if plainly_matches(patterns, path) { rank } else { none }
       expect match_all([selector(text)], page).get(path.size - 1) == expected
     }

@@ -30,7 +30,7 @@ test "the list is what a browser would use, or else it begins with a warning" (
   edit rule = disguised[pick % lines.size]
   rule = each(
     "@media all \{ {rule} }",
-    "#unused, {rule}",
+    "[unused], {rule}",
     rule.replace("}", "; -webkit-appearance: none }"),
   )
 
