@@ -94,7 +94,7 @@ fn App.show_selection(edit self) {
 // The elements that would change just beyond the reach, below it and then above it.
 pub fn App.threatened_elements(self) -> List<Int> {
   [@reach.below, @reach.above].filter_map(blocker => {
-    if blocker?.stop is some(:change(change)) { change.element } else { none }
+    if blocker?.stop is some(:change(change)) { change.scene.element } else { none }
   })
 }
 

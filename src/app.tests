@@ -37,7 +37,7 @@ test "the element that's named changes as it's said to, just beyond the reach" (
     for limit in [state.reach.above, state.reach.below] {
       some(Blocker { by, stop: :change(change) }) = limit else continue
       after = model.look(passed(lines, from, by))
-      key = (change.element, copy change.property)
+      key = (Int(change.scene.element), copy change.property)
       expect model.look(lines).get(key) == change.from and after.get(key) == change.to
       expect change.from != change.to
     }

@@ -1,7 +1,7 @@
 import ./helpers { read_items }
 
 // The winner of `top` on `main > p.note`.
-fn winning_rule(css: Str) -> Size? { find_winner(read_items(css), 1, "top") }
+fn winning_rule(css: Str) -> Size? { find_winner(read_items(css), Scene { element: 1 }, "top") }
 
 test "the more specific selector wins, wherever it is" {
   expect winning_rule(`.note { top: 1px } main p { top: 2px } p { top: 3px }`) == 0

@@ -6,9 +6,10 @@ import ./contents { same_contents }
 import ./joining
 import ./moves { Stop, is_kept, travel }
 import ./outline { Outline }
-import ./rules { Declaration, fallbacks }
+import ./rules { Declaration, Rule, Setting, fallbacks }
+import ./scenes { Scene }
 import ./sections { headings, is_heading }
-import ./selectors { Selector }
+import ./selectors { Match, Selector }
 import ./sheets { Entry }
 
 pub table Likeness  | description: Str {
@@ -133,35 +134,39 @@ fn replace_pair(edit items: List<Entry>, at: Size, merged: Entry) {
   _ = items.remove(at + 1)
 }
 
-spec fn bids_as(merged: Entry, upper: Entry, lower: Entry, element: Int, property: Str) -> Bool {
-  bid(merged, element, property)
-    == stronger(bid(upper, element, property), bid(lower, element, property))
+spec fn bids_as(merged: Entry, upper: Entry, lower: Entry, scene: Scene, property: Str) -> Bool {
+  bid(merged, scene, property) == stronger(bid(upper, scene, property), bid(lower, scene, property))
 }
 
-// Whether `merged` offers every element just what the two rules did between them.
+// Whether `merged` offers just what the two rules did between them. There are too many scenes to
+// try, so this compares what the rules match and what they set.
 fn stands_for(merged: Entry, upper: Entry, lower: Entry) -> Bool {
   claim if result {
-    every element: Int, property: Text { bids_as(merged, upper, lower, element, property) }
+    every scene: Scene, property: Text { bids_as(merged, upper, lower, scene, property) }
   }
 
-  agrees_on(merged, merged, upper, lower)
-    and agrees_on(upper, merged, upper, lower)
-    and agrees_on(lower, merged, upper, lower)
+  :rule(both) = merged.kind else return false
+  :rule(first) = upper.kind else return false
+  :rule(second) = lower.kind else return false
+  (first.settings == second.settings or are_same(first.matches, second.matches))
+    and are_same(both.matches, first.matches + second.matches)
+    and sets_as(both, first, second)
 }
 
-// Compares the bids wherever `bidder` makes one.
-fn agrees_on(bidder: Entry, merged: Entry, upper: Entry, lower: Entry) -> Bool {
-  claim if result {
-    every element: Int, property: Text {
-      bid(bidder, element, property) is none or bids_as(merged, upper, lower, element, property)
-    }
-  }
+fn are_same(one: [Match], other: [Match]) -> Bool {
+  one.all(each => other.has(each)) and other.all(each => one.has(each))
+}
 
-  :rule(rule) = bidder.kind else return false
-  rule.matches.all((element, _) => rule.settings.all((property, _) => {
-    bid(merged, element, property)
-      == stronger(bid(upper, element, property), bid(lower, element, property))
-  }))
+fn sets_as(both: Rule, first: Rule, second: Rule) -> Bool {
+  (both.settings.keys() + first.settings.keys() + second.settings.keys()).all(property => {
+    both.settings.get(property) == joint_setting(first, second, property)
+  })
+}
+
+fn joint_setting(first: Rule, second: Rule, property: Str) -> Setting? {
+  earlier = first.settings.get(property) else return second.settings.get(property)
+  later = second.settings.get(property) else return earlier
+  if earlier.is_important and not later.is_important { earlier } else { later }
 }
 
 // Whether each selector gets its competing declarations in the order that it did. The bids can't

@@ -8,7 +8,8 @@ fn merged(css: Str, likeness: Likeness) -> Text {
   match merge(edit items, pair, outline.parse(sample_page), "\n") {
     :met(_) => items.map(item => item.source).join(" ")
     :stopped(:kept) => "kept"
-    :stopped(:change(change)) => "{change.element} {change.property} {change.from} {change.to}"
+    :stopped(:change(change)) =>
+      "{change.scene.element} {change.property} {change.from} {change.to}"
   }
 }
 

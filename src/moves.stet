@@ -1,12 +1,14 @@
 // Moves an item one place at a time, for as long as no sample element changes.
 part proofs/moves
 
-import ./cascade { Rank, bid, looks_same, stronger, winner }
+import ./cascade { bid, looks_same, stronger, winner }
 import ./contents { same_contents }
+import ./contests { find_contest, order_decides }
+import ./scenes { Scene }
 import ./sheets { Entry }
 
 // How a sample element would look different.
-pub data Change { element: Int, property: Text, from: Text, to: Text }
+pub data Change { scene: Scene, property: Text, from: Text, to: Text }
 
 // Why two neighbors can't trade places.
 pub type Stop = kept | change(Change)
@@ -46,8 +48,8 @@ pub spec fn is_move(before: [Entry], after: [Entry], from: Int, to: Int) -> Bool
 }
 
 spec fn really_happens(change: Change, before: [Entry], after: [Entry]) -> Bool {
-  winner(before, change.element, change.property)?.value == change.from
-    and winner(after, change.element, change.property)?.value == change.to
+  winner(before, change.scene, change.property)?.value == change.from
+    and winner(after, change.scene, change.property)?.value == change.to
     and change.from != change.to
 }
 
@@ -156,17 +158,6 @@ fn try_swap(edit items: List<Entry>, at: Size) -> Stop? {
   none
 }
 
-// Order only matters where two rules tie, disagree and are beaten by no other.
-spec fn order_decides(items: [Entry], at: Int, element: Int, property: Str) -> Bool {
-  0 <= at < items.size - 1
-    and bid(items[at], element, property) is some(upper)
-    and bid(items[at + 1], element, property) is some(lower)
-    and upper.rank == lower.rank
-    and upper.value != lower.value
-    and not (winner(items[..at], element, property) is some(earlier) and earlier.rank > upper.rank)
-    and not (winner(items[at + 2..], element, property) is some(later) and later.rank >= upper.rank)
-}
-
 fn change_by_swap(items: [Entry], at: Size) -> Change? {
   require at < items.size - 1
   claim match result {
@@ -175,69 +166,15 @@ fn change_by_swap(items: [Entry], at: Size) -> Change? {
   }
 
   if find_contest(items, at) is some(change) {
-    proof swap_effect(items, at, change.element, change.property)
+    proof swap_effect(items, at, change.scene, change.property)
     return change
   }
 
-  prove every element: Int, property: Text {
-    winner(items, element, property) == winner(swapped(items, at), element, property)
+  prove every scene: Scene, property: Text {
+    winner(items, scene, property) == winner(swapped(items, at), scene, property)
   } by {
-    swap_effect(items, at, element, property)
+    swap_effect(items, at, scene, property)
   }
 
   none
-}
-
-fn find_contest(items: [Entry], at: Size) -> Change? {
-  require at < items.size - 1
-  claim match result {
-    some(change) => order_decides(items, at, change.element, change.property)
-      and bid(items[at], change.element, change.property)?.value == change.to
-      and bid(items[at + 1], change.element, change.property)?.value == change.from
-    none => every element: Int, property: Text { not order_decides(items, at, element, property) }
-  }
-
-  :rule(upper) = items[at].kind else return none
-  :rule(lower) = items[at + 1].kind else return none
-  for property, setting in upper.settings {
-    invariant every element: Int, done: Text {
-      _rest.has(done) or not order_decides(items, at, element, done)
-    }
-
-    rival = lower.settings.get(property) else continue
-    if rival.is_important != setting.is_important or rival.value == setting.value { continue }
-    for element, specificity in upper.matches {
-      invariant every done: Int {
-        _rest.has(done) or not order_decides(items, at, done, property)
-      }
-
-      if lower.matches.get(element) != specificity { continue }
-      rank = (setting.is_important, specificity)
-      if is_outbid(items[at + 2..], element, property, rank, loses_ties: true) { continue }
-      if is_outbid(items[..at], element, property, rank, loses_ties: false) { continue }
-      return Change { element, property, from: rival.value, to: setting.value }
-    }
-  }
-
-  none
-}
-
-// Whether any of `rivals` beats a bid of this rank.
-fn is_outbid(rivals: [Entry], element: Int, property: Str, rank: Rank, loses_ties: Bool) -> Bool {
-  claim result
-    == (winner(rivals, element, property) is some(best)
-      and (best.rank > rank or (loses_ties and best.rank == rank)))
-
-  for at, rival in rivals {
-    invariant not (winner(rivals[..at], element, property) is some(best)
-      and (best.rank > rank or (loses_ties and best.rank == rank)))
-
-    offer = bid(rival, element, property) else continue
-    if offer.rank > rank or (loses_ties and offer.rank == rank) {
-      proof cascade.split_winner(rivals, at + 1, element, property)
-      return true
-    }
-  }
-
-  false
 }

@@ -5,8 +5,8 @@ fn trip(css: Str, from: Size, to: Size) -> Trip {
   travel(edit items, from, to)
 }
 
-fn stopped(reached: Size, element: Int, property: Str, from: Str, to: Str) -> Trip {
-  Trip { reached, stop: :change(Change { element, property, from, to }) }
+fn stopped(reached: Size, element: Size, property: Str, from: Str, to: Str) -> Trip {
+  Trip { reached, stop: :change(Change { scene: Scene { element }, property, from, to }) }
 }
 
 test "a rule goes past others that match other elements or set other properties" {

@@ -1,7 +1,8 @@
 // A rule that the program understands: which sample elements it matches, and what it sets on them.
+import bitset { BitSet }
 import ./outline { Outline }
 import ./properties
-import ./selectors { Selector, Specificity, spaces }
+import ./selectors { Match, Selector, spaces }
 import ./tokens
 
 pub data Declaration { property: Text, value: Text, is_important: Bool }
@@ -12,8 +13,8 @@ pub data Setting { value: Text, is_important: Bool }
 pub type Rule {
   pub readonly selectors: List<Selector>,
   pub readonly declarations: List<Declaration>,
-  pub readonly matches: Map<Int, Specificity>,  // by position in the outline
-  pub readonly settings: Map<Text, Setting>,    // by longhand property
+  pub readonly matches: List<Match>,
+  pub readonly settings: Map<Text, Setting>,  // by longhand property
 }
 
 // Why a rule isn't understood.
@@ -84,6 +85,13 @@ fn Declaration.apply_to(self, edit settings: Map<Text, Setting>) {
       settings[longhand] = Setting { value, is_important: @is_important }
     }
   }
+}
+
+// The elements that it matches, or whose boxes it does.
+pub fn Rule.samples(self) -> BitSet {
+  var samples = BitSet.new()
+  for each in @matches { samples.add_all(each.elements) }
+  samples
 }
 
 // Returns the declaration that gives a longhand property its value in this rule.

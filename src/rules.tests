@@ -7,7 +7,7 @@ test "a rule is read whatever its spacing, comments and case" {
     read("H1,/* and */\n main  .note ", "\n COLOR :red ; ; /* x; */--Gap: 1px\n2px ! Important ")
   expect rule.selector_text() == "h1, main .note"
   expect rule.body_text() == "color: red; --Gap: 1px 2px !important"
-  expect rule.matches == Map.of_pairs([(1, (0, 1, 1))])
+  expect rule.matches == [Match { specificity: (0, 1, 1), box: :own, elements: BitSet.of([1]) }]
 }
 
 test "the later declaration wins within a rule, unless only the earlier is important" {

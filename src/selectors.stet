@@ -1,5 +1,7 @@
 // Selectors made of tags, ids, classes, ancestors and parents, such as `#nav > li a.more`.
+import bitset { BitSet }
 import ./outline { Compound, Outline }
+import ./scenes { BoxKind, Scene }
 import ./tokens
 
 // A selector's count of ids, of classes and of tags. One of each beats any number of the next.
@@ -9,7 +11,11 @@ pub type Specificity = (Int, Int, Int)
 pub data Step { is_child: Bool, pattern: Compound }
 
 // `steps` starts with the outermost.
-pub data Selector { steps: List<Step> }
+pub data Selector { steps: List<Step>, box: BoxKind }
+
+// A selector matches this box of each of these elements, which are positions in the outline.
+// They're a set, so that a move can be checked for all of them at once.
+pub data Match { specificity: Specificity, box: BoxKind, elements: BitSet }
 
 // What CSS counts as whitespace.
 pub const spaces = ascii_set(" \t\r\n\x0c")
@@ -17,8 +23,9 @@ pub const spaces = ascii_set(" \t\r\n\x0c")
 // Returns none for any other kind of selector.
 pub fn parse(text: Str) -> Selector? {
   if has_html_comment_end(text) { return none }
+  (path, box) = split_off_box(text.trim_chars(spaces))
   var steps = List<Step>()
-  for run in text.split('>') {
+  for run in path.split('>') {
     words = run.split_in(spaces).filter(word => word != "")
     if words.is_empty() { return none }
     for at, word in words {
@@ -27,7 +34,21 @@ pub fn parse(text: Str) -> Selector? {
     }
   }
 
-  Selector { steps }
+  Selector { steps, box }
+}
+
+// A box that has nothing just before it belongs to `*`.
+fn split_off_box(text: Str) -> (Text, BoxKind) {
+  (rest, name) = text.cut_last(':')
+  box: BoxKind = match name?.lower_ascii() else "" {
+    "before" => :before
+    "after" => :after
+    else => return (text, :own)
+  }
+
+  path = rest.trim_suffix(":")
+  has_owner = path.bytes.last() is some(last) and last != '>' and not spaces.has(last)
+  (if has_owner { path } else { "{path}*" }, box)
 }
 
 // A browser doesn't read `-->` as a name and a `>`, unless the dashes end a longer name.
@@ -38,12 +59,14 @@ fn has_html_comment_end(text: Str) -> Bool {
 
 pub fn Selector.text(self) -> Text {
   @steps.map(step => "{if step.is_child { "> " } else { "" }}{step.pattern.text()}").join(" ")
+    + @box.suffix
 }
 
 pub fn Selector.specificity(self) -> Specificity {
   qualifiers = @steps.flat_map(step => step.pattern.qualifiers)
   ids = qualifiers.count(each => each is :id(_))
-  (ids, qualifiers.size - ids, @steps.count(step => not fits_any_tag(step.pattern)))
+  tags = @steps.count(step => not fits_any_tag(step.pattern))
+  (ids, qualifiers.size - ids, if @box is :own { tags } else { tags + 1 })
 }
 
 fn fits_any_tag(pattern: Compound) -> Bool { pattern.tag is none or pattern.tag == "*" }
@@ -85,19 +108,65 @@ fn beneath(ends: [Bool], page: Outline, only_children: Bool) -> List<Bool> {
   starts
 }
 
-// Returns the elements that a list of selectors matches. Each gets the specificity of the most
-// specific selector that matches it.
-pub fn match_all(selectors: [Selector], page: Outline) -> Map<Int, Specificity> {
-  var matches = Map<Int, Specificity>()
+// Returns what a list of selectors matches, in their order. No match is empty.
+pub fn match_all(selectors: [Selector], page: Outline) -> List<Match> {
+  var matches = List<Match>()
   for selector in selectors {
-    specificity = selector.specificity()
+    var elements = BitSet.new()
     for element, is_match in selector.matches(page) {
-      if is_match {
-        edit best = matches.get_or_insert(element, specificity)
-        if best < specificity { best = specificity }
-      }
+      if is_match { elements.add(element) }
+    }
+
+    if not elements.is_empty() {
+      matches.push(Match { specificity: selector.specificity(), box: selector.box, elements })
     }
   }
 
   matches
+}
+
+pub fn Match.covers(self, scene: Scene) -> Bool {
+  @box == scene.box and @elements.has(scene.element)
+}
+
+// In a list of selectors, the most specific one that matches is the one that counts.
+pub fn specificity_in(matches: [Match], scene: Scene) -> Specificity? {
+  claim match result {
+    some(best) => (any each in matches { each.covers(scene) and each.specificity == best })
+      and every each in matches { not each.covers(scene) or each.specificity <= best }
+    none => every each in matches { not each.covers(scene) }
+  }
+
+  var best: Specificity? = none
+  for each in matches {
+    if each.covers(scene) and not (best is some(held) and held >= each.specificity) {
+      best = each.specificity
+    }
+  }
+
+  best
+}
+
+// Returns what both lists match with equally specific selectors.
+pub fn ties(upper: [Match], lower: [Match]) -> List<Match> {
+  var found = List<Match>()
+  for one in upper {
+    for other in lower {
+      if one.tie_with(other) is some(tie) { found.push(tie) }
+    }
+  }
+
+  found
+}
+
+fn Match.tie_with(self, other: Match) -> Match? {
+  if @specificity != other.specificity
+      or @box != other.box
+      or not @elements.has_any(other.elements) {
+    return none
+  }
+
+  var tie = self
+  tie.elements.retain_all(other.elements)
+  tie
 }

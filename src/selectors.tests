@@ -2,7 +2,20 @@ const sample = "main\n  div#top.a\n    div.b\n      p.a.b\n  p"
 
 fn selector(text: Str) -> Selector { parse(text) else panic("{text} isn't a selector") }
 
-fn matched(text: Str) -> List<Int> { match_all([selector(text)], outline.parse(sample)).keys() }
+// How specifically the list matches each element.
+fn specificities(list: [Selector], page: Outline) -> Map<Int, Specificity> {
+  matches = match_all(list, page)
+  var found = Map<Int, Specificity>()
+  for element in 0..page.elements.size {
+    if specificity_in(matches, Scene { element }) is some(best) { found[element] = best }
+  }
+
+  found
+}
+
+fn matched(text: Str) -> List<Int> {
+  specificities([selector(text)], outline.parse(sample)).keys()
+}
 
 test "a selector needs its tag and all of its classes" {
   expect matched("P") == [3, 4] and matched(".a") == [1, 3] and matched("p.b.a") == [3]
@@ -20,7 +33,8 @@ test "classes are counted before tags, and a repeated class counts again" {
 }
 
 test "in a list, only the selectors that match an element count for it" {
-  matches = match_all([selector("p"), selector(".a.b"), selector("main p")], outline.parse(sample))
+  matches =
+    specificities([selector("p"), selector(".a.b"), selector("main p")], outline.parse(sample))
   expect matches == Map.of_pairs([(3, (0, 2, 0)), (4, (0, 0, 2))])
 }
 
@@ -52,6 +66,25 @@ test "an id beats any number of classes, and * counts as nothing" {
 test "> means the direct parent, which needn't be the nearest ancestor that fits" {
   expect matched("main>p") == [4] and matched("#top > p") == []
   expect matched("main > div p") == [3]
+}
+
+test "a box has one colon or two, in any case, and only comes at the very end" {
+  expect selector(each("p:before", "P::BEFORE ")) == selector("p::before")
+  expect selector(each("::after", ":After", "*::after")).text() == "*::after"
+  expect selector("p ::after").text() == "p *::after"
+    and selector("p>:after").text() == "p > *::after"
+  expect parse(
+    each(
+      "a::before:hover",
+      "a::before b",
+      "a:before.b",
+      "a:before:after",
+      "a:::before",
+      "a: before",
+      "a::marker",
+      "> ::after",
+    )
+  ) is none
 }
 
 expect selector("UL.menu#Nav>*>a").text() == "ul.menu#Nav > * > a"
@@ -87,7 +120,7 @@ test "every short selector matches and ranks as it plainly should, on every shor
       text = patterns.join(" ").trim_prefix(">")
       rank: Specificity? = (text.count("#"), text.count("."), text.count("i"))
       expected = if plainly_matches(patterns, path) { rank } else { none }
-      expect match_all([selector(text)], page).get(path.size - 1) == expected
+      expect specificities([selector(text)], page).get(path.size - 1) == expected
     }
   }
 }

@@ -165,7 +165,7 @@ fn sample_list(edit state: App) {
   threatened = state.threatened_elements()
   state.sample = ui.list("samples", state.page.elements.size, state.sample, at => {
     element = state.page.elements[at]
-    is_matched = state.selected().kind is :rule(rule) and rule.matches.has(at)
+    is_matched = state.selected().kind is :rule(rule) and rule.samples().has(at)
     (mark, style) = match (threatened.has(at), is_matched) {
       (true, _) => ("✗", unsafe)
       (false, true) => ("•", safe)
@@ -191,7 +191,7 @@ fn details(state: App) {
     :rule(rule) if rule.matches.is_empty() => {
       ui.label("Matches no sample, so the outline can't tell what it would change.", style: caution)
     }
-    :rule(rule) => ui.label("Matches {rule.matches.size.with_noun("sample", "samples")}.")
+    :rule(rule) => ui.label("Matches {rule.samples().count().with_noun("sample", "samples")}.")
     :heading(_) => ui.label("Moves as a whole, past other sections.")
     :comment => ui.label("A comment, which styles nothing.")
   }

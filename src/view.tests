@@ -256,3 +256,37 @@ test "no keys on any sheet cause a panic, lose a comment or make a sheet that ca
     expect tidied.count(text) == loaded.count(text)
   }
 }
+
+// Opens these rules, each on a line of its own, on a screen that's wide enough for any reason.
+fn open_rules(lines: [Str], samples: Str = menu_page) -> Screen {
+  page = outline.parse(samples)
+  Screen {
+    state: App.new(sheets.parse(lines.join("\n"), page), page),
+    session: ui.Session.new((140, 24)),
+  }
+}
+
+const menu_page = "body\n  ul#nav.menu\n    li\n      a.more\n  p.note"
+
+test "a rule with an id only ties with others that have one" {
+  var screen = open_rules([
+    `#nav a{color:red}`,
+    `.menu li a.more{color:blue}`,
+    `*{color:gray}`,
+    `#nav *{color:green}`,
+    `#nav>*>a{color:black}`,
+  ])
+  shown = screen.press("]")
+  expect screen.state.cursor == 3 and not shown.contains("When")
+  expect shown.contains("a.more would change color: black → red, in body > ul#nav.menu > li")
+}
+
+test "a box has winning values of its own" {
+  var screen =
+    open_rules([`.note::before{color:red}`, `.note{color:blue}`, `.note:before{color:green}`])
+  shown = screen.press("]")
+  expect screen.state.cursor == 1 and shown.contains("Matches 1 sample.")
+  expect shown.contains("p.note::before would change color: green → red, in body")
+  expect screen.press("um").contains("✓ .note::before (#1) + .note::before (#3)  same selectors")
+  expect screen.press("\r").contains("Merged into")
+}

@@ -17,6 +17,11 @@ test "a shorthand is listed once, and says so if it only wins in part" {
 expect describe(read_items(`h1 { top: 0 !important; top: 1px }`), 3)
   == ["top: 0 !important  ← h1 (#1)"]
 
+test "a box's values come under its name, if it has any" {
+  expect describe(read_items(`h1::after { top: 0 } h1 { top: 1px } p::before { top: 2px }`), 3)
+    == ["top: 1px  ← h1 (#2)", "::after", "  top: 0  ← h1::after (#1)"]
+}
+
 type Lines = List<Line> where 1 <= it.size <= 6
 
 test "the list is what a browser would use, or else it begins with a warning" (

@@ -16,9 +16,10 @@ pub fn rule_count(items: [Entry]) -> Text {
 
 // The ancestors come last, so that they're what a narrow screen cuts off.
 pub fn change(page: Outline, change: Change) -> Text {
-  element = page.elements[change.element]
+  element = page.elements[change.scene.element]
   place = if element.parent is some(parent) { ", in {page.path(parent)}" } else { "" }
-  "{element.name.text()} would change {change.property}: {change.from} → {change.to}{place}"
+  name = element.name.text() + change.scene.box.suffix
+  "{name} would change {change.property}: {change.from} → {change.to}{place}"
 }
 
 // Why the item at `mover` can't pass the blocker.

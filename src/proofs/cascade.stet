@@ -1,20 +1,20 @@
 part of cascade
 
 // A sheet's winner is the stronger of its two halves' winners.
-pub proof fn split_winner(items: [Entry], at: Int, element: Int, property: Str) {
+pub proof fn split_winner(items: [Entry], at: Int, scene: Scene, property: Str) {
   require 0 <= at <= items.size
-  claim winner(items, element, property)
-    == stronger(winner(items[..at], element, property), winner(items[at..], element, property))
+  claim winner(items, scene, property)
+    == stronger(winner(items[..at], scene, property), winner(items[at..], scene, property))
 
-  if at < items.size { split_winner(items[..items.size - 1], at, element, property) }
+  if at < items.size { split_winner(items[..items.size - 1], at, scene, property) }
 }
 
-pub proof fn joined_winner(upper: [Entry], lower: [Entry], element: Int, property: Str) {
-  claim winner(upper + lower, element, property)
-    == stronger(winner(upper, element, property), winner(lower, element, property))
+pub proof fn joined_winner(upper: [Entry], lower: [Entry], scene: Scene, property: Str) {
+  claim winner(upper + lower, scene, property)
+    == stronger(winner(upper, scene, property), winner(lower, scene, property))
 
   // This is the same split, seen from its halves.
-  split_winner(upper + lower, upper.size, element, property)
+  split_winner(upper + lower, upper.size, scene, property)
 }
 
 pub proof fn split_range(
@@ -22,26 +22,26 @@ pub proof fn split_range(
   start: Int,
   middle: Int,
   end: Int,
-  element: Int,
+  scene: Scene,
   property: Str,
 ) {
   require 0 <= start <= middle <= end <= items.size
-  claim winner(items[start..end], element, property) == stronger(
-    winner(items[start..middle], element, property),
-    winner(items[middle..end], element, property),
+  claim winner(items[start..end], scene, property) == stronger(
+    winner(items[start..middle], scene, property),
+    winner(items[middle..end], scene, property),
   )
 
   // The range is split as a sheet of its own.
-  split_winner(items[start..end], middle - start, element, property)
+  split_winner(items[start..end], middle - start, scene, property)
 }
 
-pub proof fn around_pair(items: [Entry], at: Int, element: Int, property: Str) {
+pub proof fn around_pair(items: [Entry], at: Int, scene: Scene, property: Str) {
   require 0 <= at < items.size - 1
-  claim winner(items, element, property) == stronger(
+  claim winner(items, scene, property) == stronger(
     stronger(
-      stronger(winner(items[..at], element, property), bid(items[at], element, property)),
-      bid(items[at + 1], element, property),
+      stronger(winner(items[..at], scene, property), bid(items[at], scene, property)),
+      bid(items[at + 1], scene, property),
     ),
-    winner(items[at + 2..], element, property),
+    winner(items[at + 2..], scene, property),
   )
 }

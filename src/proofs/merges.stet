@@ -2,18 +2,18 @@ part of merges
 
 proof fn replacement_looks_same(items: [Entry], at: Int, merged: Entry) {
   require 0 <= at < items.size - 1
-  require every element: Int, property: Text {
-    bids_as(merged, items[at], items[at + 1], element, property)
+  require every scene: Scene, property: Text {
+    bids_as(merged, items[at], items[at + 1], scene, property)
   }
 
   claim looks_same(items, items[..at] + [merged] + items[at + 2..])
 
   spec after = items[..at] + [merged] + items[at + 2..]
-  prove every element: Int, property: Text {
-    winner(items, element, property) == winner(after, element, property)
+  prove every scene: Scene, property: Text {
+    winner(items, scene, property) == winner(after, scene, property)
   } by {
-    cascade.around_pair(items, at, element, property)
-    cascade.split_winner(after, at + 1, element, property)
+    cascade.around_pair(items, at, scene, property)
+    cascade.split_winner(after, at + 1, scene, property)
   }
 }
 

@@ -1,16 +1,16 @@
 part of moves
 
-proof fn swap_effect(items: [Entry], at: Int, element: Int, property: Str) {
+proof fn swap_effect(items: [Entry], at: Int, scene: Scene, property: Str) {
   require 0 <= at < items.size - 1
-  claim if order_decides(items, at, element, property) {
-    winner(items, element, property) == bid(items[at + 1], element, property)
-      and winner(swapped(items, at), element, property) == bid(items[at], element, property)
+  claim if order_decides(items, at, scene, property) {
+    winner(items, scene, property) == bid(items[at + 1], scene, property)
+      and winner(swapped(items, at), scene, property) == bid(items[at], scene, property)
   } else {
-    winner(items, element, property) == winner(swapped(items, at), element, property)
+    winner(items, scene, property) == winner(swapped(items, at), scene, property)
   }
 
-  cascade.around_pair(items, at, element, property)
-  cascade.around_pair(swapped(items, at), at, element, property)
+  cascade.around_pair(items, at, scene, property)
+  cascade.around_pair(swapped(items, at), at, scene, property)
 }
 
 // Two moves of the same items, in the same direction, make one.
@@ -24,18 +24,18 @@ proof fn winner_of_four(
   b: [Entry],
   c: [Entry],
   d: [Entry],
-  element: Int,
+  scene: Scene,
   property: Str,
 ) {
-  claim winner(a + b + c + d, element, property) == stronger(
+  claim winner(a + b + c + d, scene, property) == stronger(
     stronger(
-      stronger(winner(a, element, property), winner(b, element, property)),
-      winner(c, element, property),
+      stronger(winner(a, scene, property), winner(b, scene, property)),
+      winner(c, scene, property),
     ),
-    winner(d, element, property),
+    winner(d, scene, property),
   )
 
-  cascade.joined_winner(a + b, c, element, property)
+  cascade.joined_winner(a + b, c, scene, property)
 }
 
 // If a trade changes a winner, then so does any trade that takes in more items, and in the same
@@ -47,17 +47,16 @@ pub proof fn wider_trade(
   middle: Int,
   end: Int,
   bottom: Int,
-  element: Int,
+  scene: Scene,
   property: Str,
 ) {
   require 0 <= top <= start <= middle <= end <= bottom <= items.size
-  claim winner(traded(items, start, middle, end), element, property)
-      == winner(items, element, property)
-    or winner(traded(items, start, middle, end), element, property)
-      == winner(traded(items, top, middle, bottom), element, property)
+  claim winner(traded(items, start, middle, end), scene, property) == winner(items, scene, property)
+    or winner(traded(items, start, middle, end), scene, property)
+      == winner(traded(items, top, middle, bottom), scene, property)
 
-  wider_above(items, top, start, middle, end, element, property)
-  wider_below(items, top, middle, end, bottom, element, property)
+  wider_above(items, top, start, middle, end, scene, property)
+  wider_below(items, top, middle, end, bottom, scene, property)
 }
 
 proof fn wider_above(
@@ -66,18 +65,17 @@ proof fn wider_above(
   start: Int,
   middle: Int,
   end: Int,
-  element: Int,
+  scene: Scene,
   property: Str,
 ) {
   require 0 <= top <= start <= middle <= end <= items.size
-  claim winner(traded(items, start, middle, end), element, property)
-      == winner(items, element, property)
-    or winner(traded(items, start, middle, end), element, property)
-      == winner(traded(items, top, middle, end), element, property)
+  claim winner(traded(items, start, middle, end), scene, property) == winner(items, scene, property)
+    or winner(traded(items, start, middle, end), scene, property)
+      == winner(traded(items, top, middle, end), scene, property)
 
-  trade_effect(items, start, middle, end, element, property)
-  trade_effect(items, top, middle, end, element, property)
-  cascade.split_range(items, top, start, middle, element, property)
+  trade_effect(items, start, middle, end, scene, property)
+  trade_effect(items, top, middle, end, scene, property)
+  cascade.split_range(items, top, start, middle, scene, property)
 }
 
 proof fn wider_below(
@@ -86,18 +84,17 @@ proof fn wider_below(
   middle: Int,
   end: Int,
   bottom: Int,
-  element: Int,
+  scene: Scene,
   property: Str,
 ) {
   require 0 <= start <= middle <= end <= bottom <= items.size
-  claim winner(traded(items, start, middle, end), element, property)
-      == winner(items, element, property)
-    or winner(traded(items, start, middle, end), element, property)
-      == winner(traded(items, start, middle, bottom), element, property)
+  claim winner(traded(items, start, middle, end), scene, property) == winner(items, scene, property)
+    or winner(traded(items, start, middle, end), scene, property)
+      == winner(traded(items, start, middle, bottom), scene, property)
 
-  trade_effect(items, start, middle, end, element, property)
-  trade_effect(items, start, middle, bottom, element, property)
-  cascade.split_range(items, end, bottom, items.size, element, property)
+  trade_effect(items, start, middle, end, scene, property)
+  trade_effect(items, start, middle, bottom, scene, property)
+  cascade.split_range(items, end, bottom, items.size, scene, property)
 }
 
 proof fn trade_effect(
@@ -105,17 +102,17 @@ proof fn trade_effect(
   start: Int,
   middle: Int,
   end: Int,
-  element: Int,
+  scene: Scene,
   property: Str,
 ) {
   require 0 <= start <= middle <= end <= items.size
 
-  spec above = winner(items[..start], element, property)
-  spec upper = winner(items[start..middle], element, property)
-  spec lower = winner(items[middle..end], element, property)
-  spec below = winner(items[end..], element, property)
-  claim winner(items, element, property) == stronger(stronger(stronger(above, upper), lower), below)
-  claim winner(traded(items, start, middle, end), element, property)
+  spec above = winner(items[..start], scene, property)
+  spec upper = winner(items[start..middle], scene, property)
+  spec lower = winner(items[middle..end], scene, property)
+  spec below = winner(items[end..], scene, property)
+  claim winner(items, scene, property) == stronger(stronger(stronger(above, upper), lower), below)
+  claim winner(traded(items, start, middle, end), scene, property)
     == stronger(stronger(stronger(above, lower), upper), below)
 
   winner_of_four(
@@ -123,7 +120,7 @@ proof fn trade_effect(
     items[start..middle],
     items[middle..end],
     items[end..],
-    element,
+    scene,
     property,
   )
   winner_of_four(
@@ -131,7 +128,7 @@ proof fn trade_effect(
     items[middle..end],
     items[start..middle],
     items[end..],
-    element,
+    scene,
     property,
   )
 }
@@ -150,7 +147,7 @@ pub proof fn ruled_out_beyond(
   claim rules_out(stop, items, from, size, far)
 
   if stop is :change(change) {
-    longer_move(items, from, size, near, far, change.element, change.property)
+    longer_move(items, from, size, near, far, change.scene, change.property)
   }
 }
 
@@ -161,10 +158,10 @@ pub proof fn safe_on_the_way(items: [Entry], from: Int, size: Int, near: Int, fa
   claim is_safe_move(items, from, size, near)
 
   if near != from {
-    prove every element: Int, property: Text {
-      winner(items, element, property) == winner(moved(items, from, size, near), element, property)
+    prove every scene: Scene, property: Text {
+      winner(items, scene, property) == winner(moved(items, from, size, near), scene, property)
     } by {
-      longer_move(items, from, size, near, far, element, property)
+      longer_move(items, from, size, near, far, scene, property)
     }
   }
 }
@@ -175,20 +172,20 @@ proof fn longer_move(
   size: Int,
   near: Int,
   far: Int,
-  element: Int,
+  scene: Scene,
   property: Str,
 ) {
   require size >= 0 and 0 <= min(from, far) <= near <= max(from, far) <= items.size - size
   require near != from
 
-  spec first = winner(moved(items, from, size, near), element, property)
-  claim first == winner(items, element, property)
-    or first == winner(moved(items, from, size, far), element, property)
+  spec first = winner(moved(items, from, size, near), scene, property)
+  claim first == winner(items, scene, property)
+    or first == winner(moved(items, from, size, far), scene, property)
 
   if far < from {
-    wider_above(items, far, near, from, from + size, element, property)
+    wider_above(items, far, near, from, from + size, scene, property)
   } else {
-    wider_below(items, from, from + size, near + size, far + size, element, property)
+    wider_below(items, from, from + size, near + size, far + size, scene, property)
   }
 }
 

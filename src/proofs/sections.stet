@@ -29,7 +29,7 @@ proof fn stop_holds_for_all(
   claim rules_out(stop, items, middle, end - middle, start)
 
   if stop is :change(change) {
-    moves.wider_trade(draft, to, barred, at, at + 1, end, change.element, change.property)
+    moves.wider_trade(draft, to, barred, at, at + 1, end, change.scene, change.property)
     moves.moves_add_up(items, start, middle - start, to, start + end - middle)
   }
 }

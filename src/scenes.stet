@@ -1,0 +1,10 @@
+// What has winning values of its own: one box of one sample element.
+
+pub table BoxKind | suffix: Str {
+  own             | ""
+  before          | "::before"
+  after           | "::after"
+}
+
+// `element` is a position in the outline.
+pub data Scene { element: Size, box: BoxKind = :own }
