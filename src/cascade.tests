@@ -15,4 +15,4 @@ test "an important declaration beats any other" {
   expect winning_rule(`p { top: 1px !important } main p.note { top: 2px }`) == 0
 }
 
-expect winning_rule(`h1 { top: 0 } p:hover { top: 0 } /* p */`) is none
+expect winning_rule(`h1 { top: 0 } p[lang] { top: 0 } /* p */`) is none

@@ -34,5 +34,5 @@ test "it has to have each comment as often as the two rules did" {
 }
 
 test "it has to be a rule that's understood" {
-  expect not accepts(`a {}`, `a {}`, each(`a:hover {}`, "/* */"))
+  expect not accepts(`a {}`, `a {}`, each(`a[href] {}`, "/* */"))
 }

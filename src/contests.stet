@@ -49,17 +49,19 @@ pub fn find_contest(items: [Entry], at: Size) -> Change? {
   none
 }
 
-// The change that's named is on the first sample of the upper rule's first selector.
-fn naming_order(scene: Scene, upper: [Match]) -> (Int, Int) {
+// The change that's named has the fewest states, and is on the first sample that the upper rule's
+// selectors come to.
+fn naming_order(scene: Scene, upper: [Match]) -> (Int, Int, Int) {
   selector = upper.find_where(each => each.covers(scene)) else panic("both rules match a tie")
-  (selector, scene.element)
+  (scene.situation.states().size, selector, scene.element)
 }
 
-// Returns a scene of the tie in which nothing beats its rank, if there is one.
+// Returns a scene of the tie in which nothing beats its rank, if there is one. More states only
+// bring in more rivals, so it's enough to try the least that the tie needs.
 fn find_unbeaten(items: [Entry], at: Size, property: Str, rank: Rank, take tie: Match) -> Scene? {
   drop_beaten(edit tie, items[at + 2..], property, rank, loses_ties: true)
   drop_beaten(edit tie, items[..at + 2], property, rank, loses_ties: false)
-  Scene { element: try tie.elements.first_from(0), box: tie.box }
+  Scene { element: try tie.elements.first_from(0), box: tie.box, situation: tie.condition }
 }
 
 // Takes out the elements on which any of `rivals` beats a bid of this rank.
@@ -69,6 +71,7 @@ fn drop_beaten(edit tie: Match, rivals: [Entry], property: Str, rank: Rank, lose
     :rule(rule) = rival.kind else continue
     for each in rule.matches {
       if each.box != tie.box or not each.elements.has_any(tie.elements) { continue }
+      if not tie.condition.includes(each.condition) { continue }
       setting = rule.settings.get(property) else break
       offer = (setting.is_important, each.specificity)
       if offer > rank or (loses_ties and offer == rank) { tie.elements.remove_all(each.elements) }

@@ -48,7 +48,7 @@ test "a shorthand competes with them even if a minifier has run its values toget
 }
 
 test "nothing passes a rule that isn't understood, and it stays where it is" {
-  css = `p { top: 0 } h1 { top: 0 } a:hover { left: 0 } main {}`
+  css = `p { top: 0 } h1 { top: 0 } a[href] { left: 0 } main {}`
   expect trip(css, 0, 3) == Trip { reached: 1, stop: :kept }
   expect trip(css, 3, 0) == Trip { reached: 3, stop: :kept }
   expect trip(css, 2, each(0, 3)) == Trip { reached: 2, stop: :kept }

@@ -1,8 +1,9 @@
 // The sample page: one element on each line, indented beneath the element that holds it.
 import unicode
+import ./situations { State }
 
-// What may follow a tag.
-pub type Qualifier = id(Text) | class(Text)
+// What may follow a tag. Only a selector can have a state.
+pub type Qualifier = id(Text) | class(Text) | state(State)
 
 // A tag and its qualifiers, as in `ul#nav.menu`. Elements and selectors are both written with
 // these.
@@ -32,7 +33,7 @@ OutlineError is Shown {
 }
 
 const indentation = ascii_set(" \t")
-const qualifier_marks = ascii_set("#.")
+const qualifier_marks = ascii_set("#.:")
 
 fn starts_name(byte: u8) -> Bool { byte.is_letter() or byte == '_' or byte >= 0x80 }
 
@@ -46,7 +47,7 @@ pub fn is_name(text: Str) -> Bool {
   (starts_name(first) or first == '-') and text.bytes.all(byte => is_name_byte(byte))
 }
 
-// As in HTML, case matters in an id or a class but not in a tag.
+// As in HTML, case matters in an id or a class but not in a tag or a state.
 pub fn parse_compound(text: Str) -> Compound? {
   tag = text[..next_mark(text, 0)]
   var qualifiers = List<Qualifier>(), start = tag.size
@@ -67,13 +68,18 @@ fn next_mark(text: Str, start: Size) -> Size {
 
 fn parse_qualifier(mark: u8, name: Str) -> Qualifier? {
   if not is_name(name) { return none }
-  if mark == '#' { :id(name) } else { :class(name) }
+  match mark {
+    '#' => :id(name)
+    '.' => :class(name)
+    else => :state(try State.from_name(name.lower_ascii()))
+  }
 }
 
 fn Qualifier.text(self) -> Text {
   match self {
     :id(name) => "#{name}"
     :class(name) => ".{name}"
+    :state(state) => ":{state.name}"
   }
 }
 
@@ -88,6 +94,7 @@ fn parse_element(text: Str, line: Int) -> Compound {
   if text.get(0)?.is_letter() != true { fail OutlineError.bad_element(line) }
   name = parse_compound(text) else fail OutlineError.bad_element(line)
   if name.qualifiers.count(each => each is :id(_)) > 1 { fail OutlineError.bad_element(line) }
+  if name.qualifiers.any(each => each is :state(_)) { fail OutlineError.bad_element(line) }
   name
 }
 
@@ -120,13 +127,16 @@ pub fn parse(text: Str) -> Outline {
   Outline { elements }
 }
 
-// Names an element along with its ancestors, as in `body > main > p.note`.
-pub fn Outline.path(self, position: Size) -> Text {
+// The names of an element's ancestors and then its own, so that each is at its depth.
+pub fn Outline.path_names(self, position: Size) -> List<Text> {
   var names = List<Text>(), next: Size? = position
   while next is some(at) {
     names.push(@elements[at].name.text())
     next = @elements[at].parent
   }
 
-  names.reversed().join(" > ")
+  names.reversed()
 }
+
+// Names an element along with its ancestors, as in `body > main > p.note`.
+pub fn Outline.path(self, position: Size) -> Text { @path_names(position).join(" > ") }

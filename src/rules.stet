@@ -24,7 +24,8 @@ pub fn Obstacle.text(self) -> Text {
   match self {
     :at_rule => "it's an at-rule"
     :unfinished => "its end can't be found"
-    :selector(text) => "the selector “{text}” isn't just tags, ids, classes and ancestors"
+    :selector(text) =>
+      "the selector “{text}” isn't just tags, classes and the other parts that the help lists"
     :property(name) => "the property “{name}” is unknown, and might overlap others"
     :declaration(text) => "“{text}” is damaged, nested or meant for only some browsers"
   }

@@ -1,3 +1,5 @@
+import ./situations { Situation }
+
 fn read(head: Str, body: Str) -> Rule { parse(head, body, outline.parse("main\n  p.note")) }
 
 fn value_of(body: Str, property: Str) -> Text? { read("p", body).settings.get(property)?.value }
@@ -7,7 +9,9 @@ test "a rule is read whatever its spacing, comments and case" {
     read("H1,/* and */\n main  .note ", "\n COLOR :red ; ; /* x; */--Gap: 1px\n2px ! Important ")
   expect rule.selector_text() == "h1, main .note"
   expect rule.body_text() == "color: red; --Gap: 1px 2px !important"
-  expect rule.matches == [Match { specificity: (0, 1, 1), box: :own, elements: BitSet.of([1]) }]
+  condition = Situation {}
+  expect rule.matches
+    == [Match { specificity: (0, 1, 1), box: :own, condition, elements: BitSet.of([1]) }]
 }
 
 test "the later declaration wins within a rule, unless only the earlier is important" {
@@ -23,7 +27,7 @@ test "punctuation in a string or a url() is just text" {
 }
 
 test "one unknown selector or property is enough to stop it" {
-  expect read("p, a:hover", "color: red") fails :selector("a:hover")
+  expect read("p, a[href]", "color: red") fails :selector("a[href]")
   expect read("p,", "color: red") fails :selector("")
   expect read("p", "color: red; all: unset") fails :property("all")
 }

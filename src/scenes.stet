@@ -1,4 +1,5 @@
-// What has winning values of its own: one box of one sample element.
+// What has winning values of its own: one box of one sample element, in one situation.
+import ./situations { Situation }
 
 pub table BoxKind | suffix: Str {
   own             | ""
@@ -7,4 +8,4 @@ pub table BoxKind | suffix: Str {
 }
 
 // `element` is a position in the outline.
-pub data Scene { element: Size, box: BoxKind = :own }
+pub data Scene { element: Size, box: BoxKind = :own, situation: Situation = Situation {} }

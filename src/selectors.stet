@@ -1,10 +1,12 @@
-// Selectors made of tags, ids, classes, ancestors and parents, such as `#nav > li a.more`.
+// Selectors made of tags, ids, classes, states, ancestors and parents, such as `#nav > li a:hover`.
 import bitset { BitSet }
-import ./outline { Compound, Outline }
+import ./outline { Compound, Element, Outline }
 import ./scenes { BoxKind, Scene }
+import ./situations { Situation }
 import ./tokens
 
-// A selector's count of ids, of classes and of tags. One of each beats any number of the next.
+// A selector's count of ids, of classes and states, and of tags. One of each beats any number of
+// the next.
 pub type Specificity = (Int, Int, Int)
 
 // `is_child` says that a `>` comes before it.
@@ -13,9 +15,9 @@ pub data Step { is_child: Bool, pattern: Compound }
 // `steps` starts with the outermost.
 pub data Selector { steps: List<Step>, box: BoxKind }
 
-// A selector matches this box of each of these elements, which are positions in the outline.
-// They're a set, so that a move can be checked for all of them at once.
-pub data Match { specificity: Specificity, box: BoxKind, elements: BitSet }
+// A selector matches this box of each of these elements, whenever the condition holds on its path.
+// They're a set of positions in the outline, so that a move can be checked for all of them at once.
+pub data Match { specificity: Specificity, box: BoxKind, condition: Situation, elements: BitSet }
 
 // What CSS counts as whitespace.
 pub const spaces = ascii_set(" \t\r\n\x0c")
@@ -71,54 +73,92 @@ pub fn Selector.specificity(self) -> Specificity {
 
 fn fits_any_tag(pattern: Compound) -> Bool { pattern.tag is none or pattern.tag == "*" }
 
+// Whether the element fits, leaving aside any states.
 fn describes(pattern: Compound, name: Compound) -> Bool {
   (fits_any_tag(pattern) or pattern.tag == name.tag)
-    and pattern.qualifiers.all(each => name.qualifiers.has(each))
+    and pattern.qualifiers.all(each => each is :state(_) or name.qualifiers.has(each))
 }
 
-// Says for each element whether the selector matches it.
-fn Selector.matches(self, page: Outline) -> List<Bool> {
-  // Whether the steps so far can end at each element.
-  var ends = List<Bool>()
+// Returns what it takes for the element to fit, or none if it never does.
+fn condition_for(pattern: Compound, element: Element) -> Situation? {
+  if not describes(pattern, element.name) { return none }
+  var condition = Situation {}
+  for qualifier in pattern.qualifiers {
+    :state(state) = qualifier else continue
+    condition = try condition.joined(Situation.of(state, element.depth))
+  }
+
+  condition
+}
+
+// Conditions of which any one will do. None of them implies another.
+type Ways { conditions: List<Situation> = [] }
+
+fn Ways.add(edit self, condition: Situation) {
+  if @conditions.any(known => condition.includes(known)) { return }
+  @conditions.retain(known => not known.includes(condition))
+  @conditions.push(condition)
+}
+
+// Returns the elements that the selector can match, in order, and what it takes to match each.
+fn Selector.ways(self, page: Outline) -> Map<Size, Ways> {
+  var reached = Map<Size, Ways>()
   for index, step in @steps {
-    starts = if index == 0 {
-      List.filled(page.elements.size, true)
-    } else {
-      beneath(ends, page, step.is_child)
+    outer = replace(edit reached, Map())
+    for at, element in page.elements {
+      own = condition_for(step.pattern, element) else continue
+      ways = if index == 0 {
+        Ways { conditions: [own] }
+      } else {
+        step.ways_from(outer, page, at, own)
+      }
+
+      if not ways.conditions.is_empty() { reached[at] = ways }
     }
 
-    ends = List.filled_by(
-      starts.size,
-      at => starts[at] and describes(step.pattern, page.elements[at].name),
-    )
+    if reached.is_empty() { break }
   }
 
-  ends
+  reached
 }
 
-// Hands each element's answer down to its children, or to all that's inside it.
-fn beneath(ends: [Bool], page: Outline, only_children: Bool) -> List<Bool> {
-  var starts = List<Bool>()
-  for element in page.elements {
-    starts.push(
-      element.parent is some(parent) and (ends[parent] or (not only_children and starts[parent]))
-    )
+// Tries each ancestor that the steps before this one reached. The nearest isn't enough, since one
+// that's further out may need other states.
+fn Step.ways_from(
+  self,
+  outer: Map<Size, Ways>,
+  page: Outline,
+  element: Size,
+  own: Situation,
+) -> Ways {
+  var ways = Ways {}, next = page.elements[element].parent
+  while next is some(ancestor) {
+    if outer.get(ancestor) is some(so_far) {
+      for condition in so_far.conditions {
+        if condition.joined(own) is some(both) { ways.add(both) }
+      }
+    }
+
+    next = if @is_child { none } else { page.elements[ancestor].parent }
   }
 
-  starts
+  ways
 }
 
-// Returns what a list of selectors matches, in their order. No match is empty.
+// Returns what a list of selectors matches, in their order. No match is empty or impossible.
 pub fn match_all(selectors: [Selector], page: Outline) -> List<Match> {
   var matches = List<Match>()
   for selector in selectors {
-    var elements = BitSet.new()
-    for element, is_match in selector.matches(page) {
-      if is_match { elements.add(element) }
+    var groups = Map<Situation, BitSet>()
+    for element, ways in selector.ways(page) {
+      for condition in ways.conditions {
+        groups.get_or_insert(condition, BitSet.new()).add(element)
+      }
     }
 
-    if not elements.is_empty() {
-      matches.push(Match { specificity: selector.specificity(), box: selector.box, elements })
+    specificity = selector.specificity()
+    for condition, elements in groups {
+      matches.push(Match { specificity, box: selector.box, condition, elements })
     }
   }
 
@@ -126,7 +166,7 @@ pub fn match_all(selectors: [Selector], page: Outline) -> List<Match> {
 }
 
 pub fn Match.covers(self, scene: Scene) -> Bool {
-  @box == scene.box and @elements.has(scene.element)
+  @box == scene.box and @elements.has(scene.element) and scene.situation.includes(@condition)
 }
 
 // In a list of selectors, the most specific one that matches is the one that counts.
@@ -147,7 +187,7 @@ pub fn specificity_in(matches: [Match], scene: Scene) -> Specificity? {
   best
 }
 
-// Returns what both lists match with equally specific selectors.
+// Returns what both lists match at once, with equally specific selectors.
 pub fn ties(upper: [Match], lower: [Match]) -> List<Match> {
   var found = List<Match>()
   for one in upper {
@@ -166,7 +206,7 @@ fn Match.tie_with(self, other: Match) -> Match? {
     return none
   }
 
-  var tie = self
+  var tie = Match { ..self, condition: try @condition.joined(other.condition) }
   tie.elements.retain_all(other.elements)
   tie
 }

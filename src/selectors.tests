@@ -39,7 +39,7 @@ test "in a list, only the selectors that match an element count for it" {
 }
 
 test "other kinds of selector aren't understood" {
-  expect parse(each("", "a:hover", "a+b", "[x]", `.a\:b`, ".1", "a\x0bb")) is none
+  expect parse(each("", "a[href]", "a+b", "[x]", `.a\:b`, ".1", "a\x0bb")) is none
 }
 
 test "nor are malformed ones" {
@@ -85,6 +85,12 @@ test "a box has one colon or two, in any case, and only comes at the very end" {
       "> ::after",
     )
   ) is none
+}
+
+test "a state counts as a class, in any case and on any part" {
+  expect selector(":HOVER > A:Focus.b:active::before").text() == ":hover > a:focus.b:active::before"
+  expect selector("li:hover a:focus:focus").specificity() == (0, 3, 2)
+  expect parse(each("a:", "a: hover", "a::hover", "a:hover()", "a:focus-within", ":hover*")) is none
 }
 
 expect selector("UL.menu#Nav>*>a").text() == "ul.menu#Nav > * > a"

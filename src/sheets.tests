@@ -15,8 +15,8 @@ fn labeled(item: Entry) -> Text {
 }
 
 test "at-rules and unknown rules are kept whole" {
-  expect summary(`@import "a;b"; p{top:0} @media print { p{top:0} } a:hover{top:0}`)
-    == [`k @import "a;b";`, `r p{top:0}`, `k @media print { p{top:0} }`, `k a:hover{top:0}`]
+  expect summary(`@import "a;b"; p{top:0} @media print { p{top:0} } a[href]{top:0}`)
+    == [`k @import "a;b";`, `r p{top:0}`, `k @media print { p{top:0} }`, `k a[href]{top:0}`]
 }
 
 test "stray punctuation spoils the next rule, as it does in a browser" {

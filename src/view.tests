@@ -14,7 +14,7 @@ const css = """
   /* == Alerts == */
   .warning \{ color: red }
   .note \{ margin: 0 }
-  a:hover \{ color: blue }
+  a[href] \{ color: blue }
   table \{ margin: 0 }
   """
 
@@ -62,21 +62,21 @@ test "a rule's reach is drawn, with the element that would change beyond it" {
 }
 
 test "a rule that isn't understood says why, and limits its neighbors" {
-  expect screen_after(down.repeat(6)).contains("because the selector “a:hover” isn't just tags")
-  expect screen_after(down.repeat(7)).contains("↑ Can't pass a:hover (#7):")
+  expect screen_after(down.repeat(6)).contains("because the selector “a[href]” isn't just tags")
+  expect screen_after(down.repeat(7)).contains("↑ Can't pass a[href] (#7):")
 }
 
 test "a rule that matches no sample has a warning" {
   expect screen_after(down.repeat(7)).contains("Matches no sample")
 }
 
-const as_loaded = "Text | .note | h1 | Alerts | .warning | .note | a:hover | table"
+const as_loaded = "Text | .note | h1 | Alerts | .warning | .note | a[href] | table"
 
 test "J and K move a rule one place, and the brackets as far as it can go" {
-  moved_once = "Text | h1 | .note | Alerts | .warning | .note | a:hover | table"
+  moved_once = "Text | h1 | .note | Alerts | .warning | .note | a[href] | table"
   expect order_after(each("jJ", "jjK", "j\x1b[1;2B", "jjjkkJ")) == moved_once
-  expect order_after("j]") == "Text | h1 | Alerts | .note | .warning | .note | a:hover | table"
-  expect order_after("jjjjj[") == ".note | Text | .note | h1 | Alerts | .warning | a:hover | table"
+  expect order_after("j]") == "Text | h1 | Alerts | .note | .warning | .note | a[href] | table"
+  expect order_after("jjjjj[") == ".note | Text | .note | h1 | Alerts | .warning | a[href] | table"
 }
 
 test "an unsafe move is refused, with its reason" {
@@ -104,12 +104,12 @@ test "n starts a section at the cursor, r renames it and x removes its heading" 
 test "g shows which sections a rule can get to, and takes it there" {
   screen = screen_after("jjjjg")
   expect screen.contains("✓ Text") and screen.contains("✓ Alerts")
-  expect order_after("jjgj\r") == "Text | .note | Alerts | .warning | .note | h1 | a:hover | table"
+  expect order_after("jjgj\r") == "Text | .note | Alerts | .warning | .note | h1 | a[href] | table"
 }
 
 test "a section that's out of reach says why, and is refused" {
   screen = screen_after("jjjjjjjg")
-  expect screen.contains("✗ Text") and screen.contains("Can't pass a:hover (#7):")
+  expect screen.contains("✗ Text") and screen.contains("Can't pass a[href] (#7):")
   expect order_after("jjjjjjjg\r") == as_loaded
   expect screen_after("jjjjjjjg\r").contains("Not moved: nothing moves past")
 }
@@ -144,12 +144,12 @@ test "a notice goes at the next key" { expect not screen_after("uk").contains("N
 test "m lists the merges, and Enter makes one" {
   screen = screen_after("m")
   expect screen.contains("2 safe merges") and screen.contains("✓ .note (#2) + .note (#6)  same sel")
-  expect order_after("m\r") == "Text | .note | h1 | Alerts | .warning | a:hover | table"
+  expect order_after("m\r") == "Text | .note | h1 | Alerts | .warning | a[href] | table"
   expect screen_after("m\r").contains("Merged into .note (#2)")
 }
 
 test "the list starts at the selected rule, and stays open while a safe merge is left" {
-  expect order_after("jjm\r") == "Text | .note | h1, .note | Alerts | .warning | a:hover | table"
+  expect order_after("jjm\r") == "Text | .note | h1, .note | Alerts | .warning | a[href] | table"
   var screen = open(`p { top: 0 } p { left: 0 } p { right: 0 }`)
   expect screen.press("m\r").contains("1 safe merge")
   expect screen.press("\r").contains("top: 0; left: 0; right: 0") and screen.state.dialog is none
@@ -229,7 +229,7 @@ test "the list says so if it has left out a rule that isn't understood" {
 }
 
 test "Enter on a rule shows its own text, and ? shows the keys" {
-  expect screen_after("jjjjjj\r").contains(`a:hover { color: blue }`)
+  expect screen_after("jjjjjj\r").contains(`a[href] { color: blue }`)
   expect screen_after("?").contains("undo, redo") and screen_after("?q") == screen_after("")
 }
 
@@ -289,4 +289,29 @@ test "a box has winning values of its own" {
   expect shown.contains("p.note::before would change color: green → red, in body")
   expect screen.press("um").contains("✓ .note::before (#1) + .note::before (#3)  same selectors")
   expect screen.press("\r").contains("Merged into")
+}
+
+test "two states can meet, unless they need two samples to be focused" {
+  var screen = open_rules([`li:hover a{color:red}`, `li a:focus{color:blue}`])
+  expect screen.press("J").contains(
+    "Not moved: When li is hovered and a.more is focused, a.more would change color: blue → red"
+  )
+  screen = open_rules([`li:focus a{color:red}`, `li a:focus{color:blue}`])
+  expect screen.press("J").contains("● 2   li:focus a")
+}
+
+test "a tie doesn't matter if a third rule wins whenever it arises" {
+  var screen = open_rules([`a:hover{color:red}`, `a:hover{color:blue}`, `li:hover a{color:green}`])
+  expect screen.press("]").contains("● 3   a:hover")
+  screen = open_rules([`a:hover{color:red}`, `a:hover{color:blue}`, `li:focus a{color:green}`])
+  expect screen.press("]")
+    .contains("Not moved: When a.more is hovered, a.more would change color: blue → red")
+}
+
+test "a merge has to be safe in every situation" {
+  var screen =
+    open_rules([`a:hover{color:red}`, `a:focus{color:blue;margin:0}`, `a:hover{margin:1px}`])
+  expect screen.press("m\r").contains(
+    "Not merged: When a.more is hovered and a.more is focused, a.more would change margin-top"
+  )
 }

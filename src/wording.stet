@@ -2,6 +2,7 @@
 import ./moves { Change, Stop }
 import ./outline { Outline }
 import ./reach { Blocker }
+import ./scenes { Scene }
 import ./sheets { Entry }
 
 // Names an item with its number, since two rules can have the same selector.
@@ -19,7 +20,14 @@ pub fn change(page: Outline, change: Change) -> Text {
   element = page.elements[change.scene.element]
   place = if element.parent is some(parent) { ", in {page.path(parent)}" } else { "" }
   name = element.name.text() + change.scene.box.suffix
-  "{name} would change {change.property}: {change.from} → {change.to}{place}"
+  "{when(page, change.scene)}{name} would change {change.property}: {change.from} → {change.to}{place}"
+}
+
+// Names the states of a scene, as the start of a sentence. At rest, there's nothing to say.
+fn when(page: Outline, scene: Scene) -> Text {
+  names = page.path_names(scene.element)
+  clauses = scene.situation.states().map(((state, depth)) => "{names[depth]} is {state.adjective}")
+  if clauses.is_empty() { "" } else { "When {clauses.join(" and ")}, " }
 }
 
 // Why the item at `mover` can't pass the blocker.

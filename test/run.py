@@ -54,12 +54,12 @@ def tidy(css, outline, keys):
 
 def test_small_sheet():
     note, warning = ".note { color: gray }", ".warning { color: red }"
-    hover = "a:hover  {color:blue}"
-    lines = [note, "h1 { top: 0 }", warning, "h1 { left: 0 }", hover, ""]
+    wall = "a[href]  {color:blue}"
+    lines = [note, "h1 { top: 0 }", warning, "h1 { left: 0 }", wall, ""]
 
     # The note goes as far down as it can, and no further. Then the two h1 rules are merged.
     saved = tidy("\r\n".join(lines), "h1\np.note.warning\n", "]Jm\rsq")
-    assert saved == "\r\n".join(["h1 { top: 0; left: 0; }", note, warning, hover, ""]), saved
+    assert saved == "\r\n".join(["h1 { top: 0; left: 0; }", note, warning, wall, ""]), saved
 
 
 def test_large_sheet():
