@@ -4,6 +4,7 @@ import ./moves { Change }
 import ./scenes { Scene }
 import ./selectors { Match }
 import ./sheets { Entry }
+import ./situations { Condition, State }
 
 // Order only matters where two rules tie, disagree and are beaten by no other.
 pub spec fn order_decides(items: [Entry], at: Int, scene: Scene, property: Str) -> Bool {
@@ -56,25 +57,53 @@ fn naming_order(scene: Scene, upper: [Match]) -> (Int, Int, Int) {
   (scene.situation.states().size, selector, scene.element)
 }
 
-// Returns a scene of the tie in which nothing beats its rank, if there is one. More states only
-// bring in more rivals, so it's enough to try the least that the tie needs.
+// Returns a scene of the tie in which nothing beats its rank, if there is one. Hovering, pressing
+// and focusing only bring in more rivals, so it's enough to try the least that the tie needs. But a
+// visit can put a `:link` rival out, so a link that matters is tried both ways.
 fn find_unbeaten(items: [Entry], at: Size, property: Str, rank: Rank, take tie: Match) -> Scene? {
-  drop_beaten(edit tie, items[at + 2..], property, rank, loses_ties: true)
-  drop_beaten(edit tie, items[..at + 2], property, rank, loses_ties: false)
-  Scene { element: try tie.elements.first_from(0), box: tie.box, situation: tie.condition }
+  below = drop_beaten(edit tie, items[at + 2..], property, rank, loses_ties: true)
+  above = drop_beaten(edit tie, items[..at + 2], property, rank, loses_ties: false)
+  element = try tie.elements.first_from(0)
+  link = (below else above)
+    else return Scene { element, box: tie.box, situation: tie.condition.least }
+  for state in [State.link, State.visited] {
+    condition = tie.condition.joined(Condition.of_state(state, link)) else continue
+    if find_unbeaten(items, at, property, rank, Match { ..copy tie, condition }) is some(scene) {
+      return scene
+    }
+  }
+
+  none
 }
 
-// Takes out the elements on which any of `rivals` beats a bid of this rank.
-fn drop_beaten(edit tie: Match, rivals: [Entry], property: Str, rank: Rank, loses_ties: Bool) {
+// Takes out the elements on which one of `rivals` beats this rank whenever the tie arises. If a
+// rival only does so until some link is visited, it returns that link.
+fn drop_beaten(
+  edit tie: Match,
+  rivals: [Entry],
+  property: Str,
+  rank: Rank,
+  loses_ties: Bool,
+) -> Size? {
+  var undecided: Size? = none
   for rival in rivals {
     if tie.elements.is_empty() { break }
     :rule(rule) = rival.kind else continue
     for each in rule.matches {
       if each.box != tie.box or not each.elements.has_any(tie.elements) { continue }
-      if not tie.condition.includes(each.condition) { continue }
+      if not each.condition.holds_in(tie.condition.least) { continue }
       setting = rule.settings.get(property) else break
-      offer = (setting.is_important, each.specificity)
-      if offer > rank or (loses_ties and offer == rank) { tie.elements.remove_all(each.elements) }
+      if not beats((setting.is_important, each.specificity), rank, loses_ties) { continue }
+      match each.condition.unvisited.first_where(link => not tie.condition.unvisited.has(link)) {
+        some(link) => undecided = link
+        none => tie.elements.remove_all(each.elements)
+      }
     }
   }
+
+  undecided
+}
+
+fn beats(offer: Rank, rank: Rank, loses_ties: Bool) -> Bool {
+  offer > rank or (loses_ties and offer == rank)
 }

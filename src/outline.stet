@@ -12,6 +12,11 @@ pub data Compound { tag: Text?, qualifiers: List<Qualifier> }
 // `parent` is a position in the outline, before this element's own.
 pub data Element { name: Compound, parent: Size?, depth: Size }
 
+// Only a link is visited or unvisited. Any element can be in the other states.
+pub fn Element.can_be(self, state: State) -> Bool {
+  @name.tag == "a" or state is not :link | :visited
+}
+
 pub type Outline { pub readonly elements: List<Element> }
 
 pub type OutlineError =

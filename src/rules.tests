@@ -1,4 +1,4 @@
-import ./situations { Situation }
+import ./situations { Condition }
 
 fn read(head: Str, body: Str) -> Rule { parse(head, body, outline.parse("main\n  p.note")) }
 
@@ -9,7 +9,7 @@ test "a rule is read whatever its spacing, comments and case" {
     read("H1,/* and */\n main  .note ", "\n COLOR :red ; ; /* x; */--Gap: 1px\n2px ! Important ")
   expect rule.selector_text() == "h1, main .note"
   expect rule.body_text() == "color: red; --Gap: 1px 2px !important"
-  condition = Situation {}
+  condition = Condition {}
   expect rule.matches
     == [Match { specificity: (0, 1, 1), box: :own, condition, elements: BitSet.of([1]) }]
 }

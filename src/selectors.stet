@@ -2,7 +2,7 @@
 import bitset { BitSet }
 import ./outline { Compound, Element, Outline }
 import ./scenes { BoxKind, Scene }
-import ./situations { Situation }
+import ./situations { Condition }
 import ./tokens
 
 // A selector's count of ids, of classes and states, and of tags. One of each beats any number of
@@ -17,7 +17,7 @@ pub data Selector { steps: List<Step>, box: BoxKind }
 
 // A selector matches this box of each of these elements, whenever the condition holds on its path.
 // They're a set of positions in the outline, so that a move can be checked for all of them at once.
-pub data Match { specificity: Specificity, box: BoxKind, condition: Situation, elements: BitSet }
+pub data Match { specificity: Specificity, box: BoxKind, condition: Condition, elements: BitSet }
 
 // What CSS counts as whitespace.
 pub const spaces = ascii_set(" \t\r\n\x0c")
@@ -80,23 +80,24 @@ fn describes(pattern: Compound, name: Compound) -> Bool {
 }
 
 // Returns what it takes for the element to fit, or none if it never does.
-fn condition_for(pattern: Compound, element: Element) -> Situation? {
+fn condition_for(pattern: Compound, element: Element) -> Condition? {
   if not describes(pattern, element.name) { return none }
-  var condition = Situation {}
+  var condition = Condition {}
   for qualifier in pattern.qualifiers {
     :state(state) = qualifier else continue
-    condition = try condition.joined(Situation.of(state, element.depth))
+    if not element.can_be(state) { return none }
+    condition = try condition.joined(Condition.of_state(state, element.depth))
   }
 
   condition
 }
 
 // Conditions of which any one will do. None of them implies another.
-type Ways { conditions: List<Situation> = [] }
+type Ways { conditions: List<Condition> = [] }
 
-fn Ways.add(edit self, condition: Situation) {
-  if @conditions.any(known => condition.includes(known)) { return }
-  @conditions.retain(known => not known.includes(condition))
+fn Ways.add(edit self, condition: Condition) {
+  if @conditions.any(known => condition.implies(known)) { return }
+  @conditions.retain(known => not known.implies(condition))
   @conditions.push(condition)
 }
 
@@ -129,7 +130,7 @@ fn Step.ways_from(
   outer: Map<Size, Ways>,
   page: Outline,
   element: Size,
-  own: Situation,
+  own: Condition,
 ) -> Ways {
   var ways = Ways {}, next = page.elements[element].parent
   while next is some(ancestor) {
@@ -149,7 +150,7 @@ fn Step.ways_from(
 pub fn match_all(selectors: [Selector], page: Outline) -> List<Match> {
   var matches = List<Match>()
   for selector in selectors {
-    var groups = Map<Situation, BitSet>()
+    var groups = Map<Condition, BitSet>()
     for element, ways in selector.ways(page) {
       for condition in ways.conditions {
         groups.get_or_insert(condition, BitSet.new()).add(element)
@@ -166,7 +167,7 @@ pub fn match_all(selectors: [Selector], page: Outline) -> List<Match> {
 }
 
 pub fn Match.covers(self, scene: Scene) -> Bool {
-  @box == scene.box and @elements.has(scene.element) and scene.situation.includes(@condition)
+  @box == scene.box and @elements.has(scene.element) and @condition.holds_in(scene.situation)
 }
 
 // In a list of selectors, the most specific one that matches is the one that counts.

@@ -8,18 +8,26 @@ pub table State | adjective: Str {
   hover         | "hovered"
   active        | "active"
   focus         | "focused"
+  link          | "unvisited"
+  visited       | "visited"
 }
 
 // `hovered` and `active` count elements from the top of the path, since the ancestors of an element
 // in either state are in it too. With nothing given, it's at rest.
-pub data Situation { hovered: Size = 0, active: Size = 0, focused: Size? = none }
+pub data Situation {
+  hovered: Size = 0,
+  active: Size = 0,
+  focused: Size? = none,
+  visited: List<Size> = [],
+}
 
-// The least that's going on when the element at this depth is in this state.
-pub fn Situation.of(state: State, depth: Size) -> Situation {
-  match state {
-    :hover => Situation { hovered: depth + 1 }
-    :active => Situation { active: depth + 1 }
-    :focus => Situation { focused: depth }
+// The least that's going on when the element at this depth is in these states.
+pub fn Situation.with_states(states: [State], depth: Size) -> Situation {
+  Situation {
+    hovered: if states.has(:hover) { depth + 1 } else { 0 },
+    active: if states.has(:active) { depth + 1 } else { 0 },
+    focused: if states.has(:focus) { depth } else { none },
+    visited: if states.has(:visited) { [depth] } else { [] },
   }
 }
 
@@ -28,16 +36,7 @@ pub fn Situation.includes(self, other: Situation) -> Bool {
   @hovered >= other.hovered
     and @active >= other.active
     and (other.focused is none or @focused == other.focused)
-}
-
-// Returns the least situation that includes both, or none if they focus different elements.
-pub fn Situation.joined(self, other: Situation) -> Situation? {
-  if @focused is some(one) and other.focused is some(another) and one != another { return none }
-  Situation {
-    hovered: max(@hovered, other.hovered),
-    active: max(@active, other.active),
-    focused: @focused else other.focused,
-  }
+    and other.visited.all(link => @visited.has(link))
 }
 
 // The states that bring it about, each with its element's depth, from the outermost in.
@@ -46,5 +45,52 @@ pub fn Situation.states(self) -> List<(State, Size)> {
   if @hovered > 0 { found.push((:hover, @hovered - 1)) }
   if @active > 0 { found.push((:active, @active - 1)) }
   if @focused is some(depth) { found.push((:focus, depth)) }
+  for depth in @visited { found.push((:visited, depth)) }
   found.sorted_by(((_, depth)) => depth)
+}
+
+// What a selector asks of a situation. Only `:link` asks for something not to be going on.
+pub data Condition { least: Situation = Situation {}, unvisited: List<Size> = [] }
+
+pub fn Condition.of_state(state: State, depth: Size) -> Condition {
+  Condition {
+    least: Situation.with_states([state], depth),
+    unvisited: if state is :link { [depth] } else { [] },
+  }
+}
+
+pub fn Condition.holds_in(self, situation: Situation) -> Bool {
+  situation.includes(@least) and @unvisited.all(link => not situation.visited.has(link))
+}
+
+pub fn Condition.implies(self, other: Condition) -> Bool {
+  @least.includes(other.least) and other.unvisited.all(link => @unvisited.has(link))
+}
+
+// Returns the condition that both hold, or none if they never do.
+pub fn Condition.joined(self, other: Condition) -> Condition? {
+  claim every situation: Situation {
+    (@holds_in(situation) and other.holds_in(situation))
+      == (result is some(both) and both.holds_in(situation))
+  }
+
+  claim if result is some(both) { both.holds_in(both.least) }
+
+  if @least.focused is some(one) and other.least.focused is some(another) and one != another {
+    return none
+  }
+
+  least = Situation {
+    hovered: max(@least.hovered, other.least.hovered),
+    active: max(@least.active, other.least.active),
+    focused: @least.focused else other.least.focused,
+    visited: union(@least.visited, other.least.visited),
+  }
+
+  joint = Condition { least, unvisited: union(@unvisited, other.unvisited) }
+  if joint.holds_in(joint.least) { joint } else { none }
+}
+
+fn union(links: [Size], others: [Size]) -> List<Size> {
+  links + others.filter(link => not links.has(link))
 }

@@ -315,3 +315,40 @@ test "a merge has to be safe in every situation" {
     "Not merged: When a.more is hovered and a.more is focused, a.more would change margin-top"
   )
 }
+
+test "no link is both visited and unvisited" {
+  lines = [`a:link{color:blue}`, `a:visited{color:purple}`, `a:hover{color:red}`]
+  var screen = open_rules(lines)
+  expect screen.press("]s").contains(
+    "When a.more is hovered, a.more would change color: red → blue, in body > ul#nav.menu > li"
+  )
+  expect saved() == [lines[1], lines[0], lines[2]].join("\n")
+}
+
+test "every link is one or the other" {
+  tied = `a{top:0} a{top:1px} a:link{top:2px}`
+  var screen = open_rules([tied])
+  expect screen.press("J").contains("Not moved: When a.more is visited, a.more would change top")
+  screen = open_rules([tied, `a:visited{top:3px}`])
+  expect screen.press("]").contains("● 4   a ")
+}
+
+test "other selectors are still walls, and are saved word for word" {
+  wall = each(
+    "li:first-child",
+    "a:hover, a:not(.x)",
+    "a[href]",
+    "li + li",
+    "a::before:hover",
+    "a::before b",
+    "> a",
+    "a >",
+    "a > > b",
+    "#1a",
+    "@media print",
+  )
+  lines = [`A:HOVER{top:0}`, `:hover{top:0}`, `::after{top:0}`]
+  var screen = open_rules([lines[0], lines[1], lines[2], "{wall}\{ top:0}", `p{}`])
+  expect screen.press("]s").contains("✗ 4 ■ {wall}")
+  expect saved() == "{lines[1]}\n{lines[2]}\n{lines[0]}\n{wall}\{ top:0}\np\{}"
+}
