@@ -6,6 +6,7 @@ import ./contents { same_contents }
 import ./joining
 import ./moves { Stop, is_kept, travel }
 import ./outline { Outline }
+import ./reasons
 import ./rules { Declaration, Rule, Setting, fallbacks }
 import ./scenes { Scene }
 import ./sections { headings, is_heading }
@@ -107,7 +108,8 @@ fn bring_together(edit items: List<Entry>, pair: Pair) -> Meeting {
     sections.move_keeps_headings(lowered, pair.second, trip.reached)
   }
 
-  if trip.stop is some(stop) { :stopped(stop) } else { :met(at) }
+  stop = trip.stop else return :met(at)
+  :stopped(reasons.simplest(stop, items, at + 1, trip.reached, trip.reached + 1))
 }
 
 fn replace_pair(edit items: List<Entry>, at: Size, merged: Entry) {

@@ -4,6 +4,7 @@ part proofs/moves
 import ./cascade { bid, looks_same, stronger, winner }
 import ./contents { same_contents }
 import ./contests { find_contest, order_decides }
+import ./reasons
 import ./scenes { Scene }
 import ./sheets { Entry }
 
@@ -47,7 +48,7 @@ pub spec fn is_move(before: [Entry], after: [Entry], from: Int, to: Int) -> Bool
     }
 }
 
-spec fn really_happens(change: Change, before: [Entry], after: [Entry]) -> Bool {
+pub spec fn really_happens(change: Change, before: [Entry], after: [Entry]) -> Bool {
   winner(before, change.scene, change.property)?.value == change.from
     and winner(after, change.scene, change.property)?.value == change.to
     and change.from != change.to
@@ -153,7 +154,10 @@ fn try_swap(edit items: List<Entry>, at: Size) -> Stop? {
   }
 
   if is_kept(items[at]) or is_kept(items[at + 1]) { return :kept }
-  if change_by_swap(items, at) is some(change) { return :change(change) }
+  if change_by_swap(items, at) is some(change) {
+    return reasons.simplest(:change(change), items, at, at + 1, at + 2)
+  }
+
   items.swap(at, at + 1)
   none
 }

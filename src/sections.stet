@@ -4,6 +4,7 @@ part proofs/sections
 import ./cascade { looks_same, winner }
 import ./contents { same_contents }
 import ./moves { Stop, Trip, is_safe_move, moved, rules_out, travel }
+import ./reasons
 import ./sheets { Entry, Item }
 
 // `start` is the heading's position, and `end` is just past the last item.
@@ -124,7 +125,7 @@ pub fn trade(edit items: List<Entry>, upper: Section, lower: Section) -> Stop? {
         lower.end,
         trip.reached - 1,
       )
-      return stop
+      return reasons.simplest(stop, items, upper.start, lower.start, lower.end)
     }
   }
 

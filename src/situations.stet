@@ -49,6 +49,29 @@ pub fn Situation.states(self) -> List<(State, Size)> {
   found.sorted_by(((_, depth)) => depth)
 }
 
+// The situations in which less is going on, the least first. One state alone can bring in a rule
+// that hides a change, so these have every mix. But there could be too many mixes of links, so
+// they only leave out one visit, or all of them.
+pub fn Situation.lesser(self) -> List<Situation> {
+  var visits: List<List<Size>> = [[]]
+  for link in @visited { visits.push_unique(@visited.filter(other => other != link)) }
+  visits.push_unique(@visited)
+
+  var found = List<Situation>()
+  for visited in visits {
+    for hovered in 0..=@hovered {
+      for active in 0..=@active {
+        found.push(Situation { hovered, active, visited: copy visited })
+        if @focused is not none {
+          found.push(Situation { hovered, active, focused: @focused, visited: copy visited })
+        }
+      }
+    }
+  }
+
+  found.filter(situation => situation != self)
+}
+
 // What a selector asks of a situation. Only `:link` asks for something not to be going on.
 pub data Condition { least: Situation = Situation {}, unvisited: List<Size> = [] }
 

@@ -97,7 +97,7 @@ proof fn wider_below(
   cascade.split_range(items, end, bottom, items.size, scene, property)
 }
 
-proof fn trade_effect(
+pub proof fn trade_effect(
   items: [Entry],
   start: Int,
   middle: Int,
