@@ -95,11 +95,18 @@ fn section_choices(edit state: App, choices: Frozen<List<Section>>, previous: Si
   if ui.is_pressed(:enter) { state.gather(choices.value[selected]) }
 }
 
+// Puts a ? before the text of a rule that matches no sample.
+fn marked(state: App, rule: Size, text: Str) -> Text {
+  if state.items()[rule].matches_no_sample() { "? {text}" } else { text }
+}
+
 fn merge_choices(edit state: App, choices: Frozen<List<Offer>>, previous: Size) {
   count = choices.value.size
   listed = ui.list("merges", count, previous, height: :fixed(min(count, 10)), at => {
     Offer { pair, stop } = choices.value[at]
-    names = [pair.first, pair.second].map(rule => wording.item_name(state.items(), rule))
+    names = [pair.first, pair.second].map(
+      rule => marked(state, rule, wording.item_name(state.items(), rule))
+    )
     likeness = Run { text: "  {pair.likeness.description}", style: muted }
     ui.styled_text([verdict(stop is none), Run { text: names.join(" + ") }, likeness], wraps: false)
   })
@@ -110,7 +117,7 @@ fn merge_choices(edit state: App, choices: Frozen<List<Offer>>, previous: Size) 
 
   ui.separator()
   for at in [offer.pair.first, offer.pair.second] {
-    ui.label(rules.one_line(state.items()[at].source))
+    ui.label(marked(state, at, rules.one_line(state.items()[at].source)))
   }
 
   ui.column(height: :fixed(2), () => match offer.stop {

@@ -126,6 +126,8 @@ fn understand(source: Str, page: Outline) -> Kind {
 
 pub fn Item.is_rule(self) -> Bool { @kind is :rule(_) | :kept(_) }
 
+pub fn Item.matches_no_sample(self) -> Bool { @kind is :rule(rule) and rule.matches.is_empty() }
+
 // A browser reads these differently when they're the first bytes of a file.
 pub fn Item.is_special_at_start(self) -> Bool {
   @text().starts_with("@charset") or @text().starts_with(byte_order_mark)

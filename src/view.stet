@@ -34,7 +34,7 @@ const help = """
 
   ┃ the selection can safely go here     ✗ it can't pass this
   • a sample that the rule matches       ✗ one that would change
-  ■ a rule that isn't understood
+  ■ a rule that isn't understood         ? one that matches no sample
   """
 
 // This runs again after every key, so the state is only changed inside a handler.
@@ -48,10 +48,8 @@ pub fn show(edit state: App, output: Path) {
     false
   })
 
-  title = wording.rule_count(state.items())
-    + if state.has_unsaved_work { ", not saved" } else { "" }
   ui.row(height: :fill, () => {
-    ui.panel(title, width: :weighted(5), () => rule_list(edit state))
+    ui.panel(sheet_title(state), width: :weighted(5), () => rule_list(edit state))
     ui.panel("Samples", width: :weighted(2), () => sample_list(edit state))
   })
 
@@ -59,6 +57,17 @@ pub fn show(edit state: App, output: Path) {
   status_line(state)
   shortcuts(edit state, output)
   show_dialog(edit state, output)
+}
+
+fn sheet_title(state: App) -> Text {
+  var title = wording.rule_count(state.items())
+  unmatched = state.items().count(item => item.matches_no_sample())
+  if unmatched > 0 {
+    title.add(", {unmatched.with_noun("matches", "match")} no sample")
+  }
+
+  if state.has_unsaved_work { title.add(", not saved") }
+  title
 }
 
 fn status_line(state: App) {
@@ -153,7 +162,8 @@ fn item_runs(item: Item, is_folded: Bool) -> List<Run> {
   match item.kind {
     :heading(_) => [Run { text: "{if is_folded { "▸" } else { "▾" }} {title}", style: heading }]
     :rule(rule) => [
-      Run { text: "  {title.pad_end(15)} " },
+      Run { text: if item.matches_no_sample() { "?" } else { " " }, style: caution },
+      Run { text: " {title.pad_end(15)} " },
       Run { text: rule.body_text(), style: muted },
     ]
     :kept(_) => [Run { text: "■ {title.pad_end(15)} kept word for word", style: caution }]

@@ -352,3 +352,29 @@ test "other selectors are still walls, and are saved word for word" {
   expect screen.press("]s").contains("✗ 4 ■ {wall}")
   expect saved() == "{lines[1]}\n{lines[2]}\n{lines[0]}\n{wall}\{ top:0}\np\{}"
 }
+
+test "a rule that matches no sample is marked, and counted in the title" {
+  var screen = open_rules(
+    [`.card > div p{color:red}`, `.card div > p{color:blue}`, `.card > p{color:green}`],
+    "div.card\n div\n  div\n   p",
+  )
+  shown = screen.press("J")
+  expect shown.contains("Not moved: p would change color: blue → red")
+  expect shown.contains(
+    each("1   .card > div p", "2   .card div > p", "3 ? .card > p", "3 rules, 1 matches no sample")
+  )
+}
+
+test "a rule matches a sample if it matches one of its boxes in some situation" {
+  var screen =
+    open_rules([`:visited::after{} p:focus{} p:link{} a:link:visited{} :focus :focus{} @x;`])
+  expect screen.press("").contains("•    a.more")
+  shown = screen.press("J")
+  expect shown.contains("6 rules, 3 match no sample, not saved")
+  expect shown.contains(each("3 ? p:link", "4 ? a:link:visited", "5 ? :focus :focus"))
+}
+
+test "among the merges, each rule has its own mark" {
+  shown = screen_after("jjjjjjjm")
+  expect shown.contains("✗ .note (#6) + ? table (#8)") and shown.contains(`? table { margin: 0 }`)
+}
