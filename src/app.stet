@@ -11,6 +11,8 @@ import ./moves { moved }
 import ./reach { Blocker, Direction, Distance, Reach, size_at }
 import ./sections { Section, is_heading }
 import ./sheets { Entry, Margins, Sheet }
+import ./situations { Situation, State }
+import ./winners
 import ./wording
 
 // What the last command has to say.
@@ -23,6 +25,7 @@ pub type Dialog =
   | gather(choices: Frozen<List<Section>>, selected: Size)
   | merge(choices: Frozen<List<Offer>>, selected: Size)
   | reading(title: Text, lines: Frozen<List<Text>>)
+  | winners(states: List<State>, lines: Frozen<List<Text>>)
   | confirm_replace
   | confirm_quit
 
@@ -100,6 +103,14 @@ pub fn App.threatened_elements(self) -> List<Int> {
 
 pub fn App.read(edit self, title: Str, take lines: List<Text>) {
   @dialog = :reading(title, Frozen.of(lines))
+}
+
+// Lists the winning values that the selected sample has while it's in these states.
+pub fn App.list_winners(edit self, states: [State]) {
+  claim identical(self, App { ..old self, dialog: @dialog })
+
+  situation = Situation.with_states(states, @page.elements[@sample].depth)
+  @dialog = :winners(states, Frozen.of(winners.describe(@items(), @sample, situation)))
 }
 
 // Makes an edit, and leaves the cursor at `position`.

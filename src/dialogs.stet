@@ -2,7 +2,7 @@
 part of view
 
 fn show_dialog(edit state: App, output: Path) {
-  title = dialog_title(state.dialog else return)
+  title = dialog_title(state, state.dialog else return)
   ui.dialog(title, title, width: :percent(90), () => {
     opened = copy state.dialog else return
     match opened {
@@ -20,14 +20,10 @@ fn show_dialog(edit state: App, output: Path) {
       }
       :gather(choices, selected) => section_choices(edit state, choices, selected)
       :merge(choices, selected) => merge_choices(edit state, choices, selected)
-      :reading(_, lines) => {
-        ui.scroll_list(
-          "lines",
-          lines.value.size,
-          height: :at_most(18),
-          at => ui.text(lines.value[at]),
-        )
-        if ui.is_pressed(:enter) or is_typed('q') { state.dialog = none }
+      :reading(_, lines) => reader(edit state, lines.value)
+      :winners(states, lines) => {
+        state_switches(edit state, states)
+        reader(edit state, lines.value)
       }
       :confirm_replace => replace_question(edit state, output)
       :confirm_quit => quit_question(edit state, output)
@@ -38,7 +34,7 @@ fn show_dialog(edit state: App, output: Path) {
   })
 }
 
-fn dialog_title(dialog: Dialog) -> Text {
+fn dialog_title(state: App, dialog: Dialog) -> Text {
   match dialog {
     :new_section(_) => "New section, from here down"
     :rename_section(_) => "Rename the section"
@@ -47,9 +43,38 @@ fn dialog_title(dialog: Dialog) -> Text {
       choices.value.count(offer => offer.stop is none).with_noun("safe merge", "safe merges")
     }
     :reading(title, _) => title
+    :winners(_, _) => state.page.path(state.sample)
     :confirm_replace => "Replace the file?"
     :confirm_quit => "Save before quitting?"
   }
+}
+
+fn reader(edit state: App, lines: [Text]) {
+  ui.scroll_list("lines", lines.size, height: :at_most(18), at => ui.text(lines[at]))
+  if ui.is_pressed(:enter) or is_typed('q') { state.dialog = none }
+}
+
+const state_keys: List<(Char, State)> = [
+  ('h', :hover),
+  ('a', :active),
+  ('f', :focus),
+  ('v', :visited),
+]
+
+fn state_switches(edit state: App, switched_on: [State]) {
+  var runs = List<Run>()
+  for (key, switch) in state_keys {
+    if not state.page.elements[state.sample].can_be(switch) { continue }
+    is_on = switched_on.has(switch)
+    (mark, style) = if is_on { ("[x]", safe) } else { ("[ ]", muted) }
+    runs.push(Run { text: "{mark} {key} {switch.adjective}  ", style })
+    if is_typed(key) {
+      others = switched_on.filter(other => other != switch)
+      state.list_winners(if is_on { others } else { others + [switch] })
+    }
+  }
+
+  ui.styled_text(runs)
 }
 
 fn replace_question(edit state: App, output: Path) {

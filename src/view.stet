@@ -10,7 +10,7 @@ import ./rules
 import ./saving
 import ./sections { Section }
 import ./sheets { Item }
-import ./winners
+import ./situations { State }
 import ./wording
 
 const safe = Style { color: :green }
@@ -23,6 +23,7 @@ const muted = Style { dim: true }
 const help = """
   ↑ ↓ j k   select, and Tab to go between the rules and the samples
   Enter     read a rule in full, or a sample's winning values
+  h a f v   there, make the sample hovered, active, focused or visited
   J K       move a rule or a section down or up (also Shift-↓ ↑)
   ] [       move it down or up as far as is safe
   g         gather the rule into a section
@@ -186,9 +187,7 @@ fn sample_list(edit state: App) {
   })
 
   state.sample = with_letter_keys(state.sample, state.page.elements.size)
-  if ui.is_pressed(:enter) {
-    state.read(state.page.path(state.sample), winners.describe(state.items(), state.sample))
-  }
+  if ui.is_pressed(:enter) { state.list_winners([]) }
 }
 
 fn details(state: App) {

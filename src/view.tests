@@ -239,7 +239,7 @@ const pieces = [
   "@charset 'a';|@media x \{ p \{} }|\u{feff}|;|}|'|/*|p \{ top: 0 } /* d */\n",
 ]
 
-const any_keys = "jjkJK[]gnrxmm\r\r\r zuU?\tsy\x1b"
+const any_keys = "jjkJK[]gnrxmm\r\r\r zuU?\tsyhafv\x1b"
 
 type Picks = List<u8> where it.size <= 30
 
@@ -377,4 +377,33 @@ test "a rule matches a sample if it matches one of its boxes in some situation" 
 test "among the merges, each rule has its own mark" {
   shown = screen_after("jjjjjjjm")
   expect shown.contains("✗ .note (#6) + ? table (#8)") and shown.contains(`? table { margin: 0 }`)
+}
+
+const link_rules = [
+  `a{color:black}`,
+  `a:visited{color:purple}`,
+  `li:hover a{color:red}`,
+  `a::after{content:"+"}`,
+]
+
+test "a sample's list opens at rest, and keys switch its states" {
+  var screen = open_rules(link_rules)
+  at_rest = screen.press("\tjjj\r")
+  expect at_rest.contains("[ ] h hovered  [ ] a active  [ ] f focused  [ ] v visited")
+  expect at_rest.contains("color: black  ←") and at_rest.contains(`  content: "+"  ← a::after`)
+  expect screen.press("v").contains("color: purple  ←")
+  hovered = screen.press("h")
+  expect hovered.contains("[x] h hovered  [ ] a active  [ ] f focused  [x] v visited")
+  expect hovered.contains("color: red  ←") and screen.press("h").contains("color: purple  ←")
+  expect screen.press("\r\r") == at_rest
+  expect screen.press("qu").contains("Nothing to undo") and not screen.state.has_unsaved_work
+}
+
+test "a pressed sample's ancestors are active, but aren't focused, and only a link is visited" {
+  var screen = open_rules([`body:active p{top:0} body:focus p{left:0} p:focus::before{right:0}`])
+  at_rest = screen.press("\tjjjj\r")
+  expect not at_rest.contains("v visited") and screen.press("v") == at_rest
+  listed = screen.press("af")
+  expect listed.contains("top: 0  ←") and listed.contains("right: 0  ←")
+  expect not listed.contains("left: 0  ←")
 }

@@ -4,14 +4,15 @@ import ./moves { is_kept }
 import ./rules { Declaration }
 import ./scenes { BoxKind, Scene }
 import ./sheets { Entry }
+import ./situations { Situation }
 import ./wording
 
 // The warning comes first, so that it's seen however long the list is.
-pub fn describe(items: [Entry], element: Size) -> List<Text> {
-  var lines = winning_lines(items, Scene { element })
+pub fn describe(items: [Entry], element: Size, situation: Situation = Situation {}) -> List<Text> {
+  var lines = winning_lines(items, Scene { element, situation })
   if lines.is_empty() { lines.push("No rule that's understood sets anything on it.") }
   for box in [BoxKind.before, BoxKind.after] {
-    won = winning_lines(items, Scene { element, box })
+    won = winning_lines(items, Scene { element, box, situation: copy situation })
     if not won.is_empty() { lines += ["{box.suffix}"] + won.map(line => "  {line}") }
   }
 
