@@ -1,10 +1,10 @@
 // Finds a winning value that depends on the order of two neighboring rules.
 import ./cascade { Rank, bid, winner }
+import ./coverage
 import ./moves { Change }
 import ./scenes { Scene }
 import ./selectors { Match }
 import ./sheets { Entry }
-import ./situations { Condition, State }
 
 // Order only matters where two rules tie, disagree and are beaten by no other.
 pub spec fn order_decides(items: [Entry], at: Int, scene: Scene, property: Str) -> Bool {
@@ -37,12 +37,7 @@ pub fn find_contest(items: [Entry], at: Size) -> Change? {
 
     rival = lower.settings.get(property) else continue
     if rival.is_important != setting.is_important or rival.value == setting.value { continue }
-    var exposed = List<Scene>()
-    for tie in ties {
-      rank = (setting.is_important, tie.specificity)
-      if find_unbeaten(items, at, property, rank, tie) is some(scene) { exposed.push(scene) }
-    }
-
+    exposed = unbeaten_scenes(items, at, property, setting.is_important, ties)
     scene = exposed.min_by(each => naming_order(each, upper.matches)) else continue
     return Change { scene, property, from: rival.value, to: setting.value }
   }
@@ -57,51 +52,59 @@ fn naming_order(scene: Scene, upper: [Match]) -> (Int, Int, Int) {
   (scene.situation.states().size, selector, scene.element)
 }
 
-// Returns a scene of the tie in which nothing beats its rank, if there is one. Hovering, pressing
-// and focusing only bring in more rivals, so it's enough to try the least that the tie needs. But a
-// visit can put a `:link` rival out, so a link that matters is tried both ways.
-fn find_unbeaten(items: [Entry], at: Size, property: Str, rank: Rank, take tie: Match) -> Scene? {
-  below = drop_beaten(edit tie, items[at + 2..], property, rank, loses_ties: true)
-  above = drop_beaten(edit tie, items[..at + 2], property, rank, loses_ties: false)
-  element = try tie.elements.first_from(0)
-  link = (below else above)
-    else return Scene { element, box: tie.box, situation: tie.condition.least }
-  for state in [State.link, State.visited] {
-    condition = tie.condition.joined(Condition.of_state(state, link)) else continue
-    if find_unbeaten(items, at, property, rank, Match { ..copy tie, condition }) is some(scene) {
-      return scene
+// Returns a scene for each tie that isn't always beaten.
+fn unbeaten_scenes(
+  items: [Entry],
+  at: Size,
+  property: Str,
+  is_important: Bool,
+  ties: [Match],
+) -> List<Scene> {
+  // What beats one tie often beats the next, so the rivals are kept while the rank is the same.
+  var found = List<Scene>(), rivals = List<Match>()
+  for index, tie in ties {
+    if index > 0 and ties[index - 1].specificity != tie.specificity { rivals.clear() }
+    rank = (is_important, tie.specificity)
+    if find_unbeaten(items, at, property, rank, tie, edit rivals) is some(scene) {
+      found.push(scene)
     }
   }
 
-  none
+  found
 }
 
-// Takes out the elements on which one of `rivals` beats this rank whenever the tie arises. If a
-// rival only does so until some link is visited, it returns that link.
-fn drop_beaten(
-  edit tie: Match,
-  rivals: [Entry],
+// Tries a scene that the known rivals leave open. Either nothing beats the rank there, or that
+// turns up another rival.
+fn find_unbeaten(
+  items: [Entry],
+  at: Size,
   property: Str,
   rank: Rank,
-  loses_ties: Bool,
-) -> Size? {
-  var undecided: Size? = none
-  for rival in rivals {
-    if tie.elements.is_empty() { break }
-    :rule(rule) = rival.kind else continue
-    for each in rule.matches {
-      if each.box != tie.box or not each.elements.has_any(tie.elements) { continue }
-      if not each.condition.holds_in(tie.condition.least) { continue }
-      setting = rule.settings.get(property) else break
-      if not beats((setting.is_important, each.specificity), rank, loses_ties) { continue }
-      match each.condition.unvisited.first_where(link => not tie.condition.unvisited.has(link)) {
-        some(link) => undecided = link
-        none => tie.elements.remove_all(each.elements)
-      }
-    }
+  tie: Match,
+  edit rivals: List<Match>,
+) -> Scene? {
+  loop {
+    scene = try coverage.find_uncovered(tie, rivals)
+    rival = find_rival(items, at, scene, property, rank) else return scene
+    rivals.append(stronger_matches(items[rival], property, rank, loses_ties: rival > at + 1))
+  }
+}
+
+// The two rules count too, since either may have a more specific selector that matches.
+fn find_rival(items: [Entry], at: Size, scene: Scene, property: Str, rank: Rank) -> Size? {
+  for rival in at + 2..items.size {
+    if bid(items[rival], scene, property) is some(offer) and offer.rank >= rank { return rival }
   }
 
-  undecided
+  items[..at + 2].find_where(
+    item => bid(item, scene, property) is some(offer) and offer.rank > rank
+  )
+}
+
+fn stronger_matches(item: Entry, property: Str, rank: Rank, loses_ties: Bool) -> List<Match> {
+  :rule(rule) = item.kind else return []
+  setting = rule.settings.get(property) else return []
+  rule.matches.filter(each => beats((setting.is_important, each.specificity), rank, loses_ties))
 }
 
 fn beats(offer: Rank, rank: Rank, loses_ties: Bool) -> Bool {

@@ -23,24 +23,27 @@ const bodies = [
 data Pattern { shape: u8, states: [u8; 2] }
 data Line { kind: u8, first: Pattern, second: Pattern, body: u8 }
 
-fn Pattern.text(self) -> Text {
-  pieces = shapes[@shape % shapes.size].split('%').list()
+// A sheet only uses the first few shapes, and the fewer it uses, the more of its rules compete.
+type Variety = Int where 1 <= it <= 16
+
+fn Pattern.text(self, variety: Variety) -> Text {
+  pieces = shapes[@shape % variety].split('%').list()
   var text = "{pieces[0]}"
   for at, piece in pieces[1..] { text.add("{states[@states[at] % states.size]}{piece}") }
   text
 }
 
-fn Line.text(self) -> Text {
+fn Line.text(self, variety: Variety) -> Text {
   body = bodies[@body % bodies.size]
   match @kind % 4 {
-    0 | 1 => "{@first.text()}\{{body}}"
-    2 => "{@first.text()}, {@second.text()}\{{body}}"
+    0 | 1 => "{@first.text(variety)}\{{body}}"
+    2 => "{@first.text(variety)}, {@second.text(variety)}\{{body}}"
     else => "/*==S*/"
   }
 }
 
-fn load(lines: [Line]) -> List<Entry> {
-  sheets.parse(lines.map(line => line.text()).join("\n"), outline.parse(visitor.page)).items
+fn load(variety: Variety, lines: [Line]) -> List<Entry> {
+  sheets.parse(lines.map(line => line.text(variety)).join("\n"), outline.parse(visitor.page)).items
 }
 
 fn modeled(items: [Entry]) -> List<Frozen<List<Effect>>> {
@@ -83,9 +86,10 @@ fn check_reason(stop: Stop, before: [Int], after: [Int]) {
 }
 
 test "a rule or a section reaches just the places that are safe whatever a visitor does" (
+  variety: Variety,
   lines: [Line; 7],
 ) {
-  items = load(lines)
+  items = load(variety, lines)
   rules = modeled(items)
   before = look(rules)
   for from in 0..items.size {
@@ -115,9 +119,11 @@ test "a rule or a section reaches just the places that are safe whatever a visit
 }
 
 test "a merge is made exactly if some place for it is safe whatever a visitor does" (
+  variety: Variety,
   lines: [Line; 5],
 ) {
-  items = load([Line { ..lines[0], body: 0 }] + lines[1..] + [Line { ..lines[0], body: 3 }])
+  items =
+    load(variety, [Line { ..lines[0], body: 0 }] + lines[1..] + [Line { ..lines[0], body: 3 }])
   rules = modeled(items)
   before = look(rules)
   for offer in offers.find(items) {

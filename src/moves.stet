@@ -141,6 +141,21 @@ pub fn travel(edit items: List<Entry>, from: Size, to: Size) -> Trip {
   Trip { reached: at, stop: none }
 }
 
+// A shortcut for `travel`, for an item that only ever wins the properties in `won`. If the items in
+// its way are understood and set none of those, this moves it up to `to` and returns true.
+pub fn lift(edit items: List<Entry>, from: Size, to: Size, won: [Text]) -> Bool {
+  require to <= from < items.size
+
+  if is_kept(items[from]) or items[to..from].any(item => may_set_any(item, won)) { return false }
+  item = items.remove(from)
+  items.insert(to, item)
+  true
+}
+
+fn may_set_any(item: Entry, properties: [Text]) -> Bool {
+  is_kept(item) or (item.kind is :rule(rule) and properties.any(each => rule.settings.has(each)))
+}
+
 // Has the item at `at` trade places with the next, or else says why it can't.
 fn try_swap(edit items: List<Entry>, at: Size) -> Stop? {
   require at < items.size - 1

@@ -5,6 +5,7 @@ import ./cascade { looks_same }
 import ./moves { Stop, is_safe_move, moved, rules_out }
 import ./sections { Section, is_heading, is_section }
 import ./sheets { Entry }
+import ./standings
 
 pub type Direction = up | down
 pub type Distance = one_step | all_the_way
@@ -199,6 +200,7 @@ fn move_section(
   claim identical(items, moved(old items, from, size, result.position))
   claim is_true_journey(result, old items, from, size, direction, distance)
 
+  won = standings.properties_won(items)
   var own = section
   loop {
     invariant own.end == own.start + size and (distance is :all_the_way or own.start == from)
@@ -210,7 +212,8 @@ fn move_section(
     start = if direction is :up { other.start } else { own.start + other.end - other.start }
     proof next_place(old items, from, size, direction, own.start, other.start, other.end, start)
     proof moves.moves_add_up(old items, from, size, own.start, start)
-    if sections.trade(edit items, upper, lower) is some(stop) {
+    rising = if direction is :up { section } else { other }  // where it was at first
+    if sections.trade(edit items, upper, lower, won[rising.start..rising.end]) is some(stop) {
       proof barred_beyond(stop, old items, from, size, direction, own.start, start)
       return Journey { position: own.start, blocker: Blocker { by: other.start, stop } }
     }

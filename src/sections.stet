@@ -92,7 +92,8 @@ pub fn gather(edit items: List<Entry>, from: Size, section: Section) -> Trip {
 }
 
 // Has two neighboring sections trade places, or else changes nothing and says why they can't.
-pub fn trade(edit items: List<Entry>, upper: Section, lower: Section) -> Stop? {
+// `won` has the properties that each of the lower one's items ever wins.
+pub fn trade(edit items: List<Entry>, upper: Section, lower: Section, won: [List<Text>]) -> Stop? {
   require upper.end == lower.start and lower.end <= items.size
   claim looks_same(old items, items)
   claim result is none or identical(items, old items)
@@ -113,7 +114,7 @@ pub fn trade(edit items: List<Entry>, upper: Section, lower: Section) -> Stop? {
       or moves.passes_no_kept(items, lower.start, at - lower.start, upper.start)
 
     to = upper.start + at - lower.start
-    spec before = draft
+    if moves.lift(edit draft, at, to, won[at - lower.start]) { continue }
     trip = travel(edit draft, at, to)
     if trip.stop is some(stop) {
       proof stop_holds_for_all(

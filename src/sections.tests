@@ -1,4 +1,5 @@
 import ./helpers { read_items, titles }
+import ./standings
 
 const css = `main {} /*==A*/ .note { top: 0 } /*==B*/ h1 {} .warning { top: 1px } /*==C*/ p {}`
 
@@ -27,11 +28,16 @@ test "if it can't reach the end, it goes as far in as it can" {
 
 test "if it can't get in, it stays where it was" { expect gathered(2, 2) == "refused" }
 
+fn try_trade(edit items: List<Entry>, upper: Section, lower: Section) -> Stop? {
+  won = standings.properties_won(items)
+  trade(edit items, upper, lower, won[lower.start..lower.end])
+}
+
 test "sections trade places whole or not at all" {
   var items = read_items(css)
   found = all(items)
-  expect trade(edit items, found[0], found[1]) is some(:change(_)) and items == read_items(css)
-  expect trade(edit items, found[1], found[2]) is none
+  expect try_trade(edit items, found[0], found[1]) is some(:change(_)) and items == read_items(css)
+  expect try_trade(edit items, found[1], found[2]) is none
   expect titles(items) == "main | A | .note | C | p | B | h1 | .warning"
 }
 

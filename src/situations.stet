@@ -90,6 +90,15 @@ pub fn Condition.implies(self, other: Condition) -> Bool {
   @least.includes(other.least) and other.unvisited.all(link => @unvisited.has(link))
 }
 
+// Whether both can hold with no more hovering, pressing or focusing than this one needs.
+pub fn Condition.allows(self, other: Condition) -> Bool {
+  @least.hovered >= other.least.hovered
+    and @least.active >= other.least.active
+    and (other.least.focused is none or @least.focused == other.least.focused)
+    and other.least.visited.all(link => not @unvisited.has(link))
+    and other.unvisited.all(link => not @least.visited.has(link))
+}
+
 // Returns the condition that both hold, or none if they never do.
 pub fn Condition.joined(self, other: Condition) -> Condition? {
   claim every situation: Situation {

@@ -11,7 +11,7 @@ import termios
 import time
 
 
-def tidy(css, outline, keys):
+def tidy(css, outline, keys, max_seconds=60):
     """Returns the sheet that's on the disk after these keys, the last of which quits."""
     for name, text in [("site.css", css), ("page.txt", outline)]:
         with open(name, "w", newline="") as file:
@@ -47,7 +47,9 @@ def tidy(css, outline, keys):
         program.kill()
         os.close(keyboard)
 
-    print(f"loaded in {loaded - started:.2f} s, and {keys!r} took {time.monotonic() - loaded:.2f} s")
+    seconds = time.monotonic() - loaded
+    print(f"loaded in {loaded - started:.2f} s, and {keys!r} took {seconds:.2f} s")
+    assert seconds < max_seconds
     with open("site.css", newline="") as file:
         return file.read()
 
@@ -90,5 +92,34 @@ def test_large_sheet():
     assert tidy(css, outline, "jm\r\x1b[27usq").count("{") == 4999
 
 
+def test_speed_with_states():
+    """2,000 rules, a fifth with states, and 300 samples up to 12 deep. A key may take a second."""
+    rng = random.Random(1)
+    tags = ["div", "p", "a", "li", "span"]
+    states = [":hover", ":active", ":focus", ":link", ":visited"]
+    properties = ["margin", "padding", "top", "width", "border", "font-size"]
+    outline = "".join(f"{' ' * (n % 12)}{rng.choice(tags)}.c{rng.randrange(40)}\n" for n in range(300))
+
+    lines = []
+    for number in range(2000):
+        if number % 500 == 0:
+            lines.append(f"/* == Part {number // 500} == */")
+        parts = [rng.choice([f".c{rng.randrange(40)}", rng.choice(tags), "*"]) for _ in range(2)]
+        if number % 5 == 0:
+            parts = [part + rng.choice(states) for part in parts]
+        body = "; ".join(f"{name}: {rng.randrange(9)}px" for name in rng.sample(properties, 3))
+        lines.append(f"{' '.join(parts)} {{ {body} }}")
+
+    # The last rule hides every tie, so nothing cuts a search short.
+    lines.append(f"* {{ {'; '.join(f'{name}: 0 !important' for name in properties)} }}")
+
+    def after(keys):
+        return tidy("\n".join(lines), outline, keys + "sq", max_seconds=len(keys)).split("\n")
+
+    assert after("j]") == lines[:1] + lines[2:] + lines[1:2]
+    assert after("jk]") == lines[501:] + lines[:501]
+
+
 test_small_sheet()
 test_large_sheet()
+test_speed_with_states()
