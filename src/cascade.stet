@@ -48,6 +48,13 @@ pub spec fn wins(items: [Entry], at: Int, scene: Scene, property: Str) -> Bool {
     }
 }
 
+// The item at `at` never wins any other property than these.
+pub spec fn only_wins(items: [Entry], at: Int, properties: [Text]) -> Bool {
+  every scene: Scene, property: Text {
+    properties.has(property) or not wins(items, at, scene, property)
+  }
+}
+
 // Returns the position of the rule that wins.
 pub fn find_winner(items: [Entry], scene: Scene, property: Str) -> Size? {
   claim match result {

@@ -1,9 +1,11 @@
 // Finds a winning value that depends on the order of two neighboring rules.
+part proofs/contests
+
 import ./cascade { Rank, bid, winner }
 import ./coverage
 import ./moves { Change }
 import ./scenes { Scene }
-import ./selectors { Match }
+import ./selectors { Match, any_covers }
 import ./sheets { Entry }
 
 // Order only matters where two rules tie, disagree and are beaten by no other.
@@ -13,8 +15,14 @@ pub spec fn order_decides(items: [Entry], at: Int, scene: Scene, property: Str) 
     and bid(items[at + 1], scene, property) is some(lower)
     and upper.rank == lower.rank
     and upper.value != lower.value
-    and not (winner(items[..at], scene, property) is some(earlier) and earlier.rank > upper.rank)
-    and not (winner(items[at + 2..], scene, property) is some(later) and later.rank >= upper.rank)
+    and not is_beaten(items, at, scene, property, upper.rank)
+}
+
+// Some rule's bid is above this rank, or ties it and comes after the rule at `at` and the next.
+spec fn is_beaten(items: [Entry], at: Int, scene: Scene, property: Str, rank: Rank) -> Bool {
+  any rival in 0..items.size {
+    bid(items[rival], scene, property) is some(offer) and beats(offer.rank, rank, rival > at + 1)
+  }
 }
 
 pub fn find_contest(items: [Entry], at: Size) -> Change? {
@@ -60,9 +68,32 @@ fn unbeaten_scenes(
   is_important: Bool,
   ties: [Match],
 ) -> List<Scene> {
+  require at < items.size - 1
+  claim every scene in result {
+    any tie in ties {
+      tie.covers(scene)
+        and not is_beaten(items, at, scene, property, (is_important, tie.specificity))
+    }
+  }
+
+  claim if result.is_empty() {
+    every tie in ties {
+      every scene: Scene {
+        not tie.covers(scene)
+          or is_beaten(items, at, scene, property, (is_important, tie.specificity))
+      }
+    }
+  }
+
   // What beats one tie often beats the next, so the rivals are kept while the rank is the same.
   var found = List<Scene>(), rivals = List<Match>()
   for index, tie in ties {
+    invariant if index == 0 {
+      rivals.is_empty()
+    } else {
+      all_beat(rivals, items, at, property, (is_important, ties[index - 1].specificity))
+    }
+
     if index > 0 and ties[index - 1].specificity != tie.specificity { rivals.clear() }
     rank = (is_important, tie.specificity)
     if find_unbeaten(items, at, property, rank, tie, edit rivals) is some(scene) {
@@ -71,6 +102,12 @@ fn unbeaten_scenes(
   }
 
   found
+}
+
+spec fn all_beat(rivals: [Match], items: [Entry], at: Int, property: Str, rank: Rank) -> Bool {
+  every scene: Scene {
+    not any_covers(rivals, scene) or is_beaten(items, at, scene, property, rank)
+  }
 }
 
 // Tries a scene that the known rivals leave open. Either nothing beats the rank there, or that
@@ -83,7 +120,19 @@ fn find_unbeaten(
   tie: Match,
   edit rivals: List<Match>,
 ) -> Scene? {
+  require at < items.size - 1
+  proved require all_beat(rivals, items, at, property, rank)
+  claim all_beat(rivals, items, at, property, rank)
+  claim match result {
+    some(scene) => tie.covers(scene) and not is_beaten(items, at, scene, property, rank)
+    none => every scene: Scene {
+      not tie.covers(scene) or is_beaten(items, at, scene, property, rank)
+    }
+  }
+
   loop {
+    invariant all_beat(rivals, items, at, property, rank)
+
     scene = try coverage.find_uncovered(tie, rivals)
     rival = find_rival(items, at, scene, property, rank) else return scene
     rivals.append(stronger_matches(items[rival], property, rank, loses_ties: rival > at + 1))
@@ -92,6 +141,9 @@ fn find_unbeaten(
 
 // The two rules count too, since either may have a more specific selector that matches.
 fn find_rival(items: [Entry], at: Size, scene: Scene, property: Str, rank: Rank) -> Size? {
+  require at < items.size - 1
+  claim result is not none or not is_beaten(items, at, scene, property, rank)
+
   for rival in at + 2..items.size {
     if bid(items[rival], scene, property) is some(offer) and offer.rank >= rank { return rival }
   }
@@ -102,6 +154,12 @@ fn find_rival(items: [Entry], at: Size, scene: Scene, property: Str, rank: Rank)
 }
 
 fn stronger_matches(item: Entry, property: Str, rank: Rank, loses_ties: Bool) -> List<Match> {
+  claim every scene: Scene {
+    if any_covers(result, scene) {
+      bid(item, scene, property) is some(offer) and beats(offer.rank, rank, loses_ties)
+    }
+  }
+
   :rule(rule) = item.kind else return []
   setting = rule.settings.get(property) else return []
   rule.matches.filter(each => beats((setting.is_important, each.specificity), rank, loses_ties))

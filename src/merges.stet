@@ -10,7 +10,7 @@ import ./reasons
 import ./rules { Declaration, Rule, Setting, fallbacks }
 import ./scenes { Scene }
 import ./sections { headings, is_heading }
-import ./selectors { Match, Selector }
+import ./selectors { Match, Selector, specificity_in }
 import ./sheets { Entry }
 
 pub table Likeness  | description: Str {
@@ -150,16 +150,30 @@ fn stands_for(merged: Entry, upper: Entry, lower: Entry) -> Bool {
   :rule(both) = merged.kind else return false
   :rule(first) = upper.kind else return false
   :rule(second) = lower.kind else return false
-  (first.settings == second.settings or are_same(first.matches, second.matches))
-    and are_same(both.matches, first.matches + second.matches)
-    and sets_as(both, first, second)
+  if first.settings != second.settings and not are_same(first.matches, second.matches) {
+    return false
+  }
+
+  if not are_same(both.matches, first.matches + second.matches) { return false }
+  proof joint_specificity(both.matches, first.matches, second.matches)
+  sets_as(both, first, second)
 }
 
 fn are_same(one: [Match], other: [Match]) -> Bool {
+  claim if result {
+    every scene: Scene { specificity_in(one, scene) == specificity_in(other, scene) }
+  }
+
   one.all(each => other.has(each)) and other.all(each => one.has(each))
 }
 
 fn sets_as(both: Rule, first: Rule, second: Rule) -> Bool {
+  claim if result {
+    every property: Text {
+      both.settings.get(property) == joint_setting(first, second, property)
+    }
+  }
+
   (both.settings.keys() + first.settings.keys() + second.settings.keys()).all(property => {
     both.settings.get(property) == joint_setting(first, second, property)
   })

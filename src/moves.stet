@@ -1,7 +1,7 @@
 // Moves an item one place at a time, for as long as no sample element changes.
 part proofs/moves
 
-import ./cascade { bid, looks_same, stronger, winner }
+import ./cascade { bid, looks_same, only_wins, stronger, winner }
 import ./contents { same_contents }
 import ./contests { find_contest, order_decides }
 import ./reasons
@@ -145,8 +145,15 @@ pub fn travel(edit items: List<Entry>, from: Size, to: Size) -> Trip {
 // its way are understood and set none of those, this moves it up to `to` and returns true.
 pub fn lift(edit items: List<Entry>, from: Size, to: Size, won: [Text]) -> Bool {
   require to <= from < items.size
+  proved require only_wins(items, from, won)
+  claim if result {
+    identical(items, moved(old items, from, 1, to)) and is_safe_move(old items, from, 1, to)
+  } else {
+    identical(items, old items)
+  }
 
   if is_kept(items[from]) or items[to..from].any(item => may_set_any(item, won)) { return false }
+  proof lift_looks_same(items, from, to, won)
   item = items.remove(from)
   items.insert(to, item)
   true

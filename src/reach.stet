@@ -1,7 +1,7 @@
 // Moves the selection, which is one item or a heading's whole section, and finds how far it can go.
 part proofs/reach
 
-import ./cascade { looks_same }
+import ./cascade { looks_same, only_wins }
 import ./moves { Stop, is_safe_move, moved, rules_out }
 import ./sections { Section, is_heading, is_section }
 import ./sheets { Entry }
@@ -213,6 +213,16 @@ fn move_section(
     proof next_place(old items, from, size, direction, own.start, other.start, other.end, start)
     proof moves.moves_add_up(old items, from, size, own.start, start)
     rising = if direction is :up { section } else { other }  // where it was at first
+    proof still_only_wins(
+      old items,
+      won,
+      from,
+      size,
+      own.start,
+      rising.start,
+      rising.end,
+      lower.start,
+    )
     if sections.trade(edit items, upper, lower, won[rising.start..rising.end]) is some(stop) {
       proof barred_beyond(stop, old items, from, size, direction, own.start, start)
       return Journey { position: own.start, blocker: Blocker { by: other.start, stop } }

@@ -1,7 +1,7 @@
 // A section is a heading and the items below it, up to the next heading.
 part proofs/sections
 
-import ./cascade { looks_same, winner }
+import ./cascade { looks_same, only_wins, winner }
 import ./contents { same_contents }
 import ./moves { Stop, Trip, is_safe_move, moved, rules_out, travel }
 import ./reasons
@@ -95,6 +95,8 @@ pub fn gather(edit items: List<Entry>, from: Size, section: Section) -> Trip {
 // `won` has the properties that each of the lower one's items ever wins.
 pub fn trade(edit items: List<Entry>, upper: Section, lower: Section, won: [List<Text>]) -> Stop? {
   require upper.end == lower.start and lower.end <= items.size
+  require won.size == lower.end - lower.start
+  proved require every at in 0..won.size { only_wins(items, lower.start + at, won[at]) }
   claim looks_same(old items, items)
   claim result is none or identical(items, old items)
 
@@ -114,6 +116,7 @@ pub fn trade(edit items: List<Entry>, upper: Section, lower: Section, won: [List
       or moves.passes_no_kept(items, lower.start, at - lower.start, upper.start)
 
     to = upper.start + at - lower.start
+    proof moves.trade_adds_no_wins(items, upper.start, lower.start, at, at, won[at - lower.start])
     if moves.lift(edit draft, at, to, won[at - lower.start]) { continue }
     trip = travel(edit draft, at, to)
     if trip.stop is some(stop) {

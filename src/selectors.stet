@@ -170,10 +170,18 @@ pub fn Match.covers(self, scene: Scene) -> Bool {
   @box == scene.box and @elements.has(scene.element) and @condition.holds_in(scene.situation)
 }
 
+pub spec fn any_covers(matches: [Match], scene: Scene) -> Bool {
+  any each in matches { each.covers(scene) }
+}
+
+pub spec fn covers_with(matches: [Match], scene: Scene, specificity: Specificity) -> Bool {
+  any each in matches { each.covers(scene) and each.specificity == specificity }
+}
+
 // In a list of selectors, the most specific one that matches is the one that counts.
 pub fn specificity_in(matches: [Match], scene: Scene) -> Specificity? {
   claim match result {
-    some(best) => (any each in matches { each.covers(scene) and each.specificity == best })
+    some(best) => covers_with(matches, scene, best)
       and every each in matches { not each.covers(scene) or each.specificity <= best }
     none => every each in matches { not each.covers(scene) }
   }
@@ -190,9 +198,29 @@ pub fn specificity_in(matches: [Match], scene: Scene) -> Specificity? {
 
 // Returns what both lists match at once, with equally specific selectors.
 pub fn ties(upper: [Match], lower: [Match]) -> List<Match> {
+  claim every scene: Scene, specificity: Specificity {
+    covers_with(result, scene, specificity)
+      == (covers_with(upper, scene, specificity) and covers_with(lower, scene, specificity))
+  }
+
   var found = List<Match>()
-  for one in upper {
-    for other in lower {
+  for row, one in upper {
+    invariant every scene: Scene, specificity: Specificity {
+      covers_with(found, scene, specificity)
+        == (covers_with(upper[..row], scene, specificity)
+          and covers_with(lower, scene, specificity))
+    }
+
+    spec before = found
+    for column, other in lower {
+      invariant every scene: Scene, specificity: Specificity {
+        covers_with(found, scene, specificity)
+          == (covers_with(before, scene, specificity)
+            or (one.covers(scene)
+              and one.specificity == specificity
+              and covers_with(lower[..column], scene, specificity)))
+      }
+
       if one.tie_with(other) is some(tie) { found.push(tie) }
     }
   }
@@ -201,6 +229,12 @@ pub fn ties(upper: [Match], lower: [Match]) -> List<Match> {
 }
 
 fn Match.tie_with(self, other: Match) -> Match? {
+  claim if result is some(tie) { tie.specificity == @specificity }
+  claim every scene: Scene {
+    (result is some(tie) and tie.covers(scene))
+      == (@specificity == other.specificity and @covers(scene) and other.covers(scene))
+  }
+
   if @specificity != other.specificity
       or @box != other.box
       or not @elements.has_any(other.elements) {

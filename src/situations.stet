@@ -74,8 +74,19 @@ pub fn Situation.lesser(self) -> List<Situation> {
 
 // What a selector asks of a situation. Only `:link` asks for something not to be going on.
 pub data Condition { least: Situation = Situation {}, unvisited: List<Size> = [] }
+  where unvisited.all(link => not least.visited.has(link))
 
 pub fn Condition.of_state(state: State, depth: Size) -> Condition {
+  claim every situation: Situation {
+    result.holds_in(situation) == match state {
+      :hover => depth < situation.hovered
+      :active => depth < situation.active
+      :focus => situation.focused == depth
+      :link => not situation.visited.has(depth)
+      :visited => situation.visited.has(depth)
+    }
+  }
+
   Condition {
     least: Situation.with_states([state], depth),
     unvisited: if state is :link { [depth] } else { [] },
@@ -106,8 +117,6 @@ pub fn Condition.joined(self, other: Condition) -> Condition? {
       == (result is some(both) and both.holds_in(situation))
   }
 
-  claim if result is some(both) { both.holds_in(both.least) }
-
   if @least.focused is some(one) and other.least.focused is some(another) and one != another {
     return none
   }
@@ -119,10 +128,13 @@ pub fn Condition.joined(self, other: Condition) -> Condition? {
     visited: union(@least.visited, other.least.visited),
   }
 
-  joint = Condition { least, unvisited: union(@unvisited, other.unvisited) }
-  if joint.holds_in(joint.least) { joint } else { none }
+  unvisited = union(@unvisited, other.unvisited)
+  if unvisited.any(link => least.visited.has(link)) { return none }
+  Condition { least, unvisited }
 }
 
 fn union(links: [Size], others: [Size]) -> List<Size> {
+  claim every link: Size { result.has(link) == (links.has(link) or others.has(link)) }
+
   links + others.filter(link => not links.has(link))
 }

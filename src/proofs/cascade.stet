@@ -45,3 +45,14 @@ pub proof fn around_pair(items: [Entry], at: Int, scene: Scene, property: Str) {
     winner(items[at + 2..], scene, property),
   )
 }
+
+pub proof fn winner_wins(items: [Entry], scene: Scene, property: Str) {
+  claim match winner(items, scene, property) {
+    some(best) => any at in 0..items.size {
+      wins(items, at, scene, property) and bid(items[at], scene, property) == best
+    }
+    none => every item in items { bid(item, scene, property) is none }
+  }
+
+  if not items.is_empty() { winner_wins(items[..items.size - 1], scene, property) }
+}

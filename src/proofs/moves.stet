@@ -9,6 +9,7 @@ proof fn swap_effect(items: [Entry], at: Int, scene: Scene, property: Str) {
     winner(items, scene, property) == winner(swapped(items, at), scene, property)
   }
 
+  contests.decided_by_winners(items, at, scene, property)
   cascade.around_pair(items, at, scene, property)
   cascade.around_pair(swapped(items, at), at, scene, property)
 }
@@ -196,4 +197,37 @@ pub proof fn safe_overall(items: [Entry], from: Int, size: Int, via: Int, to: In
   claim is_safe_move(items, from, size, to)
 
   moves_add_up(items, from, size, via, to)
+}
+
+proof fn lift_looks_same(items: [Entry], from: Int, to: Int, won: [Text]) {
+  require 0 <= to <= from < items.size and only_wins(items, from, won)
+  require every at in to..from { not may_set_any(items[at], won) }
+  claim looks_same(items, moved(items, from, 1, to))
+
+  prove every scene: Scene, property: Text {
+    winner(items, scene, property) == winner(traded(items, to, from, from + 1), scene, property)
+  } by {
+    trade_effect(items, to, from, from + 1, scene, property)
+    cascade.winner_wins(items[..to], scene, property)
+    cascade.winner_wins(items[to..from], scene, property)
+    cascade.winner_wins(items[from + 1..], scene, property)
+  }
+}
+
+// An item wins nothing new by going up, or when others trade places above it.
+pub proof fn trade_adds_no_wins(
+  items: [Entry],
+  start: Int,
+  middle: Int,
+  end: Int,
+  at: Int,
+  won: [Text],
+) {
+  require 0 <= start <= middle <= end <= items.size and middle <= at < items.size
+  require only_wins(items, at, won)
+  claim only_wins(
+    traded(items, start, middle, end),
+    if at < end { at - middle + start } else { at },
+    won,
+  )
 }

@@ -71,3 +71,38 @@ pub proof fn safe_is_within_reach(reach: Reach, items: [Entry], from: Int, to: I
   require 0 <= to < items.size
   claim is_safe_move(items, from, 1, to) == (reach.top <= to < reach.end)
 }
+
+// The items from `start` to `end` are the section that has gone up to `position`, or else are below
+// it, and they now begin at `now`.
+proof fn still_only_wins(
+  items: [Entry],
+  won: [List<Text>],
+  from: Int,
+  size: Int,
+  position: Int,
+  start: Int,
+  end: Int,
+  now: Int,
+) {
+  require won.size == items.size and every at in 0..won.size { only_wins(items, at, won[at]) }
+  require size > 0 and 0 <= min(from, position) and start <= end <= items.size
+  require (position <= from and start == from and end == from + size and now == position)
+    or (from <= position and position + size <= start and now == start)
+
+  claim every at in 0..end - start {
+    only_wins(moved(items, from, size, position), now + at, won[start..end][at])
+  } by {
+    if start == from {
+      moves.trade_adds_no_wins(items, position, from, end, start + at, won[start + at])
+    } else {
+      moves.trade_adds_no_wins(
+        items,
+        from,
+        from + size,
+        position + size,
+        start + at,
+        won[start + at],
+      )
+    }
+  }
+}
