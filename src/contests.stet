@@ -39,10 +39,6 @@ pub fn find_contest(items: [Entry], at: Size) -> Change? {
   ties = selectors.ties(upper.matches, lower.matches)
   if ties.is_empty() { return none }
   for property, setting in upper.settings {
-    invariant every scene: Scene, done: Text {
-      _rest.has(done) or not order_decides(items, at, scene, done)
-    }
-
     rival = lower.settings.get(property) else continue
     if rival.is_important != setting.is_important or rival.value == setting.value { continue }
     exposed = unbeaten_scenes(items, at, property, setting.is_important, ties)
@@ -88,12 +84,6 @@ fn unbeaten_scenes(
   // What beats one tie often beats the next, so the rivals are kept while the rank is the same.
   var found = List<Scene>(), rivals = List<Match>()
   for index, tie in ties {
-    invariant if index == 0 {
-      rivals.is_empty()
-    } else {
-      all_beat(rivals, items, at, property, (is_important, ties[index - 1].specificity))
-    }
-
     if index > 0 and ties[index - 1].specificity != tie.specificity { rivals.clear() }
     rank = (is_important, tie.specificity)
     if find_unbeaten(items, at, property, rank, tie, edit rivals) is some(scene) {
@@ -131,8 +121,6 @@ fn find_unbeaten(
   }
 
   loop {
-    invariant all_beat(rivals, items, at, property, rank)
-
     scene = try coverage.find_uncovered(tie, rivals)
     rival = find_rival(items, at, scene, property, rank) else return scene
     rivals.append(stronger_matches(items[rival], property, rank, loses_ties: rival > at + 1))

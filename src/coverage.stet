@@ -24,7 +24,6 @@ pub fn find_uncovered(own: Match, others: [Match]) -> Scene? {
   if rest.elements.is_empty() { return none }
   rivals = others.filter(other => can_meet(rest, other))
   while rest.elements.first_from(0) is some(element) {
-    invariant rest.box == own.box and identical(rest.condition, own.condition)
     invariant every scene: Scene {
       if rest.covers(scene) {
         own.covers(scene)

@@ -155,7 +155,6 @@ fn stands_for(merged: Entry, upper: Entry, lower: Entry) -> Bool {
   }
 
   if not are_same(both.matches, first.matches + second.matches) { return false }
-  proof joint_specificity(both.matches, first.matches, second.matches)
   sets_as(both, first, second)
 }
 

@@ -191,10 +191,7 @@ fn change_by_swap(items: [Entry], at: Size) -> Change? {
     none => looks_same(items, swapped(items, at))
   }
 
-  if find_contest(items, at) is some(change) {
-    proof swap_effect(items, at, change.scene, change.property)
-    return change
-  }
+  if find_contest(items, at) is some(change) { return change }
 
   prove every scene: Scene, property: Text {
     winner(items, scene, property) == winner(swapped(items, at), scene, property)

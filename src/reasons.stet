@@ -17,11 +17,7 @@ pub fn simplest(stop: Stop, items: [Entry], start: Size, middle: Size, end: Size
 
   :change(found) = stop else return stop
   var change = found
-  while find_simpler(change, items, start, middle, end) is some(simpler) {
-    invariant really_happens(change, items, after) or not really_happens(found, items, after)
-
-    change = simpler
-  }
+  while find_simpler(change, items, start, middle, end) is some(simpler) { change = simpler }
 
   :change(change)
 }

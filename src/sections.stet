@@ -116,6 +116,8 @@ pub fn trade(edit items: List<Entry>, upper: Section, lower: Section, won: [List
       or moves.passes_no_kept(items, lower.start, at - lower.start, upper.start)
 
     to = upper.start + at - lower.start
+
+    // `won` is still true of this item, though those before it have gone up.
     proof moves.trade_adds_no_wins(items, upper.start, lower.start, at, at, won[at - lower.start])
     if moves.lift(edit draft, at, to, won[at - lower.start]) { continue }
     trip = travel(edit draft, at, to)

@@ -12,6 +12,7 @@ pub proof fn decided_by_winners(items: [Entry], at: Int, scene: Scene, property:
       and not (winner(items[at + 2..], scene, property) is some(later)
         and later.rank >= upper.rank))
 
+  // Each side's winner is its strongest bid.
   cascade.winner_wins(items[..at], scene, property)
   cascade.winner_wins(items[at + 2..], scene, property)
 }

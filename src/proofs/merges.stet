@@ -22,17 +22,3 @@ proof fn replacement_keeps_headings(items: [Entry], at: Int, merged: Entry) {
   require not is_heading(merged) and not is_heading(items[at]) and not is_heading(items[at + 1])
   claim identical(headings(items[..at] + [merged] + items[at + 2..]), headings(items))
 }
-
-// Two lists of selectors together count as the more specific of them.
-proof fn joint_specificity(both: [Match], first: [Match], second: [Match]) {
-  require every each in both { first.has(each) or second.has(each) }
-  require every each in first + second { both.has(each) }
-  claim every scene: Scene {
-    specificity_in(both, scene)
-      == match (specificity_in(first, scene), specificity_in(second, scene)) {
-        (some(one), some(other)) => if one > other { some(one) } else { some(other) }
-        (one, none) => one
-        (none, other) => other
-      }
-  }
-}

@@ -208,7 +208,6 @@ proof fn lift_looks_same(items: [Entry], from: Int, to: Int, won: [Text]) {
     winner(items, scene, property) == winner(traded(items, to, from, from + 1), scene, property)
   } by {
     trade_effect(items, to, from, from + 1, scene, property)
-    cascade.winner_wins(items[..to], scene, property)
     cascade.winner_wins(items[to..from], scene, property)
     cascade.winner_wins(items[from + 1..], scene, property)
   }

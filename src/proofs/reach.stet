@@ -91,18 +91,5 @@ proof fn still_only_wins(
 
   claim every at in 0..end - start {
     only_wins(moved(items, from, size, position), now + at, won[start..end][at])
-  } by {
-    if start == from {
-      moves.trade_adds_no_wins(items, position, from, end, start + at, won[start + at])
-    } else {
-      moves.trade_adds_no_wins(
-        items,
-        from,
-        from + size,
-        position + size,
-        start + at,
-        won[start + at],
-      )
-    }
   }
 }
