@@ -109,9 +109,9 @@ fn section_choices(edit state: App, choices: Frozen<List<Section>>, previous: Si
   state.dialog = :gather(choices, selected)
 
   ui.separator()
-  ui.column(height: :fixed(3), () => {
-    blocker = state.reach.blocker_before(choices.value[selected])
-      else return ui.text("Enter moves it there. No sample will change.")
+  limit = state.reach.blocker_before(choices.value[selected])
+  ui.column(height: :fixed(1 + reason_rows(limit?.stop)), () => {
+    blocker = limit else return ui.text("Enter moves it there. No sample will change.")
 
     ui.label("Can't pass {wording.item_name(state.items(), blocker.by)}:")
     ui.text(wording.reason(state.page.value, state.items(), state.cursor, blocker), style: warning)
@@ -145,7 +145,7 @@ fn merge_choices(edit state: App, choices: Frozen<List<Offer>>, previous: Size) 
     ui.label(marked(state, at, rules.one_line(state.items()[at].source)))
   }
 
-  ui.column(height: :fixed(2), () => match offer.stop {
+  ui.column(height: :fixed(reason_rows(offer.stop)), () => match offer.stop {
     none => ui.text("Enter merges them. No sample will change.", style: safe)
     some(stop) => ui.text(wording.merge_reason(state.page.value, stop), style: warning)
   })

@@ -4,6 +4,7 @@ part dialogs
 import extra/term_ui as ui
 import extra/tui { Run, Style }
 import ./app { App, Dialog }
+import ./moves { Stop }
 import ./offers { Offer }
 import ./reach { Blocker, Reach }
 import ./rules
@@ -54,7 +55,12 @@ pub fn show(edit state: App, output: Path) {
     ui.panel("Samples", width: :weighted(2), () => sample_list(edit state))
   })
 
-  ui.panel(wording.item_name(state.items(), state.cursor), height: :fixed(9), () => details(state))
+  rows = 5 + reason_rows(state.reach.above?.stop) + reason_rows(state.reach.below?.stop)
+  ui.panel(
+    wording.item_name(state.items(), state.cursor),
+    height: :fixed(rows),
+    () => details(state),
+  )
   status_line(state)
   shortcuts(edit state, output)
   show_dialog(edit state, output)
@@ -214,7 +220,16 @@ fn details(state: App) {
 fn limit_lines(state: App, arrow: Str, start: Size, end: Size, blocker: Blocker?) {
   items = state.items()
   ui.label("{arrow} {wording.distance(items, items[start..end], blocker)}")
-  ui.column(height: :fixed(2), padding: (2, 0), () => if blocker is some(limit) {
-    ui.text(wording.reason(state.page.value, items, state.cursor, limit), style: warning)
-  })
+  ui.column(
+    height: :fixed(reason_rows(blocker?.stop)),
+    padding: (2, 0),
+    () => if blocker is some(limit) {
+      ui.text(wording.reason(state.page.value, items, state.cursor, limit), style: warning)
+    },
+  )
+}
+
+// Two states take up about a row, and would otherwise push a reason's values out of sight.
+fn reason_rows(stop: Stop?) -> Size {
+  if stop is some(:change(change)) { 2 + change.scene.situation.states().size / 2 } else { 2 }
 }

@@ -407,3 +407,10 @@ test "a pressed sample's ancestors are active, but aren't focused, and only a li
   expect listed.contains("top: 0  ←") and listed.contains("right: 0  ←")
   expect not listed.contains("left: 0  ←")
 }
+
+test "a reason with many states still has room for its values" {
+  var screen = open(
+    `.warning:hover:active{background-color:tomato} .warning.note:focus{background-color:rebeccapurple}`
+  )
+  expect screen.press("").contains("→ tomato, in main")
+}
