@@ -49,7 +49,7 @@ test "it says so if there's no terminal" {
 
 test "a mistake in the outline is reported with its line" {
   run_as_written()
-  Fs.files["page.txt"] = copy "main\n  <p>\n".bytes
+  Fs.files["page.txt"] = copy "main\n  {each("<p>", "a:hover", "p#a#b")}\n".bytes
   expect main() == 1 and has_logged("can't read the outline: line 2: expected a tag")
 }
 

@@ -24,7 +24,7 @@ const muted = Style { dim: true }
 const help = """
   ↑ ↓ j k   select, and Tab to go between the rules and the samples
   Enter     read a rule in full, or a sample's winning values
-  h a f v   there, make the sample hovered, active, focused or visited
+  h a f v   in that list, switch hovered, active, focused, visited
   J K       move a rule or a section down or up (also Shift-↓ ↑)
   ] [       move it down or up as far as is safe
   g         gather the rule into a section
@@ -36,7 +36,9 @@ const help = """
 
   ┃ the selection can safely go here     ✗ it can't pass this
   • a sample that the rule matches       ✗ one that would change
-  ■ a rule that isn't understood         ? one that matches no sample
+  ■ a rule that isn't understood         ? it matches no sample
+  Understood: p  *  .class  #id  a b  a > b  a, b  ::before  ::after
+    :hover  :active  :focus  :link  :visited, in every situation
   """
 
 // This runs again after every key, so the state is only changed inside a handler.

@@ -230,6 +230,7 @@ test "the list says so if it has left out a rule that isn't understood" {
 
 test "Enter on a rule shows its own text, and ? shows the keys" {
   expect screen_after("jjjjjj\r").contains(`a[href] { color: blue }`)
+  expect screen_after("?").contains(each("h a f v", "? it matches no sample", "in every situation"))
   expect screen_after("?").contains("undo, redo") and screen_after("?q") == screen_after("")
 }
 
