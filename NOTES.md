@@ -1,20 +1,22 @@
 # Notes
 
 ## Open questions
-- **Should a reason tell apart two ancestors of the same name?** It names a sample by its own line, as
-  the ticket does. So in nested lists, `When li is hovered` doesn't say which `li`. It's always the
-  sample that would change, or one of its ancestors.
+- **Should a rule be sorted if that changes what it sets, so long as no sample shows it?** Alphabetical
+  order turns `margin-top: 1px; margin: 0` around, and the top margin goes from 0 to 1px. Rule 1 forbids
+  that where a sample would change. For now such a rule is also left alone if it's marked `?`, or is
+  overridden on every sample, since one `O` could otherwise restyle much of the real site unseen.
 
 ## Rules that must always hold
-1. No move or merge changes a winning value of any sample, or of its `::before` or `::after`, in any
-   situation. A situation that can't occur blocks nothing.
+1. No move, merge or sort changes a winning value of any sample, or of its `::before` or `::after`, in
+   any situation. A situation that can't occur blocks nothing.
 2. The more specific selector wins, and the later rule settles a tie. An id beats any number of
    classes, a state counts as a class, and `*` as nothing.
 3. A rule that the program can't understand is saved word for word, and nothing moves past it.
 4. A rule can go as far as I'm shown, and the change that's named really happens beyond that, in the
    situation that's named.
-5. Tidying loses none of my declarations or comments.
+5. Tidying loses none of my declarations or comments, and sorting adds none.
 6. The saved file is the sheet on my screen, and never replaces other work without asking me.
+7. Sorting again straight away changes nothing.
 
 ## Other rules that a user would notice
 - Values are compared as they're written, so `#fff` and `white` count as different. Only the four sides
@@ -42,6 +44,13 @@
   if it can, or else the second's, or else a place between them.
 - A merge drops a declaration that's repeated exactly, and keeps one that's overridden, as a fallback.
   Two rules don't have the same declarations if their fallbacks are in a different order.
+- A rule that can't be put in order isn't partly sorted. Declarations that overlap are sorted if the
+  same values still win, as in `margin-top: 0; margin: 0`, even if a fallback changes its place.
+- Every ■ rule counts as one that couldn't be put in order, whatever it holds. `o` on a comment is refused.
+- In a sort, a comment on a line of its own takes that line with it, and blank lines stay. If its
+  declaration lands in the middle of a line, a line break is added so that the comment still has its own.
+- A comment that follows a declaration keeps its side of the semicolon, or goes after it if there was none.
+  One after the closing brace belongs to the rule, and stays.
 - `q` and Ctrl-C ask about unsaved work. A second Ctrl-C or a signal ends the program without saving.
 - Both files have to be UTF-8. A sheet with no rules, or an outline with no elements, is refused.
 - A sample's tag starts with a letter from a to z, as in HTML. An outline is refused if a sample's line
