@@ -112,6 +112,9 @@ pub fn Declaration.text(self) -> Text {
   "{@property}: {@value}" + if @is_important { " !important" } else { "" }
 }
 
+// Alphabetical order ignores case, even in the name of a custom property.
+pub fn Declaration.sort_key(self) -> Text { @property.lower_ascii() }
+
 pub fn Rule.selector_text(self) -> Text { @selectors.map(selector => selector.text()).join(", ") }
 
 pub fn Rule.body_text(self) -> Text { @declarations.map(each => each.text()).join("; ") }

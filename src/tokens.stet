@@ -14,7 +14,7 @@ pub type Kind =
 
 pub data Token { kind: Kind, end: Size }
 
-const line_breaks = ascii_set("\r\n\x0c")
+pub const line_breaks = ascii_set("\r\n\x0c")
 const letters = ascii_set_where(byte => byte.is_letter())
 const not_in_urls = ascii_set(" \t\r\n\x0c\"'(\\")
 
