@@ -16,7 +16,7 @@ pub type Content =
   | comment(Text)
 
 // Every comment above an item, inside it or after it.
-fn comments_of(item: Entry) -> List<Text> {
+pub fn comments_of(item: Entry) -> List<Text> {
   tokens.pieces(item.text()).filter(piece => piece.kind is :comment).map(piece => "{piece.text}")
 }
 

@@ -28,6 +28,18 @@ pub fn Line.text(self, number: Int) -> Text {
   }
 }
 
+pub fn paragraph_rule(declarations: [Declaration]) -> Text {
+  "p \{ {declarations.map(each => each.text()).join("; ")} }"
+}
+
+// A rule's line with its declarations in alphabetical order, whether or not that's safe.
+pub fn alphabetical(line: Str) -> Text {
+  (head, some(rest)) = line.cut('{') else panic("it's a rule")
+  (body, some(tail)) = rest.cut('}') else panic("it's a rule")
+  declarations = body.split(';').map(text => "{text.trim()}")
+  "{head}\{ {declarations.sorted_by(text => text.cut(':').0.lower_ascii()).join("; ")} }{tail}"
+}
+
 pub fn is_unknown(line: Str) -> Bool { line.contains(":nth-child") }
 
 fn fits(pattern: Str, element: Str) -> Bool {

@@ -40,6 +40,17 @@ pub fn parse(head: Str, body: Str, page: Outline) -> Rule {
     listed.push(parse_selector(text) else fail Obstacle.selector(one_line(text)))
   }
 
+  (declarations, settings) = parse_body(body)
+  Rule { matches: selectors.match_all(listed, page), selectors: listed, declarations, settings }
+}
+
+// This rule with other text between its braces. It's quicker than matching the selectors again.
+pub fn Rule.with_body(self, body: Str) -> Rule {
+  (declarations, settings) = parse_body(body)
+  Rule { selectors: @selectors, matches: @matches, declarations, settings }
+}
+
+fn parse_body(body: Str) -> (List<Declaration>, Map<Text, Setting>) {
   var declarations = List<Declaration>(), settings = Map<Text, Setting>()
   for text in tokens.split_outside(body, ";") {
     if tokens.simplified(text) == "" { continue }
@@ -48,7 +59,7 @@ pub fn parse(head: Str, body: Str, page: Outline) -> Rule {
     declarations.push(declaration)
   }
 
-  Rule { matches: selectors.match_all(listed, page), selectors: listed, declarations, settings }
+  (declarations, settings)
 }
 
 fn parse_selector(text: Str) -> Selector? { selectors.parse(try tokens.simplified(text)) }
