@@ -12,6 +12,7 @@ import ./reach { Blocker, Direction, Distance, Reach, size_at }
 import ./sections { Section, is_heading }
 import ./sheets { Entry, Margins, Sheet }
 import ./situations { Situation, State }
+import ./sorting
 import ./winners
 import ./wording
 
@@ -206,6 +207,23 @@ pub fn App.merge(edit self, pair: Pair) {
       @dialog = if has_more { :merge(Frozen.of(choices), 0) } else { none }
     }
   }
+}
+
+// Sorts the selected rule, or each rule in the selected heading's section.
+pub fn App.sort_selection(edit self) {
+  if @selected().kind is :comment { return @refuse("Select a rule or a heading to sort it.") }
+  end = @cursor + reach.selection_size(@items(), @cursor)
+  @sort(@cursor, end, gives_reason: @selected().is_rule())
+}
+
+pub fn App.sort_sheet(edit self) { @sort(0, @items().size, gives_reason: false) }
+
+fn App.sort(edit self, start: Size, end: Size, gives_reason: Bool) {
+  var items = copy @items()
+  report = sorting.sort(edit items, start, end, @margins.newline)
+  if report.sorted > 0 { @commit(items, @cursor) }
+  message = wording.sort_report(report, gives_reason)
+  @notice = if report.refusals.is_empty() { :done(message) } else { :refused(message) }
 }
 
 pub fn App.undo(edit self) {

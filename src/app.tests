@@ -88,6 +88,8 @@ type Command =
   | move(Direction, Distance)
   | gather(Pick)
   | merge(Pick)
+  | sort_selection
+  | sort_sheet
   | add_section
   | remove_heading
   | undo
@@ -109,6 +111,8 @@ fn App.run(edit self, command: Command) {
       if not choices.is_empty() { @merge(choices[pick % choices.size].pair) }
       @dialog = none
     }
+    :sort_selection => @sort_selection()
+    :sort_sheet => @sort_sheet()
     :add_section => @add_section("New")
     :remove_heading => @remove_heading()
     :undo => @undo()

@@ -31,6 +31,7 @@ const help = """
   n r x     start a section here, rename one, remove a heading
   Space z   fold this section, or all of them
   m         list the merges
+  o O       sort declarations in this rule or section, or everywhere
   u U       undo, redo
   s q       save, quit
 
@@ -104,6 +105,8 @@ fn shortcuts(edit state: App, output: Path) {
   if is_typed(' ') { state.toggle_fold() }
   if is_typed('z') { state.toggle_all_folds() }
   if is_typed('m') { state.offer_merges() }
+  if is_typed('o') { state.sort_selection() }
+  if is_typed('O') { state.sort_sheet() }
   if is_typed('u') { state.undo() }
   if is_typed('U') { state.redo() }
   if is_typed('?') { state.read("Keys", lines_of(help)) }

@@ -4,6 +4,7 @@ import ./outline { Outline }
 import ./reach { Blocker }
 import ./scenes { Scene }
 import ./sheets { Entry }
+import ./sorting { Refusal, Report }
 
 // Names an item with its number, since two rules can have the same selector.
 pub fn item_name(items: [Entry], at: Size) -> Text {
@@ -45,6 +46,24 @@ pub fn merge_reason(page: Outline, stop: Stop) -> Text {
   match stop {
     :change(found) => change(page, found)
     :kept => "a rule that isn't understood is between them"
+  }
+}
+
+pub fn sort_report(report: Report, gives_reason: Bool) -> Text {
+  sorted = "Sorted {report.sorted.with_noun("rule", "rules")}."
+  first = report.refusals.first() else {
+    return if report.sorted == 0 { "Already in order." } else { sorted }
+  }
+
+  ending = if gives_reason { ": {sort_reason(first)}" } else { "." }
+  "{sorted} {report.refusals.size} couldn't be put in order{ending}"
+}
+
+// The values come last, so that they're what a narrow screen cuts off.
+fn sort_reason(refusal: Refusal) -> Text {
+  match refusal {
+    :kept => "the rule isn't understood"
+    :change(property, from, to) => "{property} would change: {from} → {to}"
   }
 }
 
