@@ -120,6 +120,26 @@ def test_speed_with_states():
     assert after("jk]") == lines[501:] + lines[:501]
 
 
+def test_sorting_speed():
+    """O may take two seconds on 2,000 rules and 300 samples. Each rule has ten commented lines."""
+    rng = random.Random(1)
+    tags = ["div", "p", "a", "li", "span"]
+    properties = "margin padding top left width height border font-size opacity z-index".split()
+    outline = "".join(f"{' ' * (n % 12)}{rng.choice(tags)}.c{rng.randrange(40)}\n" for n in range(300))
+
+    css, expected = "", ""
+    for number in range(2000):
+        head = f"/* == Part {number // 500} == */\n" if number % 500 == 0 else ""
+        head += f".c{rng.randrange(40)}{':hover' if number % 5 == 0 else ''} {rng.choice(tags)}"
+        body = [f"  {name}: {rng.randrange(9)}px; /* {name} */\n" for name in rng.sample(properties, 10)]
+        css += f"{head} {{\n{''.join(body)}}}\n"
+        expected += f"{head} {{\n{''.join(sorted(body))}}}\n"
+
+    assert tidy(css, outline, "Osq", max_seconds=2) == expected
+    assert tidy(css, outline, "OOuq") == css
+
+
 test_small_sheet()
 test_large_sheet()
 test_speed_with_states()
+test_sorting_speed()
