@@ -67,3 +67,11 @@ pub proof fn merging_keeps(items: [Entry], at: Int, merged: Entry) {
   spec pair = [items[at], items[at + 1]]
   replacement_keeps(items[..at], pair, [merged], items[at + 2..])
 }
+
+pub proof fn rewriting_keeps(items: [Entry], at: Int, rewritten: Entry) {
+  require 0 <= at < items.size and not is_kept(items[at]) and not is_kept(rewritten)
+  require every content: Content { count_in(rewritten, content) == count_in(items[at], content) }
+  claim same_contents(items, items[..at] + [rewritten] + items[at + 1..])
+
+  replacement_keeps(items[..at], [items[at]], [rewritten], items[at + 1..])
+}
