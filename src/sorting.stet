@@ -1,7 +1,7 @@
 // Puts the declarations of rules in alphabetical order, unless that would change what a rule sets.
 part proofs/sorting
 
-import ./cascade { bid, looks_same, winner }
+import ./cascade { looks_same, winner }
 import ./contents { comments_of, same_contents }
 import ./rules { Declaration, Rule }
 import ./scenes { Scene }

@@ -9,9 +9,5 @@ proof fn reordering_is_harmless(items: [Entry], at: Int, sorted: Entry) {
   contents.rewriting_keeps(items, at, sorted)
   prove every scene: Scene, property: Text {
     winner(items, scene, property) == winner(after, scene, property)
-  } by {
-    prove bid(sorted, scene, property) == bid(items[at], scene, property)
-    cascade.split_winner(items, at + 1, scene, property)
-    cascade.split_winner(after, at + 1, scene, property)
   }
 }
