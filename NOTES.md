@@ -1,11 +1,5 @@
 # Notes
 
-## Open questions
-- **Should a rule be sorted if that changes what it sets, so long as no sample shows it?** Alphabetical
-  order turns `margin-top: 1px; margin: 0` around, and the top margin goes from 0 to 1px. Rule 1 forbids
-  that where a sample would change. For now such a rule is also left alone if it's marked `?`, or is
-  overridden on every sample, since one `O` could otherwise restyle much of the real site unseen.
-
 ## Rules that must always hold
 1. No move, merge or sort changes a winning value of any sample, or of its `::before` or `::after`, in
    any situation. A situation that can't occur blocks nothing.
