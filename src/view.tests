@@ -20,8 +20,8 @@ const css = """
 
 type Screen { state: App, session: ui.Session }
 
-fn open(sheet: Str = css) -> Screen {
-  page = outline.parse(sample_page)
+fn open(sheet: Str = css, samples: Str = sample_page) -> Screen {
+  page = outline.parse(samples)
   Screen { state: App.new(sheets.parse(sheet, page), page), session: ui.Session.new((80, 24)) }
 }
 
@@ -564,3 +564,36 @@ test "o and O sort nothing while a box is open" {
 
 expect screen_after("?")
   .contains("o O       sort declarations in this rule or section, or everywhere")
+
+// Returns what's saved after these keys, on a screen of 80 by 24.
+fn saved_after(sheet: Str, keys: Str) -> Text? {
+  Fs.files["site.css"] = copy sheet.bytes
+  var screen = open(sheet, note_page)
+  expect screen.last_row("{keys}s") == "Saved site.css."
+  saved()
+}
+
+// In each of these, | is a line break.
+test "a comment stays with its declaration in a merge, and doesn't keep a repeat alive" {
+  (before, after) = each(
+    (
+      `p {|  top: 0;|  color: red; /* brand color */|  left: 0;|}|p {|  color: red;|}|`,
+      `p {|  top: 0;|  left: 0;|  color: red; /* brand color */|}|`,
+    ),
+    (
+      `p {|  top: 0; /* flush */|  color: red;|}|p {|  color: red;|}|`,
+      `p {|  top: 0; /* flush */|  color: red;|}|`,
+    ),
+    (
+      `p {|  color: red; /* one */|  width: 10em;|}|a {|  color: red; /* two */|  width: 10em;|}|`,
+      `p, a {|  color: red; /* one */ /* two */|  width: 10em;|}|`,
+    ),
+    (
+      `p {|  color: red;|  width: 10em;|}|a {|  /* brand */|  color: red;|  width: 10em;|}|`,
+      `p, a {|  /* brand */|  color: red;|  width: 10em;|}|`,
+    ),
+  )
+
+  newline = each("\n", "\r\n")
+  expect saved_after(before.replace("|", newline), "m\r") == after.replace("|", newline)
+}
