@@ -1,129 +1,22 @@
 // Writes a rule with its declarations in alphabetical order. Each takes its comments along, and the
 // indents, line breaks and semicolons stay behind, so that the rule keeps its shape.
-import ./rules
-import ./selectors { spaces }
+import ./layout
 import ./sheets
-import ./tokens { line_breaks }
-
-// A declaration as it was typed, and the space, comments and semicolons around it. `after` ends
-// with the last comment or semicolon on its line, and `before` is all since the previous `after`.
-data Place { before: Str, declaration: Str, after: Str }
 
 // `source` is the text of a rule that's understood.
 pub fn of_rule(source: Str, newline: Str) -> Text {
   (head, body) = sheets.head_and_body(source)
-  (places, closing) = split_into_places(body)
-  keys = places.map(place => place.sort_key())
+  (places, closing) = layout.split_into_places(body)
+  keys = places.map(place => place.parsed().sort_key())
   origins = List.filled_by(places.size, at => at).sorted_by(at => keys[at][..])
 
   var text = "{head}\{"
   for at, place in places {
+    origin = places[origins[at]]
     text.add(
-      if origins[at] == at { place.text() } else { place.filled(places[origins[at]], newline) }
+      if origins[at] == at { place.text() } else { place.filled(origin.occupant(), newline) }
     )
   }
 
   "{text}{closing}}"
-}
-
-// Also returns what's left after the last place.
-fn split_into_places(body: Str) -> (List<Place>, Str) {
-  var places = List<Place>(), rest = body
-  loop {
-    start = filler_size(rest)
-    if start == rest.size { return (places, rest) }
-    stop = tokens.find_outside(rest, start, ";") else rest.size
-    end = start + without_final_filler(rest[start..stop]).size
-    after = split_lines(rest[end..end + filler_size(rest[end..])])[0].trim_end_chars(spaces)
-    places.push(Place { before: rest[..start], declaration: rest[start..end], after })
-    rest = rest[end + after.size..]
-  }
-}
-
-// The size of the space, comments and semicolons that the text starts with.
-fn filler_size(css: Str) -> Size {
-  var at = 0
-  while at < css.size {
-    token = tokens.next(css, at)
-    if token.kind is not :space | :comment and css[at] != ';' { break }
-    at = token.end
-  }
-
-  at
-}
-
-fn without_final_filler(css: Str) -> Str {
-  var pieces = tokens.pieces(css)
-  while pieces.last()?.kind is some(:space | :comment) { _ = pieces.pop() }
-  css[..pieces.sum(piece => piece.text.size)]
-}
-
-// Each line but the last ends with its line break. A break inside a comment doesn't count.
-fn split_lines(filler: Str) -> List<Str> {
-  var lines = List<Str>(), start = 0, at = 0
-  while at < filler.size {
-    is_break = line_breaks.has(filler[at]) and not filler[at..].starts_with("\r\n")
-    at = if filler[at] == '/' { tokens.next(filler, at).end } else { at + 1 }
-    if is_break {
-      lines.push(filler[start..at])
-      start = at
-    }
-  }
-
-  lines.push(filler[start..])
-  lines
-}
-
-fn Place.text(self) -> Text { "{@before}{@declaration}{@after}" }
-
-fn Place.sort_key(self) -> Text {
-  declaration = rules.parse_declaration(@declaration) else panic("the rule is understood")
-  declaration.sort_key()
-}
-
-// This place's text once it holds the declaration and the comments from `origin`.
-fn Place.filled(self, origin: Place, newline: Str) -> Text {
-  (inner, outer) = origin.following_comments()
-  "{@opening_for(origin, newline)}{origin.declaration}{inner}{@semicolons()}{outer}"
-}
-
-fn Place.opening_for(self, origin: Place, newline: Str) -> Text {
-  own = @lead()
-  arriving = origin.lead()
-  if own.earlier_lines.is_empty() and not arriving.comment_lines.is_empty() {
-    // In the middle of a line, the comments would be read as belonging to something else.
-    indent = arriving.line_start[..arriving.line_start.skip(0, spaces)]
-    return "{own.line_start.trim_end_chars(spaces)}{newline}{arriving.comment_lines}{indent}"
-  }
-
-  "{own.earlier_lines}{arriving.comment_lines}{own.line_start}"
-}
-
-// What's before a declaration: the lines that have only comments, the other lines, and the start of
-// its own line.
-data Lead { comment_lines: Text, earlier_lines: Text, line_start: Text }
-
-fn Place.lead(self) -> Lead {
-  lines = split_lines(@before)
-  var lead = Lead { comment_lines: "", earlier_lines: "", line_start: lines[lines.size - 1] }
-  for at, line in lines[..lines.size - 1] {
-    // The first is only the end of a line, which has the brace or another declaration.
-    is_comment_line =
-      at > 0 and line.trim_chars(spaces) != "" and tokens.find_outside(line, 0, ";") is none
-    if is_comment_line { lead.comment_lines.add(line) } else { lead.earlier_lines.add(line) }
-  }
-
-  lead
-}
-
-// The comments that go before the declaration's semicolon and after it, with the space before each.
-fn Place.following_comments(self) -> (Text, Text) {
-  parts = tokens.split_outside(@after, ";").map(part => "{part.trim_end_chars(spaces)}")
-  if parts.size == 1 { ("", parts[0]) } else { (parts[0], parts[1..].join("")) }
-}
-
-// The semicolons on the declaration's line, with the space before each.
-fn Place.semicolons(self) -> Text {
-  parts = tokens.split_outside(@after, ";")
-  parts[..parts.size - 1].map(part => "{part[part.trim_end_chars(spaces).size..]};").join("")
 }
