@@ -2,6 +2,7 @@
 // it, or carry it past a rule that isn't understood.
 part proofs/contents
 
+import ./layout
 import ./moves { is_kept, is_safe_move, moved, traded }
 import ./rules { Declaration, Rule }
 import ./selectors { Selector }
@@ -14,10 +15,25 @@ pub type Content =
   | selector(Selector)
   | declaration(Selector, Declaration)
   | comment(Text)
+  | remark(Remark)
+
+// A comment, and the text of the declaration that it belongs to.
+pub data Remark { comment: Text, declaration: Text }
+
+pub Remark is Ordered
 
 // Every comment above an item, inside it or after it.
-pub fn comments_of(item: Entry) -> List<Text> {
-  tokens.pieces(item.text()).filter(piece => piece.kind is :comment).map(piece => "{piece.text}")
+pub fn comments_of(item: Entry) -> List<Text> { tokens.comments_in(item.text()) }
+
+// Those of an item's comments that belong to a declaration.
+pub fn remarks_of(item: Entry) -> List<Remark> {
+  if item.kind is not :rule(_) or not item.source.contains("/*") { return [] }
+  (places, _) = layout.split_into_places(sheets.head_and_body(item.source).1)
+  places.flat_map(place => {
+    place.occupant()
+      .comments()
+      .map(comment => Remark { comment, declaration: place.parsed().text() })
+  })
 }
 
 fn selects(item: Entry, selector: Selector) -> Bool {
@@ -34,6 +50,7 @@ pub spec fn count_in(item: Entry, content: Content) -> Int {
   if item.kind is :heading(_) { return 0 }
   is_there = match content {
     :comment(text) => return copies(comments_of(item), text)
+    :remark(remark) => return copies(remarks_of(item), remark)
     :kept(lead, source, trail) =>
       is_kept(item) and item.lead == lead and item.source == source and item.trail == trail
     :selector(selector) => selects(item, selector)
@@ -58,7 +75,7 @@ pub spec fn tally(items: [Entry], stretch: Int, content: Content) -> Int {
 pub spec fn is_as_much(content: Content, before: Int, after: Int) -> Bool {
   match content {
     :selector(_) | :declaration(_, _) => (before > 0) == (after > 0)
-    :kept(_, _, _) | :comment(_) => before == after
+    :kept(_, _, _) | :comment(_) | :remark(_) => before == after
   }
 }
 
@@ -78,7 +95,8 @@ pub spec fn holds_both(merged: Entry, upper: Entry, lower: Entry) -> Bool {
   }
 }
 
-// Whether `merged` has every selector, declaration and comment of the two rules, and no other.
+// Whether `merged` has every selector, declaration and comment of the two rules, and no other, with
+// each comment belonging to the declaration that it did.
 pub fn keeps_all(merged: Entry, upper: Entry, lower: Entry) -> Bool {
   claim if result { holds_both(merged, upper, lower) }
 
@@ -86,7 +104,8 @@ pub fn keeps_all(merged: Entry, upper: Entry, lower: Entry) -> Bool {
   :rule(first) = upper.kind else return false
   :rule(second) = lower.kind else return false
   has_same_statements(both, first, second)
-    and has_same_comments(comments_of(merged), comments_of(upper), comments_of(lower))
+    and adds_up(comments_of(merged), comments_of(upper), comments_of(lower))
+    and adds_up(remarks_of(merged), remarks_of(upper), remarks_of(lower))
 }
 
 fn has_same_statements(both: Rule, first: Rule, second: Rule) -> Bool {
@@ -103,16 +122,14 @@ fn has_same_statements(both: Rule, first: Rule, second: Rule) -> Bool {
   })
 }
 
-fn copies(comments: [Text], text: Str) -> Int { comments.count(each => each == text) }
+fn copies<T: Equal>(list: [T], one: T) -> Int { list.count(each => each == one) }
 
-fn has_same_comments(both: [Text], first: [Text], second: [Text]) -> Bool {
+fn adds_up<T: Equal + Copy>(both: [T], first: [T], second: [T]) -> Bool {
   claim if result {
-    every text: Text {
-      copies(both, text) == copies(first, text) + copies(second, text)
+    every one: T {
+      copies(both, one) == copies(first, one) + copies(second, one)
     }
   }
 
-  (both + first + second).all(
-    text => copies(both, text) == copies(first, text) + copies(second, text)
-  )
+  (both + first + second).all(one => copies(both, one) == copies(first, one) + copies(second, one))
 }

@@ -33,6 +33,19 @@ test "it has to have each comment as often as the two rules did" {
   expect not accepts(upper, lower, `/*1*/ a { /*2*/ } /*3*/`)
 }
 
+test "each comment has to belong to the declaration that it did, or still to none" {
+  (upper, lower) = ("a \{ /*0*/ top: 0; /*1*/ }", "a \{\n/*2*/\nleft: 0 }")
+  expect accepts(upper, lower, `a { /*0*/ top: 0 /*1*/; left: /*2*/ 0 }`)
+  wrong = each(
+    "/*0*/ top: 0; left: 0; /*1*/ /*2*/",
+    "/*0*/ top: 0; /*1*/ /*2*/\nleft: 0",
+    "/*0*/ top: 0; /*1*/ left: 0;\n/*2*/\n",
+    "\n/*0*/\ntop: 0; /*1*/ left: 0; /*2*/",
+  )
+
+  expect not accepts(upper, lower, "a \{ {wrong} }")
+}
+
 test "it has to be a rule that's understood" {
   expect not accepts(`a {}`, `a {}`, each(`a[href] {}`, "/* */"))
 }

@@ -2,7 +2,7 @@
 import ./rules { Rule }
 import ./selectors { spaces }
 import ./sheets { Item }
-import ./tokens
+import ./tokens { comments_in }
 
 // Returns the text of a rule that has the declarations of both. They have the same selectors.
 pub fn join_bodies(upper: Item, lower: Item, newline: Str) -> Text {
@@ -49,10 +49,6 @@ fn rule_of(item: Item) -> read Rule {
 
 fn with_outer_comments(source: Str, upper: Item, lower: Item) -> Text {
   "{upper.lead}{lower.lead}{source}{upper.trail}{lower.trail}"
-}
-
-fn comments_in(css: Str) -> List<Text> {
-  tokens.pieces(css).filter(piece => piece.kind is :comment).map(piece => "{piece.text}")
 }
 
 // Drops what `later` says again. A declaration that it overrides with another value stays, since

@@ -2,7 +2,7 @@
 // the one that it's inside or follows on the same line, or from a line of its own the one below.
 import ./rules { Declaration }
 import ./selectors { spaces }
-import ./tokens { line_breaks }
+import ./tokens { comments_in, line_breaks }
 
 // A declaration as it was typed, and the space, comments and semicolons around it. `after` ends
 // with the last comment or semicolon on its line, and `before` is all since the previous `after`.
@@ -76,6 +76,10 @@ pub fn Place.occupant(self) -> Occupant {
   (inner, outer) = @following_comments()
   indent = lead.line_start[..lead.line_start.skip(0, spaces)]
   Occupant { above: lead.comment_lines, indent, declaration: @declaration, inner, outer }
+}
+
+pub fn Occupant.comments(self) -> List<Text> {
+  comments_in(@above) + comments_in(@declaration) + comments_in(@inner) + comments_in(@outer)
 }
 
 // This place's text once it holds another declaration, with that one's comments.

@@ -105,3 +105,79 @@ test "every merge that's offered passes the checks, and keeps each comment" (
     })
   }
 }
+
+// Each # becomes a comment with a number of its own, and each | a line break.
+const befores = ["", " ", " ", "|  ", "|  ", "||\t", "|  #|  ", "|# #||", " #|", "|# ", "|; #|"]
+const declared = ["top:0", "TOP: 0", "top:#0", "left:0", "left:|0 #", "color:red"]
+const afters = [";", ";", ";;", "|;", "; #", "#;", " #; #", " #|;", "|#|;"]
+const endings = ["", " ", "|", " #", "|#|", "|# "]
+
+data Layout { statements: Statements, ending: u8, drops_semicolon: Bool }
+type Statements = List<(u8, u8, u8)> where it.size <= 4
+
+fn pick(choices: [Str], at: u8) -> Text { choices[at % choices.size] }
+
+fn Layout.body(self) -> Text {
+  text = @statements
+    .map(
+      ((before, own, after)) => pick(befores, before) + pick(declared, own) + pick(afters, after)
+    )
+    .join("")
+  "\{{if @drops_semicolon { text.trim_suffix(";") } else { text[..] }}{pick(endings, @ending)}}"
+}
+
+fn numbered(pattern: Str) -> Text {
+  parts = pattern.split('#').list()
+  "{parts[0]}" + List.filled_by(parts.size - 1, at => "/*{at}*/{parts[at + 1]}").join("")
+}
+
+// A plain reading of whose comment is whose, which knows a declaration by its property. Each
+// comment comes after that, or after "" if it has none, and those of one property are in order.
+fn owners(css: Str) -> List<(Text, Text)> {
+  var found = List<(Text, Text)>(), waiting = List<Text>(), latest = ""
+  var spread = css.replace("/*", " /*").replace("*/", "*/ ").replace(":", ": ")
+  for mark in [";", "\{", "}"] { spread = spread.replace(mark, " {mark} ") }
+  for line in spread.lines() {
+    words = line.words().map(word => "{word}")
+    var owner = ""
+    for word in words {
+      if word.ends_with(":") {
+        latest = word.lower_ascii()
+        for comment in replace(edit waiting, []) { found.push((latest, comment)) }
+      }
+
+      if word.ends_with(":") or word == "0" { owner = latest }
+      if word == "}" {
+        owner = ""
+        for comment in replace(edit waiting, []) { found.push(("", comment)) }
+      }
+
+      if not word.starts_with("/*") { continue }
+      is_on_own_line = words.all(each => each.starts_with("/*"))
+      if is_on_own_line { waiting.push(word) } else { found.push((owner, word)) }
+    }
+  }
+
+  found.sorted_by(((owner, comment)) => (owner[..], if owner == "" { comment[..] } else { "" }))
+}
+
+test "in any layout, each comment keeps its declaration, and makes no difference to what's dropped" (
+  first: Layout,
+  second: Layout,
+) {
+  // This has the first one's declarations, in a layout that's drawn from the second.
+  alike = List.filled_by(first.statements.size, at => {
+    (before, _, after) = second.statements.get(at) else (1, 0, 0)
+    (before, first.statements[at].1, after)
+  })
+
+  (head, body, likeness): (Str, Text, Likeness) = each(
+    ("p #", second.body(), :same_selectors),
+    ("p #, a ", Layout { ..second, statements: alike.reversed() }.body(), :same_declarations),
+  )
+
+  pattern = "p {first.body()}|{head}{body}".replace("|", "\n")
+  after = merged(numbered(pattern), likeness)
+  expect owners(after) == owners(numbered(pattern))
+  expect read_items(after)[0].kind == read_items(merged(pattern.replace("#", ""), likeness))[0].kind
+}

@@ -2,7 +2,7 @@
 part proofs/sorting
 
 import ./cascade { looks_same, winner }
-import ./contents { comments_of, same_contents }
+import ./contents { comments_of, remarks_of, same_contents }
 import ./rules { Declaration, Rule }
 import ./scenes { Scene }
 import ./sheets { Entry, Item }
@@ -23,6 +23,7 @@ spec fn is_reordering(before: Entry, after: Entry) -> Bool {
     and (every property: Text { now.settings.get(property) == was.settings.get(property) })
     and is_permutation(now.declarations, was.declarations)
     and is_permutation(comments_of(after), comments_of(before))
+    and is_permutation(remarks_of(after), remarks_of(before))
 }
 
 spec fn is_alphabetical(item: Entry) -> Bool {
@@ -102,6 +103,10 @@ fn attempt(item: Entry, newline: Str) -> Attempt {
   sorted = Frozen.of(Item { ..item.value, kind: :rule(reread), source })
   if comments_of(sorted).sorted() != comments_of(item).sorted() {
     panic("a sorted rule has the same comments")
+  }
+
+  if remarks_of(sorted).sorted() != remarks_of(item).sorted() {
+    panic("a sorted rule's comments belong to the same declarations")
   }
 
   :sorted(sorted)

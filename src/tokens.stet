@@ -135,6 +135,10 @@ pub fn pieces(css: Str) -> List<Piece> {
   found
 }
 
+pub fn comments_in(css: Str) -> List<Text> {
+  pieces(css).filter(piece => piece.kind is :comment).map(piece => "{piece.text}")
+}
+
 // Drops the comments, trims the text and makes each run of spaces one. Returns none if it's
 // damaged, has a block or an escape, or has a comment that's all there is between two tokens.
 pub fn simplified(css: Str) -> Text? {
