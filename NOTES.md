@@ -8,7 +8,8 @@
 3. A rule that the program can't understand is saved word for word, and nothing moves past it.
 4. A rule can go as far as I'm shown, and the change that's named really happens beyond that, in the
    situation that's named.
-5. Tidying loses none of my declarations or comments, and sorting adds none.
+5. Tidying loses none of my declarations or comments, and adds none. A comment that belongs to a
+   declaration still belongs to it after a merge or a sort.
 6. The saved file is the sheet on my screen, and never replaces other work without asking me.
 7. Sorting again straight away changes nothing.
 
@@ -36,8 +37,14 @@
 - No heading can be put above a leading `@charset`, or removed if that would make one come first.
 - A rule is offered for merging with the nearest like it. The merged rule takes the first one's place
   if it can, or else the second's, or else a place between them.
-- A merge drops a declaration that's repeated exactly, and keeps one that's overridden, as a fallback.
-  Two rules don't have the same declarations if their fallbacks are in a different order.
+- A merge drops one rule's exact repeat of the other's declaration, whatever comments are near it, and
+  keeps one that's overridden, as a fallback. Two rules don't have the same declarations if their
+  fallbacks are in a different order.
+- If the earlier copy of a repeat has a comment inside or after it, the later copy's comments all follow
+  on that line, so that they come second.
+- In a merge, a comment that belongs to no declaration still doesn't. If its place is gone, it goes
+  after the opening brace or on a line of its own at the end. One that starts the second rule's first
+  declaration keeps its place, so the merged rule takes several lines.
 - A rule that can't be put in order isn't partly sorted. Declarations that overlap are sorted if the
   same values still win, as in `margin-top: 0; margin: 0`, even if a fallback changes its place.
 - Every ■ rule counts as one that couldn't be put in order, whatever it holds. `o` on a comment is refused.

@@ -32,6 +32,49 @@ test "a selector that both rules have is written once" {
 
 test "every comment is kept" {
   css = "/*1*/ p /*2*/ \{ top: 0 /*3*/ } /*4*/\n/*5*/ p /*6*/ \{ top: 0; /*7*/ } /*8*/"
-  expect bodies(css) == `/*1*/ /*5*/ p /*2*/ { top: 0 /*3*/; top: 0; /*7*/ /*6*/ } /*4*/ /*8*/`
-  expect heads(css) == `/*1*/ /*5*/ p /*2*/ { top: 0 /*3*/ /*7*/ /*6*/ } /*4*/ /*8*/`
+  expect bodies(css) == `/*1*/ /*5*/ p /*2*/ { /*6*/ top: 0; /*3*/ /*7*/ } /*4*/ /*8*/`
+  expect heads(css) == `/*1*/ /*5*/ p /*2*/ { /*6*/ top: 0 /*3*/ /*7*/ } /*4*/ /*8*/`
+}
+
+// Joins two bodies in which each | is a line break, under one selector or under two.
+fn joined(upper: Str, lower: Str, selector: Str = "p") -> Text {
+  css = "p \{{upper}}|{selector} \{{lower}}".replace("|", "\n")
+  sheets.head_and_body(if selector == "p" { bodies(css) } else { heads(css) }).1.replace("\n", "|")
+}
+
+test "the earlier rule's comments come first, wherever each copy had them" {
+  (upper, lower, expected) = each(
+    ("|  /*1*/|  top: 0;|", "|  /*2*/|  top: 0;|", "|  /*1*/|  /*2*/|  top: 0;|"),
+    ("|  /*1*/|  top: 0;|", "|  top: 0; /*2*/|", "|  /*1*/|  top: 0; /*2*/|"),
+    ("|  top: 0; /*1*/|", "|  /*2*/|  top: 0;|", "|  top: 0; /*1*/ /*2*/|"),
+    (" top: 0; /*1*/ ", " top: /*2*/ 0; ", " top: 0; /*1*/ /*2*/ "),
+    (" top: /*1*/ 0; ", " top: 0 /*2*/; ", " top: /*1*/ 0; /*2*/ "),
+  )
+
+  expect joined(upper, lower, each("p", "a")) == expected
+}
+
+test "the copy that stays keeps its spelling" {
+  expect joined(" top: 0 /*1*/", "TOP:0") == " TOP:0; /*1*/ "
+  expect joined(" top: 0 ", "TOP:0 /*2*/", "a") == " top: 0 /*2*/ "
+}
+
+test "a comment that had a line of its own still has one" {
+  expect joined(" top: 0; left: 0 ", "|  top: 0;|  /*2*/|  left: 0|", "a")
+    == " top: 0;|  /*2*/|  left: 0 "
+}
+
+test "a comment that belongs to no declaration doesn't come to" {
+  upper = " /*1*/|  top: 0;|  /*2*/|"
+  expect joined(upper, " /*3*/|  left: 0;|  /*4*/|")
+    == " /*1*/ /*3*/|  top: 0;|  left: 0;|  /*2*/|  /*4*/|"
+  expect joined(upper, " /*3*/|  top: 0;|  /*4*/|", "a")
+    == " /*1*/ /*3*/|  top: 0;|  /*2*/|  /*4*/|"
+  expect joined(" top: 0 ", " /*3*/ left: 0 ") == "|  top: 0;|  /*3*/ left: 0;|"
+  expect joined(" top: 0 ", " /*3*/ ") == " /*3*/ top: 0; "
+}
+
+test "a repeat doesn't take away the semicolon that ends the declaration before it" {
+  expect joined("|  top: 0|  ; left: 0; color: red|", "left: 0")
+    == "|  top: 0; color: red;|  left: 0;|"
 }

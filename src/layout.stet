@@ -25,10 +25,16 @@ pub fn split_into_places(body: Str) -> (List<Place>, Str) {
     if start == rest.size { return (places, rest) }
     stop = tokens.find_outside(rest, start, ";") else rest.size
     end = start + without_final_filler(rest[start..stop]).size
-    after = split_lines(rest[end..end + filler_size(rest[end..])])[0].trim_end_chars(spaces)
+    after = rest_of_line(rest[end..])
     places.push(Place { before: rest[..start], declaration: rest[start..end], after })
     rest = rest[end + after.size..]
   }
+}
+
+// The comments and semicolons that the text starts with, up to a declaration or the end of the
+// line.
+pub fn rest_of_line(css: Str) -> Str {
+  split_lines(css[..filler_size(css)])[0].trim_end_chars(spaces)
 }
 
 // The size of the space, comments and semicolons that the text starts with.
@@ -76,6 +82,12 @@ pub fn Place.occupant(self) -> Occupant {
   (inner, outer) = @following_comments()
   indent = lead.line_start[..lead.line_start.skip(0, spaces)]
   Occupant { above: lead.comment_lines, indent, declaration: @declaration, inner, outer }
+}
+
+// The comments before the declaration that don't belong to it.
+pub fn Place.loose_comments(self) -> List<Text> {
+  lead = @lead()
+  comments_in(lead.earlier_lines) + comments_in(lead.line_start)
 }
 
 pub fn Occupant.comments(self) -> List<Text> {
