@@ -83,3 +83,21 @@ test "with -o, the original is left alone" {
   Stdin.after(1s, "Jsq")
   expect main() == 0 and Fs.files["tidy.css"] == tidied and Fs.files["site.css"] == css
 }
+
+const unsorted = "p \{ top: 0; left: 0 }\n"
+
+test "one Ctrl-C at the question leaves the work to be saved, and two in a row don't" {
+  run_as_written()
+  Fs.files["site.css"] = copy unsorted.bytes
+  sorted = "p \{ left: 0; top: 0 }\n"
+  (keys, code, expected): (Str, u8, Str) = each(
+    ("oq\x03s", 0, sorted),
+    ("o\x03\x1bq\x03s", 0, sorted),
+    ("o\x03\x0c\x03s", 0, sorted),
+    ("oq\x03\x03s", 130, unsorted),
+    ("o\x03\x03s", 130, unsorted),
+  )
+
+  for at, key in keys.char_list() { Stdin.after(1s * (at + 1), "{key}") }
+  expect main() == code and Fs.files["site.css"] == expected
+}
