@@ -597,3 +597,33 @@ test "a comment stays with its declaration in a merge, and doesn't keep a repeat
   newline = each("\n", "\r\n")
   expect saved_after(before.replace("|", newline), "m\r") == after.replace("|", newline)
 }
+
+const ctrl_c = "\x03"
+
+// Ctrl-C is common here, and so are the keys that open and close boxes. The last few are Esc,
+// Ctrl-L, Alt with Ctrl-C, F5, a key that has no name, and a paste.
+const risky_keys = "\x03|\x03|\x03|\x03|\x03|q|q|J|o|u|s|d|n|m|?|\r|\t|y|\x1b[27u|\x0c|\x1b\x03|\x1b[15~|\x1b[E|\x1b[200~a\x1b[201~"
+
+test "unsaved work is only lost by d at the question, or by two presses of Ctrl-C in a row" (
+  picks: Picks,
+  holds_other_work: Bool,
+) {
+  if holds_other_work { Fs.files["site.css"] = copy "theirs".bytes }
+  keys = risky_keys.split('|').list()
+  var screen = open(`p { top: 0; left: 0 } h1 {} p {}`), previous = "o"
+  var shown = screen.press(previous)
+  for pick in picks {
+    key = keys[pick % keys.size]
+    is_discarded = key == "d" and shown.contains("Save before quitting?")
+    shown = screen.press(key)
+    if screen.state.has_unsaved_work {
+      expect screen.session.has_quit() == (is_discarded or (key == ctrl_c and previous == ctrl_c))
+      if key == ctrl_c and previous != ctrl_c { expect shown.contains("Save before quitting?") }
+    } else if key == ctrl_c {
+      expect screen.session.has_quit()
+    }
+
+    if screen.session.has_quit() { return }
+    previous = key
+  }
+}
