@@ -12,6 +12,7 @@
    declaration still belongs to it after a merge or a sort.
 6. The saved file is the sheet on my screen, and never replaces other work without asking me.
 7. Sorting again straight away changes nothing.
+8. No single press of Ctrl-C loses unsaved work.
 
 ## Other rules that a user would notice
 - Values are compared as they're written, so `#fff` and `white` count as different. Only the four sides
@@ -52,7 +53,8 @@
   declaration lands in the middle of a line, a line break is added so that the comment still has its own.
 - A comment that follows a declaration keeps its side of the semicolon, or goes after it if there was none.
   One after the closing brace belongs to the rule, and stays.
-- `q` and Ctrl-C ask about unsaved work. A second Ctrl-C or a signal ends the program without saving.
+- `q` and Ctrl-C ask about unsaved work. Ctrl-C does so in any box, even at that question. Only a
+  second one with no other key between them, or a signal, ends the program without an answer.
 - Both files have to be UTF-8. A sheet with no rules, or an outline with no elements, is refused.
 - A sample's tag starts with a letter from a to z, as in HTML. An outline is refused if a sample's line
   has a no-break space or an invisible character.

@@ -40,7 +40,8 @@ pub type App {
   pub sample: Size = 0,  // the selected element
   pub notice: Notice? = none,
   pub dialog: Dialog? = none,
-  folded: Set<Text> = Set(),  // the names of sections
+  pub is_after_ctrl_c: Bool = false,  // whether that was the last key
+  folded: Set<Text> = Set(),          // the names of sections
   margins: Margins,
   history: History,
 }

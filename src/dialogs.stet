@@ -30,7 +30,6 @@ fn show_dialog(edit state: App, output: Path) {
     }
 
     if ui.is_pressed(:escape) { state.dialog = none }
-    guard_unsaved_work(edit state)
   })
 }
 
@@ -89,6 +88,10 @@ fn replace_question(edit state: App, output: Path) {
 
 fn quit_question(edit state: App, output: Path) {
   ui.label("s save and quit  d discard the changes  Esc go back", style: muted)
+  if state.is_after_ctrl_c {
+    ui.label("Another Ctrl-C quits without saving.", style: caution)
+  }
+
   if is_typed('s') and saving.save(edit state, output, may_replace: false) { ui.quit() }
   if is_typed('d') { ui.quit() }
 }

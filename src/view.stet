@@ -47,10 +47,9 @@ pub fn show(edit state: App, output: Path) {
   // No other key, in any dialog, replaces other work.
   claim before saving.save(_, _, may_replace) { not may_replace or is_typed('y') returned true }
 
-  // A notice stays until the next key.
-  ui.intercept_keys(_ => {
-    state.notice = none
-    false
+  ui.intercept_keys(event => {
+    state.notice = none  // A notice stays until the next key.
+    guard_unsaved_work(edit state, is_ctrl_c: event is :key(:char('c'), :ctrl))
   })
 
   ui.row(height: :fill, () => {
@@ -114,14 +113,15 @@ fn shortcuts(edit state: App, output: Path) {
   if is_typed('q') {
     if state.has_unsaved_work { state.dialog = :confirm_quit } else { ui.quit() }
   }
-
-  guard_unsaved_work(edit state)
 }
 
-// Ctrl-C asks first, as q does. A second one isn't taken, so it ends the program.
-fn guard_unsaved_work(edit state: App) {
-  should_ask = state.has_unsaved_work and state.dialog is not some(:confirm_quit)
-  if should_ask and ui.is_pressed(:char('c'), mods: :ctrl) { state.dialog = :confirm_quit }
+// Sees every key, and returns whether it took this one. Ctrl-C asks first, as q does. A second one
+// in a row isn't taken, so it ends the program.
+fn guard_unsaved_work(edit state: App, is_ctrl_c: Bool) -> Bool {
+  should_ask = is_ctrl_c and state.has_unsaved_work and not state.is_after_ctrl_c
+  state.is_after_ctrl_c = is_ctrl_c
+  if should_ask { state.dialog = :confirm_quit }
+  should_ask
 }
 
 fn lines_of(text: Str) -> List<Text> { text.lines().map(line => "{line}") }

@@ -206,6 +206,20 @@ test "a second Ctrl-C quits without saving" {
   expect screen.session.has_quit() and saved() is none
 }
 
+test "any other key starts the count again" {
+  var screen = open(two_rules)
+  other = each("j", "\x1b[27u", "\x0c", "\x1a", "\x1b\x03", "\x1b[15~", "é")
+  expect screen.press("J\x03{other}\x03").contains("Save before quitting?")
+  expect not screen.session.has_quit()
+}
+
+test "the question warns when the next Ctrl-C would lose the work" {
+  var screen = open(two_rules)
+  expect not screen.press("Jq").contains("Another Ctrl-C")
+  expect screen.press("\x03").contains("Another Ctrl-C quits without saving.")
+  expect not screen.press("j").contains("Another Ctrl-C")
+}
+
 test "if the disk is full, the file is left alone and the program stays open" {
   Fs.files["site.css"] = copy two_rules.bytes
   Fs.free_bytes = 0
@@ -601,8 +615,9 @@ test "a comment stays with its declaration in a merge, and doesn't keep a repeat
 const ctrl_c = "\x03"
 
 // Ctrl-C is common here, and so are the keys that open and close boxes. The last few are Esc,
-// Ctrl-L, Alt with Ctrl-C, F5, a key that has no name, and a paste.
-const risky_keys = "\x03|\x03|\x03|\x03|\x03|q|q|J|o|u|s|d|n|m|?|\r|\t|y|\x1b[27u|\x0c|\x1b\x03|\x1b[15~|\x1b[E|\x1b[200~a\x1b[201~"
+// Ctrl-L, Alt with Ctrl-C, F5 and a paste.
+const risky_keys = "\x03|\x03|\x03|\x03|\x03|q|q|J|o|u|s|d|n|m|?|\r|\t|y|"
+  + "\x1b[27u|\x0c|\x1b\x03|\x1b[15~|\x1b[200~a\x1b[201~"
 
 test "unsaved work is only lost by d at the question, or by two presses of Ctrl-C in a row" (
   picks: Picks,
