@@ -642,3 +642,42 @@ test "unsaved work is only lost by d at the question, or by two presses of Ctrl-
     previous = key
   }
 }
+
+// Whether all of this text is on the screen, in rows that follow one another. Of each row it only
+// reads the widest box, which is the dialog if there is one.
+fn is_readable(shown: Str, text: Str) -> Bool {
+  rows = shown.lines().map(row => {
+    cells = row.split_text("│").map(cell => "{cell}")
+    copy cells.max_by(cell => cell.char_count()) else ""
+  })
+
+  rows.join("").replace(" ", "").contains(text.replace(" ", ""))
+}
+
+const fonts = `system-ui, BlinkMacSystemFont, "Segoe UI", Roboto, "Helvetica Neue", "Noto Sans", Arial, sans-serif`
+
+test "a move's reason is shown whole at 80 columns" {
+  var screen = open("p \{ font-family: Georgia, serif }\np \{ font-family: {fonts} }", note_page)
+  reason = "p.note would change font-family: {fonts} → Georgia, serif, in body"
+  expect is_readable(screen.press(""), reason)
+  expect is_readable(screen.press("J"), "Not moved: {reason}")
+}
+
+test "so is a sort's" {
+  var screen = open("p\{font-weight:bold;font:12px serif}\n", note_page)
+  expect is_readable(
+    screen.press("o"),
+    "Sorted 0 rules. 1 couldn't be put in order: font-weight would change: 12px serif (by font) → bold",
+  )
+  expect not screen.state.has_unsaved_work
+}
+
+test "and so is a merge's" {
+  var screen = open(
+    ".a \{ color: blue }\n.b \{ font-family: {fonts}; color: red }\n.a \{ font-family: Georgia, serif }",
+    "body\n  p.a.b",
+  )
+  shown = screen.press("m")
+  expect shown.contains("✗ .a (#1) + .a (#3)")
+  expect is_readable(shown, "p.a.b would change font-family: Georgia, serif → {fonts}, in body")
+}
