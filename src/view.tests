@@ -681,3 +681,53 @@ test "and so is a merge's" {
   expect shown.contains("✗ .a (#1) + .a (#3)")
   expect is_readable(shown, "p.a.b would change font-family: Georgia, serif → {fonts}, in body")
 }
+
+// Each word is a letter, its length and the space after it.
+type Words = List<(u8, u8, u8)> where 1 <= it.size <= 12
+
+const letters = ["a", "b", "é", "漢", "-", "."]
+const separators = [" ", " ", ", ", "", "\t", "\\\n"]
+
+// Returns a CSS string to take the place of the #, and the reason of 400 characters that it makes.
+fn long_reason(pattern: Str, words: Words) -> (Text, Text) {
+  text = words.map(((letter, length, after)) => {
+    letters[letter % letters.size].repeat(1 + length % 80) + separators[after % separators.size]
+  })
+
+  filling = text.join("").repeat(400).char_list()[..400 - pattern.char_count() - 2]
+  value = "'{filling.map(char => "{char}").join("")}z'"
+  (value, pattern.replace("#", value).replace("\t", " ").replace("\n", " "))
+}
+
+test "any reason of 400 characters can be read whole at 80 by 24, wherever it's given" (
+  first: Words,
+  second: Words,
+) {
+  (x, above) = long_reason("p.a.b would change --x: 0 → #, in body", first)
+  (y, below) = long_reason("p.a.b would change --y: # → 0, in body", second)
+  (margin, sort) = long_reason("margin-top would change: 0 → #", first)
+  var screen = open(
+    ".a\{--x:{x}} .b\{--x:0;--y:0} .a\{--y:{y}} /*==S*/ i\{margin-top:{margin};margin:0}"
+      + `b{}`.repeat(12),
+    "body\n  p.a.b",
+  )
+
+  expect is_readable(screen.press("m"), below)
+  shown = screen.press("\r")
+  expect is_readable(shown, below) and shown.contains("Not merged: ")
+
+  // The two limits of a rule may not fit together, and then the screen names a key.
+  limits = screen.press("\x1b[27uj")
+  if not is_readable(limits, above) or not is_readable(limits, below) {
+    expect limits.contains("w shows all of it")
+    expect is_readable(screen.press("w"), above) and is_readable(screen.press("\x1b[F"), below)
+    _ = screen.press("q")
+  }
+
+  expect limits.contains("●  2   .b")
+  expect is_readable(screen.press("K"), "Not moved: {above}")
+  expect is_readable(screen.press("J"), "Not moved: {below}")
+  expect is_readable(screen.press("g"), below)
+  expect is_readable(screen.press("\r"), "Not moved: {below}")
+  expect is_readable(screen.press("jjjo"), "Sorted 0 rules. 1 couldn't be put in order: {sort}")
+}
