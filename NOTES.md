@@ -21,6 +21,8 @@
 - A rule isn't understood if any part of it isn't, such as a vendor's value or a missing semicolon.
 - A reason names the outermost sample that has to be hovered or active. A link that it doesn't call
   visited isn't. Leave out any state that it names, and that change no longer happens.
+- A tab or a line break inside a value is shown as a space in a reason.
+- While a box is open, a notice keeps to the last row. The list of merges gives the whole reason itself.
 - Selectors are the same whatever their spacing, the case of their tags and states, or the colons of
   `::before`. But `a:hover:focus` isn't the same as `a:focus:hover`, nor `*.note` as `.note`.
 - A selector that can never match, such as `#a#b` or `a:link:visited`, is understood and marked `?`.

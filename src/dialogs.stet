@@ -1,7 +1,7 @@
 // The boxes that open over the screen. Esc closes each of them.
 part of view
 
-fn show_dialog(edit state: App, output: Path) {
+fn show_dialog(edit state: App, output: Path, screen_rows: Size) {
   title = dialog_title(state, state.dialog else return)
   ui.dialog(title, title, width: :percent(90), () => {
     opened = copy state.dialog else return
@@ -18,8 +18,12 @@ fn show_dialog(edit state: App, output: Path) {
         state.dialog = :rename_section(typed)
         if is_done { state.rename_section(typed) }
       }
-      :gather(choices, selected) => section_choices(edit state, choices, selected)
-      :merge(choices, selected) => merge_choices(edit state, choices, selected)
+      :gather(choices, selected) => ui.with_size(height: :fit, (columns, _) => {
+        section_choices(edit state, choices, selected, columns, screen_rows)
+      })
+      :merge(choices, selected) => ui.with_size(height: :fit, (columns, _) => {
+        merge_choices(edit state, choices, selected, columns, screen_rows)
+      })
       :reading(_, lines) => reader(edit state, lines.value)
       :winners(states, lines) => {
         state_switches(edit state, states)
@@ -49,7 +53,7 @@ fn dialog_title(state: App, dialog: Dialog) -> Text {
 }
 
 fn reader(edit state: App, lines: [Text]) {
-  ui.scroll_list("lines", lines.size, height: :at_most(18), at => ui.text(lines[at]))
+  ui.scroll_list("lines", lines.size, height: :at_most(19), at => ui.text(lines[at]))
   if ui.is_pressed(:enter) or is_typed('q') { state.dialog = none }
 }
 
@@ -100,9 +104,28 @@ fn verdict(is_safe: Bool) -> Run {
   if is_safe { Run { text: "✓ ", style: safe } } else { Run { text: "✗ ", style: unsafe } }
 }
 
-fn section_choices(edit state: App, choices: Frozen<List<Section>>, previous: Size) {
+// A list gives way to what's below it, so that its box stays clear of the screen's first and last
+// rows.
+fn list_height(count: Size, rows_below: Size, screen_rows: Size) -> ui.Length {
+  :fixed(min(count, (screen_rows - 4 - rows_below).clamp(1, 10)))
+}
+
+fn section_choices(
+  edit state: App,
+  choices: Frozen<List<Section>>,
+  previous: Size,
+  columns: Size,
+  screen_rows: Size,
+) {
+  blocker = state.reach.blocker_before(choices.value[previous])
+  reason = blocker.map(
+    found => wording.reason(state.page.value, state.items(), state.cursor, found)
+  ) else ""
+  reason_rows = rows_given(rows_needed(reason, columns), screen_rows)
+
   count = choices.value.size
-  listed = ui.list("sections", count, previous, height: :fixed(min(count, 10)), at => {
+  height = list_height(count, 2 + reason_rows, screen_rows)
+  listed = ui.list("sections", count, previous, height: height, at => {
     section = choices.value[at]
     title = Run { text: state.items()[section.start].title() }
     ui.styled_text([verdict(state.reach.blocker_before(section) is none), title], wraps: false)
@@ -112,12 +135,11 @@ fn section_choices(edit state: App, choices: Frozen<List<Section>>, previous: Si
   state.dialog = :gather(choices, selected)
 
   ui.separator()
-  limit = state.reach.blocker_before(choices.value[selected])
-  ui.column(height: :fixed(1 + reason_rows(limit?.stop)), () => {
-    blocker = limit else return ui.text("Enter moves it there. No sample will change.")
+  ui.column(height: :fixed(1 + reason_rows), () => {
+    by = blocker?.by else return ui.text("Enter moves it there. No sample will change.")
 
-    ui.label("Can't pass {wording.item_name(state.items(), blocker.by)}:")
-    ui.text(wording.reason(state.page.value, state.items(), state.cursor, blocker), style: warning)
+    ui.label("Can't pass {wording.item_name(state.items(), by)}:")
+    paragraph(reason, reason_rows, warning)
   })
 
   if ui.is_pressed(:enter) { state.gather(choices.value[selected]) }
@@ -128,9 +150,24 @@ fn marked(state: App, rule: Size, text: Str) -> Text {
   if state.items()[rule].matches_no_sample() { "? {text}" } else { text }
 }
 
-fn merge_choices(edit state: App, choices: Frozen<List<Offer>>, previous: Size) {
+fn merge_choices(
+  edit state: App,
+  choices: Frozen<List<Offer>>,
+  previous: Size,
+  columns: Size,
+  screen_rows: Size,
+) {
+  offer = choices.value[previous]
+  (outcome, style): (Text, Style) = match offer.stop {
+    none => ("Enter merges them. No sample will change.", safe)
+    some(stop) => (wording.merge_reason(state.page.value, stop), warning)
+  }
+
+  outcome_rows = rows_given(rows_needed(outcome, columns), screen_rows)
+
   count = choices.value.size
-  listed = ui.list("merges", count, previous, height: :fixed(min(count, 10)), at => {
+  height = list_height(count, 3 + outcome_rows, screen_rows)
+  listed = ui.list("merges", count, previous, height: height, at => {
     Offer { pair, stop } = choices.value[at]
     names = [pair.first, pair.second].map(
       rule => marked(state, rule, wording.item_name(state.items(), rule))
@@ -141,17 +178,12 @@ fn merge_choices(edit state: App, choices: Frozen<List<Offer>>, previous: Size) 
 
   selected = with_letter_keys(listed, count)
   state.dialog = :merge(choices, selected)
-  offer = choices.value[selected]
 
   ui.separator()
   for at in [offer.pair.first, offer.pair.second] {
     ui.label(marked(state, at, rules.one_line(state.items()[at].source)))
   }
 
-  ui.column(height: :fixed(reason_rows(offer.stop)), () => match offer.stop {
-    none => ui.text("Enter merges them. No sample will change.", style: safe)
-    some(stop) => ui.text(wording.merge_reason(state.page.value, stop), style: warning)
-  })
-
-  if ui.is_pressed(:enter) { state.merge(offer.pair) }
+  paragraph(outcome, outcome_rows, style)
+  if ui.is_pressed(:enter) { state.merge(choices.value[selected].pair) }
 }

@@ -1,13 +1,12 @@
 // What the screen shows, and what each key does.
-part dialogs
+part dialogs, paragraphs
 
 import extra/term_ui as ui
 import extra/tui { Run, Style }
 import ./app { App, Dialog }
-import ./moves { Stop }
 import ./offers { Offer }
 import ./reach { Blocker, Reach }
-import ./rules
+import ./rules { Obstacle }
 import ./saving
 import ./sections { Section }
 import ./sheets { Item }
@@ -27,6 +26,7 @@ const help = """
   h a f v   in that list, switch hovered, active, focused, visited
   J K       move a rule or a section down or up (also Shift-↓ ↑)
   ] [       move it down or up as far as is safe
+  w         read in full why it can go no further
   g         gather the rule into a section
   n r x     start a section here, rename one, remove a heading
   Space z   fold this section, or all of them
@@ -52,20 +52,19 @@ pub fn show(edit state: App, output: Path) {
     guard_unsaved_work(edit state, is_ctrl_c: event is :key(:char('c'), :ctrl))
   })
 
-  ui.row(height: :fill, () => {
-    ui.panel(sheet_title(state), width: :weighted(5), () => rule_list(edit state))
-    ui.panel("Samples", width: :weighted(2), () => sample_list(edit state))
-  })
+  ui.with_size((columns, rows) => {
+    ui.row(height: :fill, () => {
+      ui.panel(sheet_title(state), width: :weighted(5), () => rule_list(edit state))
+      ui.panel("Samples", width: :weighted(2), () => sample_list(edit state))
+    })
 
-  rows = 5 + reason_rows(state.reach.above?.stop) + reason_rows(state.reach.below?.stop)
-  ui.panel(
-    wording.item_name(state.items(), state.cursor),
-    height: :fixed(rows),
-    () => details(state),
-  )
-  status_line(state)
-  shortcuts(edit state, output)
-  show_dialog(edit state, output)
+    // The lists keep their border and one row.
+    status_rows = status_height(state, columns, rows)
+    details(state, rows, room: rows - 3 - status_rows)
+    status_line(state, status_rows)
+    shortcuts(edit state, output)
+    show_dialog(edit state, output, rows)
+  })
 }
 
 fn sheet_title(state: App) -> Text {
@@ -79,10 +78,17 @@ fn sheet_title(state: App) -> Text {
   title
 }
 
-fn status_line(state: App) {
+// A box would hide the start of a tall notice, and gives any long reason itself.
+fn status_height(state: App, columns: Size, screen_rows: Size) -> Size {
+  some(:done(message) | :refused(message)) = state.notice else return 1
+  if state.dialog is not none { return 1 }
+  rows_given(rows_needed(message, columns), screen_rows, least: 1)
+}
+
+fn status_line(state: App, rows: Size) {
   match state.notice {
-    some(:done(message)) => ui.label(message, style: safe)
-    some(:refused(message)) => ui.label(message, style: unsafe)
+    some(:done(message)) => paragraph(message, rows, safe)
+    some(:refused(message)) => paragraph(message, rows, unsafe)
     none => ui.label(
       "J K move  g gather  n section  m merge  u undo  s save  q quit  ? help",
       style: muted,
@@ -97,6 +103,7 @@ fn shortcuts(edit state: App, output: Path) {
   if is_typed('J') or ui.is_pressed(:down, mods: :shift) { state.move(:down, :one_step) }
   if is_typed('[') { state.move(:up, :all_the_way) }
   if is_typed(']') { state.move(:down, :all_the_way) }
+  if is_typed('w') { read_limits(edit state) }
   if is_typed('g') { state.start_gathering() }
   if is_typed('n') { state.start_new_section() }
   if is_typed('r') { state.start_renaming() }
@@ -201,40 +208,79 @@ fn sample_list(edit state: App) {
   if ui.is_pressed(:enter) { state.list_winners([]) }
 }
 
-fn details(state: App) {
+// The panel about the selection, which takes no more than `room` rows unless that's very few.
+fn details(state: App, screen_rows: Size, room: Int) {
   items = state.items()
-  match items[state.cursor].kind {
-    :kept(obstacle) => {
-      ui.text("This rule isn't understood, because {obstacle.text()}.", style: caution)
-      return ui.text("It's kept word for word, and nothing moves past it.")
-    }
-    :rule(rule) if rule.matches.is_empty() => {
-      ui.label("Matches no sample, so the outline can't tell what it would change.", style: caution)
-    }
-    :rule(rule) => ui.label("Matches {rule.samples().count().with_noun("sample", "samples")}.")
-    :heading(_) => ui.label("Moves as a whole, past other sections.")
-    :comment => ui.label("A comment, which styles nothing.")
-  }
+  ui.panel(
+    wording.item_name(items, state.cursor),
+    () => ui.with_size(height: :fit, (columns, _) => {
+      match items[state.cursor].kind {
+        :kept(obstacle) => return kept_lines(obstacle, columns, screen_rows)
+        :rule(rule) if rule.matches.is_empty() => {
+          ui.label(
+            "Matches no sample, so the outline can't tell what it would change.",
+            style: caution,
+          )
+        }
+        :rule(rule) => ui.label("Matches {rule.samples().count().with_noun("sample", "samples")}.")
+        :heading(_) => ui.label("Moves as a whole, past other sections.")
+        :comment => ui.label("A comment, which styles nothing.")
+      }
 
-  selection_end = state.cursor + reach.selection_size(items, state.cursor)
-  limit_lines(state, "↑", state.reach.top, state.cursor, state.reach.above)
-  limit_lines(state, "↓", selection_end, state.reach.end, state.reach.below)
-}
-
-// The selection can pass the items from `start` to `end`.
-fn limit_lines(state: App, arrow: Str, start: Size, end: Size, blocker: Blocker?) {
-  items = state.items()
-  ui.label("{arrow} {wording.distance(items, items[start..end], blocker)}")
-  ui.column(
-    height: :fixed(reason_rows(blocker?.stop)),
-    padding: (2, 0),
-    () => if blocker is some(limit) {
-      ui.text(wording.reason(state.page.value, items, state.cursor, limit), style: warning)
-    },
+      limit_lines(limits(state), columns, screen_rows, room - 5)  // for the border and three labels
+    }),
   )
 }
 
-// Two states take up about a row, and would otherwise push a reason's values out of sight.
-fn reason_rows(stop: Stop?) -> Size {
-  if stop is some(:change(change)) { 2 + change.scene.situation.states().size / 2 } else { 2 }
+// This is as tall as another rule's details are at the least.
+fn kept_lines(obstacle: Obstacle, columns: Size, screen_rows: Size) {
+  why = "This rule isn't understood, because {obstacle.text()}."
+  rows = rows_given(rows_needed(why, columns), screen_rows, least: 1)
+  ui.column(height: :fixed(max(rows + 1, 3 + 2 * least_reason_rows)), () => {
+    paragraph(why, rows, caution)
+    ui.text("It's kept word for word, and nothing moves past it.")
+  })
+}
+
+// How far the selection can go one way, and why no further. `reason` is empty if nothing blocks it.
+data Limit { distance: Text, reason: Text }
+
+// Returns the limit above the selection, and then the one below.
+fn limits(state: App) -> [Limit; 2] {
+  selection_end = state.cursor + reach.selection_size(state.items(), state.cursor)
+  [
+    limit(state, "↑", state.reach.top, state.cursor, state.reach.above),
+    limit(state, "↓", selection_end, state.reach.end, state.reach.below),
+  ]
+}
+
+// The selection can pass the items from `start` to `end`.
+fn limit(state: App, arrow: Str, start: Size, end: Size, blocker: Blocker?) -> Limit {
+  items = state.items()
+  Limit {
+    distance: "{arrow} {wording.distance(items, items[start..end], blocker)}",
+    reason: blocker.map(found => wording.reason(state.page.value, items, state.cursor, found))
+      else "",
+  }
+}
+
+// If the two reasons don't fit in `room` together, each gets half of it at most.
+fn limit_lines(both: [Limit; 2], columns: Size, screen_rows: Size, room: Int) {
+  indent = 2
+  needed =
+    both.map(each => max(rows_needed(each.reason, max(columns - 2 * indent, 1)), least_reason_rows))
+  for at, each in both {
+    rows = rows_given(needed[at], if needed.sum() <= room { screen_rows } else { max(room, 0) })
+    ui.label(each.distance)
+    ui.column(padding: (indent, 0), () => {
+      is_cut = rows < needed[at]
+      paragraph(each.reason, if is_cut { rows - 1 } else { rows }, warning)
+      if is_cut { ui.label("w shows all of it", style: muted) }
+    })
+  }
+}
+
+fn read_limits(edit state: App) {
+  lines = limits(state).flat_map(each => [copy each.distance, run_together(each.reason)])
+  state.read(wording.item_name(state.items(), state.cursor), lines)
 }

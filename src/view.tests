@@ -644,14 +644,14 @@ test "unsaved work is only lost by d at the question, or by two presses of Ctrl-
 }
 
 // Whether all of this text is on the screen, in rows that follow one another. Of each row it only
-// reads the widest box, which is the dialog if there is one.
+// reads the widest box, which is the dialog if there is one, and it skips any scroll bar.
 fn is_readable(shown: Str, text: Str) -> Bool {
   rows = shown.lines().map(row => {
     cells = row.split_text("│").map(cell => "{cell}")
     copy cells.max_by(cell => cell.char_count()) else ""
   })
 
-  rows.join("").replace(" ", "").contains(text.replace(" ", ""))
+  rows.join("").replace(" ", "").replace("┃", "").contains(text.replace(" ", ""))
 }
 
 const fonts = `system-ui, BlinkMacSystemFont, "Segoe UI", Roboto, "Helvetica Neue", "Noto Sans", Arial, sans-serif`
@@ -685,7 +685,7 @@ test "and so is a merge's" {
 // Each word is a letter, its length and the space after it.
 type Words = List<(u8, u8, u8)> where 1 <= it.size <= 12
 
-const letters = ["a", "b", "é", "漢", "-", "."]
+const letters = ["a", "b", "é", "漢", "-", ".", "\x01"]
 const separators = [" ", " ", ", ", "", "\t", "\\\n"]
 
 // Returns a CSS string to take the place of the #, and the reason of 400 characters that it makes.
@@ -696,7 +696,7 @@ fn long_reason(pattern: Str, words: Words) -> (Text, Text) {
 
   filling = text.join("").repeat(400).char_list()[..400 - pattern.char_count() - 2]
   value = "'{filling.map(char => "{char}").join("")}z'"
-  (value, pattern.replace("#", value).replace("\t", " ").replace("\n", " "))
+  (value, pattern.replace("#", value).replace("\t", " ").replace("\n", " ").replace("\x01", "?"))
 }
 
 test "any reason of 400 characters can be read whole at 80 by 24, wherever it's given" (
@@ -730,4 +730,29 @@ test "any reason of 400 characters can be read whole at 80 by 24, wherever it's 
   expect is_readable(screen.press("g"), below)
   expect is_readable(screen.press("\r"), "Not moved: {below}")
   expect is_readable(screen.press("jjjo"), "Sorted 0 rules. 1 couldn't be put in order: {sort}")
+}
+
+test "a reason gets half of the screen's rows at most, and w shows the rest of a move's" {
+  value = "'{"word ".repeat(300)}end'"
+  var screen = open("p\{--x:0} p\{--x:{value}} a\{margin-top:{value};margin:0}", note_page)
+  shown = screen.press("")
+  expect shown.contains("w shows all of it") and not shown.contains("end' → 0")
+  expect screen.press("w\x1b[F").contains("end' → 0, in body")
+  rows = lines_of(screen.press("qjjo"))
+  expect rows[12].starts_with("Sorted 0 rules.") and rows[23].ends_with("…")
+}
+
+test "long reasons don't upset a small screen" {
+  var screen = open("p\{font-family:serif} /*==S*/ p\{font-family:{fonts}} /*==T*/ @x;", note_page)
+  screen.session.resize((each(1, 5, 20, 40), each(1, 2, 6, 12)))
+  for keys in ["J", "w", "qgj", "\r", "m", "\x1b[27ujjjjo"] { _ = screen.press(keys) }
+  screen.session.resize((80, 24))
+  expect screen.press("").contains("Sorted 0 rules.")
+}
+
+test "the reason that a rule isn't understood wraps too" {
+  selector = "a[{"long ".repeat(100)}]"
+  var screen = open("{selector}\{}")
+  expect is_readable(screen.press(""), "“{selector}” isn't just tags, classes and the other parts")
+  expect screen.press("").contains("It's kept word for word")
 }

@@ -16,7 +16,7 @@ pub fn rule_count(items: [Entry]) -> Text {
   items.count(item => item.is_rule()).with_noun("rule", "rules")
 }
 
-// The ancestors come last, so that they're what a narrow screen cuts off.
+// The ancestors come last, so that they're what a small screen cuts off.
 pub fn change(page: Outline, change: Change) -> Text {
   element = page.elements[change.scene.element]
   place = if element.parent is some(parent) { ", in {page.path(parent)}" } else { "" }
@@ -59,7 +59,7 @@ pub fn sort_report(report: Report, gives_reason: Bool) -> Text {
   "{sorted} {report.refusals.size} couldn't be put in order{ending}"
 }
 
-// The values come last, so that they're what a narrow screen cuts off.
+// The values come last, so that they're what a small screen cuts off.
 fn sort_reason(refusal: Refusal) -> Text {
   match refusal {
     :kept => "the rule isn't understood"

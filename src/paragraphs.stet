@@ -1,0 +1,25 @@
+// Gives a reason the rows that it needs, up to half of the screen. At 80 by 24 that holds any 400
+// characters, even if they're wide or each row is only half filled.
+part of view
+
+// A short reason gets these too, so that the screen seldom shifts as the selection moves.
+const least_reason_rows = 2
+
+// A string in a value can hold these, and they would use up rows.
+const wide_spaces = ascii_set("\t\r\n\x0c")
+
+fn run_together(text: Str) -> Text { text.replace("\r\n", " ").split_in(wide_spaces).join(" ") }
+
+fn rows_needed(text: Str, columns: Size) -> Size {
+  tui.wrap([Run { text: run_together(text) }], columns).size
+}
+
+// How many rows a text gets if it needs this many.
+fn rows_given(needed: Size, screen_rows: Size, least: Size = least_reason_rows) -> Size {
+  max(least, min(needed, screen_rows / 2))
+}
+
+// Ends in … if the text needs more rows.
+fn paragraph(text: Str, rows: Size, style: Style) {
+  ui.column(height: :fixed(rows), () => ui.text(run_together(text), style: style))
+}
