@@ -756,3 +756,23 @@ test "the reason that a rule isn't understood wraps too" {
   expect is_readable(screen.press(""), "“{selector}” isn't just tags, classes and the other parts")
   expect screen.press("").contains("It's kept word for word")
 }
+
+test "with CR line ends, a blank line still sets a header apart" {
+  sheet = "/* Header */\r\rp \{ top: 0 }\r\ra \{ left: 0 }\r"
+  var screen = open(sheet, note_page)
+  expect screen.press("").contains("● 1   /* Header */")
+  expect saved_after(sheet, "jJ") == "/* Header */\r\ra \{ left: 0 }\r\rp \{ top: 0 }\r"
+}
+
+test "with CR line ends, a banner of several lines isn't a heading" {
+  sheet = "p \{ top: 0 }\r\r/* ====\r  Base\r  by Ann\r  ==== */\ra \{ top: 0 }\r"
+  var screen = open(sheet, note_page)
+  expect screen.last_row("jx") == "Select a heading to remove it."
+  expect saved_after(sheet, "jx") == sheet
+}
+
+test "with CR line ends, a line break that's added is a CR" {
+  sheet = "p \{\r  top: 0;\r}\rp \{\r  left: 0;\r}\r"
+  expect saved_after(sheet, "m\r") == "p \{\r  top: 0;\r  left: 0;\r}\r"
+  expect saved_after("p\{}\ra\{}\r", "jnA\r") == "p\{}\r\r/* == A == */\ra\{}\r"
+}
