@@ -776,3 +776,36 @@ test "with CR line ends, a line break that's added is a CR" {
   expect saved_after(sheet, "m\r") == "p \{\r  top: 0;\r  left: 0;\r}\r"
   expect saved_after("p\{}\ra\{}\r", "jnA\r") == "p\{}\r\r/* == A == */\ra\{}\r"
 }
+
+// Each | is a line break.
+const lined_pieces = [
+  "|",
+  "||",
+  " ",
+  "/* c */",
+  "/* == S == */",
+  "/* ==|S|== */",
+  "/* ==|two|lines|== */",
+  `p { top: 0 }`,
+  `p {|    top: 0; /* t */|    /* l */|    left: 0|}`,
+  `h1,|a {|  left: 0; top: 0|}`,
+  `a{top:0;left:0} /* e */`,
+  `@media x {|  p {}|}`,
+]
+
+test "whichever line ends the files have, the same keys show and save the same" (
+  sheet: Picks,
+  keys: Picks,
+) {
+  text = "p\{}|" + sheet.map(pick => "{lined_pieces[pick % lined_pieces.size]}").join("")
+  newline = each("\r", "\r\n")
+  var with_lf = open(text.replace("|", "\n"), note_page)
+  var other = open(text.replace("|", newline), note_page.replace("\n", newline))
+  commands = any_keys.replace("s", "")  // They would save to the same file.
+  for pick in keys {
+    key = "{Char(commands[pick % commands.size])}"
+    expect other.press(key) == with_lf.press(key)
+  }
+
+  expect other.state.checked_css() == with_lf.state.checked_css().replace("\n", newline)
+}
