@@ -32,6 +32,8 @@
 - If the sheet has such a rule, each sample's list of winning values warns that it may override them.
 - A comment moves with the rule just below it or on its line. One that a blank line sets apart is an
   item of its own. A comment with `==` before or after one line of words is a heading.
+- A sheet's lines can end in LF, CRLF or CR, and a line break that's added is of its own kind. If it has
+  several, that's CRLF if there's one, or else LF. An outline's lines can end in CR only if they all do.
 - A moved item keeps the space before it. A line break or a blank line is added where a comment would
   otherwise be read back as belonging to something else.
 - `g` puts a rule at the end of the section, or as near to it as is safe.

@@ -1,6 +1,7 @@
 // Writes one rule to stand for two, keeping as much of their layout as it can. A comment stays with
 // its declaration, and one that has none is put where it still has none.
 import ./layout { Occupant, Place }
+import ./line_ends
 import ./rules { Declaration, Rule }
 import ./selectors { spaces }
 import ./sheets { Item }
@@ -36,7 +37,7 @@ pub fn join_bodies(upper: Item, lower: Item, newline: Str) -> Text {
 pub fn join_selectors(upper: Item, lower: Item, newline: Str) -> Text {
   (upper_head, upper_body) = sheets.head_and_body(upper.source)
   (lower_head, lower_body) = sheets.head_and_body(lower.source)
-  separator = if upper_head.trim_chars(spaces).has('\n') { ",{newline}" } else { ", " }
+  separator = if line_ends.count(upper_head.trim_chars(spaces)) > 0 { ",{newline}" } else { ", " }
 
   var head = "{upper_head.trim_chars(spaces)}", opening = List<Text>()
   for at, text in tokens.split_outside(lower_head, ",") {
@@ -179,7 +180,8 @@ fn terminated(body: Str) -> Text {
 }
 
 // The indent of a body's second line, which is the first that starts inside the braces.
-fn indent_of(body: Str) -> Str? {
-  line = try body.lines().get(1)
+fn indent_of(body: Str) -> Text? {
+  text = line_ends.as_lf(body)
+  line = try text.lines().get(1)
   if line.is_blank() { none } else { line[..line.skip(0, spaces)] }
 }

@@ -1,5 +1,6 @@
 // The sample page: one element on each line, indented beneath the element that holds it.
 import unicode
+import ./line_ends
 import ./situations { State }
 
 // What may follow a tag. Only a selector can have a state.
@@ -111,8 +112,10 @@ fn is_unseen(char: Char) -> Bool {
 type Ancestor { position: Size, indent: Str }
 
 pub fn parse(text: Str) -> Outline {
+  // Among other line ends, a CR is a stray character, which mustn't change the samples unseen.
+  lined: Text = if line_ends.used_in(text) == "\r" { line_ends.as_lf(text) } else { text }
   var elements = List<Element>(), ancestors = List<Ancestor>()
-  for index, line in text.trim_prefix("\u{feff}").lines() {
+  for index, line in lined.trim_prefix("\u{feff}").lines() {
     if line.is_blank() or line.trim().starts_with("//") { continue }
     indent = line[..line.skip(0, indentation)]
     name = parse_element(line[indent.size..].trim_end(), index + 1)

@@ -1,4 +1,5 @@
 // A style sheet as a list of items that keep their own text, so that it's written as it was read.
+import ./line_ends
 import ./outline { Outline }
 import ./rules { Obstacle, Rule }
 import ./selectors { spaces }
@@ -32,7 +33,7 @@ const heading_decoration = ascii_set("= \t\r\n")
 const at_rule_stops = ascii_set("\{;")
 
 pub fn parse(css: Str, page: Outline) -> Sheet {
-  newline = if css.contains("\r\n") { "\r\n" } else { "\n" }
+  newline = line_ends.used_in(css)
   opening = css[..css.skip(css.size - css.trim_prefix(byte_order_mark).size, spaces)]
   var items = List<Entry>(), rest = css[opening.size..], gap = ""
   while not rest.is_empty() {
@@ -78,14 +79,14 @@ fn comment_at(css: Str, at: Size) -> Str? {
   if token.kind is :comment { css[at..token.end] } else { none }
 }
 
-fn has_blank_line(space: Str) -> Bool { space.count("\n") > 1 }
+fn has_blank_line(space: Str) -> Bool { line_ends.count(space) > 1 }
 
 // A heading is a comment that has one line of words, with == before or after them.
 pub fn heading_name(comment: Str) -> Text? {
   inside = comment.trim_prefix("/*").trim_suffix("*/").trim()
   name = inside.trim_chars(heading_decoration)
   is_decorated = inside.starts_with("==") or inside.ends_with("==")
-  if is_decorated and not name.is_empty() and not name.has('\n') { name } else { none }
+  if is_decorated and not name.is_empty() and line_ends.count(name) == 0 { name } else { none }
 }
 
 fn is_heading_at(css: Str, at: Size) -> Bool {

@@ -122,11 +122,16 @@ test "the check before saving notices a rule that's shown as doing what its text
 }
 
 const alphabet =
-  "p| |\n|\r\n|\{|}|p\{top:0}|;|:|@x|/*|*/|/* c */|/*==h*/|'|\\|url(|(|)|é|\u{feff}|!|,"
+  "p| |\n|\r\n|\r|\{|}|p\{top:0}|;|:|@x|/*|*/|/* c */|/*==h*/|'|\\|url(|(|)|é|\u{feff}|!|,"
 
 test "any text is written back exactly as it was read" (picks: List<u8>, ending: Text) {
   fragments = alphabet.split('|').list()
   css = picks.map(pick => fragments[pick % fragments.size]).join("") + ending
   sheet = read(css)
   expect render(sheet.items, sheet.margins) == css
+}
+
+test "a sheet with mixed line ends gets CRLF if it has any, and CR only if it has no others" {
+  expect read("a\{}\rb\{}\ni\{}\r\n").margins.newline == "\r\n"
+  expect read(each("a\{}\rb\{}\n", `a{}`)).margins.newline == "\n"
 }

@@ -4,6 +4,7 @@ part dialogs, paragraphs
 import extra/term_ui as ui
 import extra/tui { Run, Style }
 import ./app { App, Dialog }
+import ./line_ends
 import ./offers { Offer }
 import ./reach { Blocker, Reach }
 import ./rules { Obstacle }
@@ -131,7 +132,7 @@ fn guard_unsaved_work(edit state: App, is_ctrl_c: Bool) -> Bool {
   should_ask
 }
 
-fn lines_of(text: Str) -> List<Text> { text.lines().map(line => "{line}") }
+fn lines_of(text: Str) -> List<Text> { line_ends.as_lf(text).lines().map(line => "{line}") }
 
 // Lets j and k do what the arrows do in a list.
 fn with_letter_keys(selected: Size, count: Size) -> Size {
