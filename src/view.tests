@@ -809,3 +809,13 @@ test "whichever line ends the files have, the same keys show and save the same" 
 
   expect other.state.checked_css() == with_lf.state.checked_css().replace("\n", newline)
 }
+
+test "the first section says that it can't go above the rules before it" {
+  section = "/* == A == */\na\{color:blue}\n"
+  var screen = open("p\{color:red}\n{section}", note_page)
+  shown = screen.press("j")
+  expect shown.contains("↑ Can't go above the rules before the first heading")
+  expect shown.contains("↓ No rules to pass") and screen.press("K") == shown
+  screen = open(section, note_page)
+  expect screen.press("").contains("↑ No rules to pass")
+}
