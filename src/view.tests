@@ -819,3 +819,27 @@ test "the first section says that it can't go above the rules before it" {
   screen = open(section, note_page)
   expect screen.press("").contains("↑ No rules to pass")
 }
+
+const plain_items = [`p{top:0}`, `p{top:1px}`, `a{}`, "@x;", "/* c */", "/*==S*/", "/*==T*/"]
+
+type FewPicks = List<u8> where 1 <= it.size <= 7
+
+test "any selection says that there are no rules to pass exactly if there are none that way" (
+  picks: FewPicks,
+) {
+  lines = picks.map(pick => "{plain_items[pick % plain_items.size]}")
+  var screen = open(lines.join("\n\n"), note_page)
+  for at, line in lines {
+    shown = screen.press(if at == 0 { "" } else { "j" })
+    if line == "@x;" { continue }  // It says that it can't move at all.
+    below = lines[at + 1..]
+    own = if line.contains("==") {
+      below.find_where(each => each.contains("==")) else below.size
+    } else {
+      0
+    }
+
+    expect shown.contains("↑ No rules to pass") == lines[..at].all(each => each.starts_with("/*"))
+    expect shown.contains("↓ No rules to pass") == below[own..].all(each => each.starts_with("/*"))
+  }
+}
