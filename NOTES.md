@@ -37,7 +37,8 @@
 - A moved item keeps the space before it. A line break or a blank line is added where a comment would
   otherwise be read back as belonging to something else.
 - `g` puts a rule at the end of the section, or as near to it as is safe.
-- A section can't go above the rules that come before the first heading.
+- A section can't go above the rules that come before the first heading. It says so if there's no other
+  rule that it could pass.
 - Sections with the same name fold together. Folds aren't saved.
 - No heading can be put above a leading `@charset`, or removed if that would make one come first.
 - A rule is offered for merging with the nearest like it. The merged rule takes the first one's place

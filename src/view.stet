@@ -10,7 +10,7 @@ import ./reach { Blocker, Reach }
 import ./rules { Obstacle }
 import ./saving
 import ./sections { Section }
-import ./sheets { Item }
+import ./sheets { Entry, Item }
 import ./situations { State }
 import ./wording
 
@@ -248,18 +248,19 @@ data Limit { distance: Text, reason: Text }
 
 // Returns the limit above the selection, and then the one below.
 fn limits(state: App) -> [Limit; 2] {
-  selection_end = state.cursor + reach.selection_size(state.items(), state.cursor)
+  items = state.items()
+  Reach { top, end, above, below } = state.reach
+  selection_end = state.cursor + reach.selection_size(items, state.cursor)
   [
-    limit(state, "↑", state.reach.top, state.cursor, state.reach.above),
-    limit(state, "↓", selection_end, state.reach.end, state.reach.below),
+    limit(state, "↑", items[top..state.cursor], items[..top], above),
+    limit(state, "↓", items[selection_end..end], items[end..], below),
   ]
 }
 
-// The selection can pass the items from `start` to `end`.
-fn limit(state: App, arrow: Str, start: Size, end: Size, blocker: Blocker?) -> Limit {
+fn limit(state: App, arrow: Str, passed: [Entry], beyond: [Entry], blocker: Blocker?) -> Limit {
   items = state.items()
   Limit {
-    distance: "{arrow} {wording.distance(items, items[start..end], blocker)}",
+    distance: "{arrow} {wording.distance(items, passed, beyond, blocker)}",
     reason: blocker.map(found => wording.reason(state.page.value, items, state.cursor, found))
       else "",
   }

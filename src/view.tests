@@ -839,7 +839,12 @@ test "any selection says that there are no rules to pass exactly if there are no
       0
     }
 
-    expect shown.contains("↑ No rules to pass") == lines[..at].all(each => each.starts_with("/*"))
-    expect shown.contains("↓ No rules to pass") == below[own..].all(each => each.starts_with("/*"))
+    // A section that holds a rule that isn't understood says that it can't pass even an empty one.
+    is_pinned = below[..own].any(each => each == "@x;")
+    for (arrow, others) in [("↑", lines[..at]), ("↓", below[own..])] {
+      has_no_rules = others.all(each => each.starts_with("/*"))
+      is_blocked = is_pinned and others.any(each => each.contains("=="))
+      expect shown.contains("{arrow} No rules to pass") == (has_no_rules and not is_blocked)
+    }
   }
 }

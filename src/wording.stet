@@ -67,9 +67,12 @@ fn sort_reason(refusal: Refusal) -> Text {
   }
 }
 
-// `passed` is the items that can be passed in one direction.
-pub fn distance(items: [Entry], passed: [Entry], blocker: Blocker?) -> Text {
+// `passed` is the items that can be passed in one direction, and `beyond` is the rest that way.
+pub fn distance(items: [Entry], passed: [Entry], beyond: [Entry], blocker: Blocker?) -> Text {
   match (passed.any(item => item.is_rule()), blocker) {
+    // Only a section stops short with nothing to block it.
+    (false, none) if beyond.any(item => item.is_rule()) =>
+      "Can't go above the rules before the first heading"
     (false, none) => "No rules to pass"
     (true, none) => "Safe all the way, past {rule_count(passed)}"
     (false, some(limit)) => "Can't pass {item_name(items, limit.by)}:"
