@@ -10,8 +10,13 @@ const wide_spaces = ascii_set("\t\r\n\x0c")
 
 fn run_together(text: Str) -> Text { text.replace("\r\n", " ").split_in(wide_spaces).join(" ") }
 
+// More than any screen could show. A data URL can be megabytes, which would slow every key.
+const most_bytes_wrapped = 50_000
+
+fn start_of(text: Str) -> Text { run_together(text.first_bytes(most_bytes_wrapped)) }
+
 fn rows_needed(text: Str, columns: Size) -> Size {
-  tui.wrap([Run { text: run_together(text) }], columns).size
+  tui.wrap([Run { text: start_of(text) }], columns).size
 }
 
 // How many rows a text gets if it needs this many.
@@ -21,5 +26,5 @@ fn rows_given(needed: Size, screen_rows: Size, least: Size = least_reason_rows) 
 
 // Ends in … if the text needs more rows.
 fn paragraph(text: Str, rows: Size, style: Style) {
-  ui.column(height: :fixed(rows), () => ui.text(run_together(text), style: style))
+  ui.column(height: :fixed(rows), () => ui.text(start_of(text), style: style))
 }

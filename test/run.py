@@ -139,7 +139,21 @@ def test_sorting_speed():
     assert tidy(css, outline, "OOuq") == css
 
 
+def test_long_reasons_and_comments():
+    """Reasons that hold two megabytes, and merges of 5,000 commented declarations with CR line ends."""
+    css = "".join(f"p {{ background: url(data:{letter * 1_000_000}) }}\n" for letter in "ab")
+    assert tidy(css, "p\n", "JjKwqm\x1b[27usq", max_seconds=10) == css
+
+    def body(*notes):
+        return "".join(f"  --v{n}: 0;{''.join(f' /* {x}{n} */' for x in notes)}\r" for n in range(5000))
+
+    for second, both in [("p", "p"), ("a", "p, a")]:
+        css = f"p {{\r{body('a')}}}\r{second} {{\r{body('b')}}}\r"
+        assert tidy(css, "p\r", "m\rsq", max_seconds=10) == f"{both} {{\r{body('a', 'b')}}}\r"
+
+
 test_small_sheet()
 test_large_sheet()
 test_speed_with_states()
 test_sorting_speed()
+test_long_reasons_and_comments()
