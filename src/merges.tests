@@ -1,5 +1,6 @@
 import ./helpers { read_items, sample_page }
 import ./offers
+import ./sorting
 
 // Merges the first rule with the last, and returns the sheet or else why that's unsafe.
 fn merged(css: Str, likeness: Likeness) -> Text {
@@ -180,4 +181,27 @@ test "in any layout, each comment keeps its declaration, and makes no difference
   after = merged(numbered(pattern), likeness)
   expect owners(after) == owners(numbered(pattern))
   expect read_items(after)[0].kind == read_items(merged(pattern.replace("#", ""), likeness))[0].kind
+}
+
+// The checks would panic if a comment changed its declaration.
+test "a merge and then a sort pass their checks, whatever ends each line" (
+  first: Layout,
+  second: Layout,
+  ends: (u8, u8, u8),
+) {
+  picks = [ends.0, ends.1, ends.2]
+  var css = ""
+  for at, line in numbered("p {first.body()} {each("p", "a")} {each(first, second).body()}")
+      .split('|')
+      .list() {
+    css.add(line + pick(["\n", "\r", "\r\n", "\x0c"], picks[at % picks.size]))
+  }
+
+  var items = read_items(css)
+  newline = each("\n", "\r")
+  for offer in offers.find(items) {
+    expect merge(edit items, offer.pair, outline.parse(sample_page), newline) == :met(0)
+  }
+
+  expect sorting.sort(edit items, 0, items.size, newline).refusals.is_empty()
 }
