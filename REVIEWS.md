@@ -1,5 +1,8 @@
 # Reviews
 
+The three bugs below have since been fixed, and so have the questions about Ctrl-C after `q` and about
+reading a long reason. The other questions still stand.
+
 ## 2027-01-09, at 4441243
 There are two bugs, both in the text of a merged rule. Neither changes how a sample looks. No valid
 sheet gave an unsafe move, merge or sort, a lost declaration or comment, or a panic.
