@@ -1,4 +1,5 @@
 // Compares the program with the plain model, on generated sheets.
+import ./helpers { choose, position_in }
 import ./model { Line, Pick }
 
 type Lines = List<Line> where it.size <= 9
@@ -102,13 +103,11 @@ fn App.run(edit self, command: Command) {
     :move(direction, distance) => @move(direction, distance)
     :gather(pick) => {
       @start_gathering()
-      if @dialog.take() is some(:gather(choices, _)) {
-        @gather(choices.value[pick % choices.value.size])
-      }
+      if @dialog.take() is some(:gather(choices, _)) { @gather(choose(choices.value, pick)) }
     }
     :merge(pick) => {
       choices = offers.find(@items())
-      if not choices.is_empty() { @merge(choices[pick % choices.size].pair) }
+      if not choices.is_empty() { @merge(choose(choices, pick).pair) }
       @dialog = none
     }
     :sort_selection => @sort_selection()
@@ -128,7 +127,7 @@ test "tidying changes no look, loses nothing and passes no unknown rule" (
   (look, contents) = (model.look(lines), model.contents(lines))
   var state = open(lines)
   for (position, command) in steps {
-    state.select(position % state.items().size)
+    state.select(position_in(state.items(), position))
     state.run(command)
     saved = state.saved_lines()
     expect model.look(saved) == look and model.contents(saved) == contents

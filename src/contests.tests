@@ -1,4 +1,5 @@
 // Compares the program with the plain model of a visitor, on generated sheets.
+import ./helpers { choose }
 import ./merges
 import ./moves { Stop }
 import ./offers
@@ -27,14 +28,14 @@ data Line { kind: u8, first: Pattern, second: Pattern, body: u8 }
 type Variety = Int where 1 <= it <= 16
 
 fn Pattern.text(self, variety: Variety) -> Text {
-  pieces = shapes[@shape % variety].split('%').list()
+  pieces = choose(shapes[..variety], @shape).split('%').list()
   var text = "{pieces[0]}"
-  for at, piece in pieces[1..] { text.add("{states[@states[at] % states.size]}{piece}") }
+  for at, piece in pieces[1..] { text.add("{choose(states, @states[at])}{piece}") }
   text
 }
 
 fn Line.text(self, variety: Variety) -> Text {
-  body = bodies[@body % bodies.size]
+  body = choose(bodies, @body)
   match @kind % 4 {
     0 | 1 => "{@first.text(variety)}\{{body}}"
     2 => "{@first.text(variety)}, {@second.text(variety)}\{{body}}"

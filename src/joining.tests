@@ -1,4 +1,4 @@
-import ./helpers { read_items }
+import ./helpers { lined, read_items }
 
 fn bodies(css: Str) -> Text {
   items = read_items(css)
@@ -38,7 +38,7 @@ test "every comment is kept" {
 
 // Joins two bodies in which each | is a line break, under one selector or under two.
 fn joined(upper: Str, lower: Str, selector: Str = "p") -> Text {
-  css = "p \{{upper}}|{selector} \{{lower}}".replace("|", "\n")
+  css = lined("p \{{upper}}|{selector} \{{lower}}")
   sheets.head_and_body(if selector == "p" { bodies(css) } else { heads(css) }).1.replace("\n", "|")
 }
 

@@ -1,3 +1,5 @@
+import ./helpers { choose }
+
 fn values(property: Str, value: Str) -> List<Text> {
   (expand(property, value) else panic("{property} is unknown")).map(((_, share)) => copy share)
 }
@@ -34,14 +36,15 @@ fn can_touch(left: Str, right: Str) -> Bool {
     or (right[0] == '-' and left == "0")
 }
 
-type BoxPicks = List<(u8, Bool)> where 1 <= it.size <= 4
+// A pick for each value, and whether the space before it is left out.
+type BoxValues = List<(u8, Bool)> where 1 <= it.size <= 4
 
 test "however a box's values are spaced, each side gets its own or the value stays whole" (
-  picks: BoxPicks,
+  drawn: BoxValues,
 ) {
-  given = picks.map(((pick, _)) => box_values[pick % box_values.size])
+  given = drawn.map(((pick, _)) => choose(box_values, pick))
   var text = ""
-  for at, (_, is_minified) in picks {
+  for at, (_, is_minified) in drawn {
     if at > 0 and not (is_minified and can_touch(given[at - 1], given[at])) { text.add(" ") }
     text.add(given[at])
   }

@@ -1,3 +1,5 @@
+import ./helpers { choose, choose_each, position_in }
+
 fn page() -> Outline { outline.parse("p") }
 
 fn read(css: Str) -> Sheet { parse(css, page()) }
@@ -69,8 +71,17 @@ test "no other comment comes to end a rule's line" {
   expect swapped("/*==H*/ /* 1 */\n\na\{}", 1) == "/*==H*/\n\na\{}\n/* 1 */"
 }
 
-const item_texts =
-  "a\{}|b\{} /* 1 */|/* 2 */ i\{}|/* 3 */\np\{}|/* 4 */|/* 5 */ /* 6\n*/|/*==H*/|@x;|@y\{}/* 7 */"
+const item_texts = [
+  `a{}`,
+  `b{} /* 1 */`,
+  `/* 2 */ i{}`,
+  "/* 3 */\np\{}",
+  "/* 4 */",
+  "/* 5 */ /* 6\n*/",
+  "/*==H*/",
+  "@x;",
+  `@y{}/* 7 */`,
+]
 
 const gaps = ["", " ", "\n", "\n\n", "\r\n", " \r", "\x0c", "\x0c\n"]
 
@@ -78,12 +89,11 @@ test "items in any order are read back with their own comments" (
   picks: List<(u8, u8)>,
   swaps: List<(u8, u8)>,
 ) {
-  texts = item_texts.split('|').list()
-  css = picks.map(((text, gap)) => "{texts[text % texts.size]}{gaps[gap % gaps.size]}").join("")
+  css = picks.map(((text, gap)) => "{choose(item_texts, text)}{choose(gaps, gap)}").join("")
   var sheet = read("h1\{}{css}")
   expect render(sheet.items, sheet.margins) == "h1\{}{css}"
   for (one, other) in swaps {
-    sheet.items.swap(one % sheet.items.size, other % sheet.items.size)
+    sheet.items.swap(position_in(sheet.items, one), position_in(sheet.items, other))
     expect summary(render(sheet.items, sheet.margins)) == sheet.items.map(item => labeled(item))
   }
 }
@@ -121,12 +131,35 @@ test "the check before saving notices a rule that's shown as doing what its text
   expect not reads_as(`p{}`, read(`p{}`).items, outline.parse("h1"))
 }
 
-const alphabet =
-  "p| |\n|\r\n|\r|\{|}|p\{top:0}|;|:|@x|/*|*/|/* c */|/*==h*/|'|\\|url(|(|)|é|\u{feff}|!|,"
+const fragments = [
+  "p",
+  " ",
+  "\n",
+  "\r\n",
+  "\r",
+  "\{",
+  "}",
+  `p{top:0}`,
+  ";",
+  ":",
+  "@x",
+  "/*",
+  "*/",
+  "/* c */",
+  "/*==h*/",
+  "'",
+  "\\",
+  "url(",
+  "(",
+  ")",
+  "é",
+  "\u{feff}",
+  "!",
+  ",",
+]
 
 test "any text is written back exactly as it was read" (picks: List<u8>, ending: Text) {
-  fragments = alphabet.split('|').list()
-  css = picks.map(pick => fragments[pick % fragments.size]).join("") + ending
+  css = choose_each(fragments, picks).join("") + ending
   sheet = read(css)
   expect render(sheet.items, sheet.margins) == css
 }

@@ -1,6 +1,6 @@
 // A Session runs the view with no terminal.
 import system { FakeDisk, FakeLog }
-import ./helpers { sample_page, titles }
+import ./helpers { Picks, choose, choose_each, lined, sample_page, titles }
 import ./outline
 
 with Fs, Disk, FileInfo, FileControl = FakeDisk.new(), Log = FakeLog.new()
@@ -250,23 +250,38 @@ test "Enter on a rule shows its own text, and ? shows the keys" {
 
 // Random text is rarely CSS, so this is made of pieces that are, damaged ones among them.
 const pieces = [
-  "p \{ top: 0 }|p\{top:1px;/*a*/}|h1 /*b*/,\np \{\n\ttop: 0\n}|p\{}|/* c */|/*==S*/|\n|\n\n|\r\n| ",
-  "@charset 'a';|@media x \{ p \{} }|\u{feff}|;|}|'|/*|p \{ top: 0 } /* d */\n",
-  "p\{top:0;/*a*/left:0}|p \{ top: 0;\n/*b*/\ncolor: red /* c */\n}|p\{top:1px;inset:0}",
+  `p { top: 0 }`,
+  `p{top:1px;/*a*/}`,
+  "h1 /*b*/,\np \{\n\ttop: 0\n}",
+  `p{}`,
+  "/* c */",
+  "/*==S*/",
+  "\n",
+  "\n\n",
+  "\r\n",
+  " ",
+  "@charset 'a';",
+  `@media x { p {} }`,
+  "\u{feff}",
+  ";",
+  "}",
+  "'",
+  "/*",
+  "p \{ top: 0 } /* d */\n",
+  `p{top:0;/*a*/left:0}`,
+  "p \{ top: 0;\n/*b*/\ncolor: red /* c */\n}",
+  `p{top:1px;inset:0}`,
 ]
 
 const any_keys = "jjkJK[]gnrxmm\r\r\r zuU?\tsyhafvoO\x1b"
-
-type Picks = List<u8> where it.size <= 30
 
 test "no keys on any sheet cause a panic, lose a comment or make a sheet that can't be saved" (
   sheet: Picks,
   keys: Picks,
 ) {
-  fragments = pieces.flat_map(row => row.split('|').map(piece => "{piece}"))
-  loaded = `h1 { top: 0 }` + sheet.map(pick => copy fragments[pick % fragments.size]).join("")
+  loaded = `h1 { top: 0 }` + choose_each(pieces, sheet).join("")
   var screen = open(loaded)
-  for pick in keys { _ = screen.press("{Char(any_keys[pick % any_keys.size])}") }
+  for pick in keys { _ = screen.press("{Char(choose(any_keys.bytes, pick))}") }
   tidied = screen.state.checked_css()
   for text in ["/*a*/", "/*b*/", "/* c */", "/* d */", "@charset 'a';", `@media x { p {} }`] {
     expect tidied.count(text) == loaded.count(text)
@@ -587,7 +602,6 @@ fn saved_after(sheet: Str, keys: Str) -> Text? {
   saved()
 }
 
-// In each of these, | is a line break.
 test "a comment stays with its declaration in a merge, and doesn't keep a repeat alive" {
   (before, after) = each(
     (
@@ -609,26 +623,48 @@ test "a comment stays with its declaration in a merge, and doesn't keep a repeat
   )
 
   newline = each("\n", "\r\n")
-  expect saved_after(before.replace("|", newline), "m\r") == after.replace("|", newline)
+  expect saved_after(lined(before, newline), "m\r") == lined(after, newline)
 }
 
 const ctrl_c = "\x03"
 
 // Ctrl-C is common here, and so are the keys that open and close boxes. The last few are Esc,
 // Ctrl-L, Alt with Ctrl-C, F5 and a paste.
-const risky_keys = "\x03|\x03|\x03|\x03|\x03|q|q|J|o|u|s|d|n|m|?|\r|\t|y|"
-  + "\x1b[27u|\x0c|\x1b\x03|\x1b[15~|\x1b[200~a\x1b[201~"
+const risky_keys = [
+  ctrl_c,
+  ctrl_c,
+  ctrl_c,
+  ctrl_c,
+  ctrl_c,
+  "q",
+  "q",
+  "J",
+  "o",
+  "u",
+  "s",
+  "d",
+  "n",
+  "m",
+  "?",
+  "\r",
+  "\t",
+  "y",
+  "\x1b[27u",
+  "\x0c",
+  "\x1b\x03",
+  "\x1b[15~",
+  "\x1b[200~a\x1b[201~",
+]
 
 test "unsaved work is only lost by d at the question, or by two presses of Ctrl-C in a row" (
   picks: Picks,
   holds_other_work: Bool,
 ) {
   if holds_other_work { Fs.files["site.css"] = copy "theirs".bytes }
-  keys = risky_keys.split('|').list()
   var screen = open(`p { top: 0; left: 0 } h1 {} p {}`), previous = "o"
   var shown = screen.press(previous)
   for pick in picks {
-    key = keys[pick % keys.size]
+    key = choose(risky_keys, pick)
     is_discarded = key == "d" and shown.contains("Save before quitting?")
     shown = screen.press(key)
     if screen.state.has_unsaved_work {
@@ -691,7 +727,7 @@ const separators = [" ", " ", ", ", "", "\t", "\\\n"]
 // Returns a CSS string to take the place of the #, and the reason of 400 characters that it makes.
 fn long_reason(pattern: Str, words: Words) -> (Text, Text) {
   text = words.map(((letter, length, after)) => {
-    letters[letter % letters.size].repeat(1 + length % 80) + separators[after % separators.size]
+    choose(letters, letter).repeat(1 + length % 80) + choose(separators, after)
   })
 
   filling = text.join("").repeat(400).char_list()[..400 - pattern.char_count() - 2]
@@ -777,7 +813,6 @@ test "with CR line ends, a line break that's added is a CR" {
   expect saved_after("p\{}\ra\{}\r", "jnA\r") == "p\{}\r\r/* == A == */\ra\{}\r"
 }
 
-// Each | is a line break.
 const lined_pieces = [
   "|",
   "||",
@@ -797,13 +832,13 @@ test "whichever line ends the files have, the same keys show and save the same" 
   sheet: Picks,
   keys: Picks,
 ) {
-  text = "p\{}|" + sheet.map(pick => "{lined_pieces[pick % lined_pieces.size]}").join("")
+  text = "p\{}|" + choose_each(lined_pieces, sheet).join("")
   newline = each("\r", "\r\n")
-  var with_lf = open(text.replace("|", "\n"), note_page)
-  var other = open(text.replace("|", newline), note_page.replace("\n", newline))
+  var with_lf = open(lined(text), note_page)
+  var other = open(lined(text, newline), note_page.replace("\n", newline))
   commands = any_keys.replace("s", "")  // They would save to the same file.
   for pick in keys {
-    key = "{Char(commands[pick % commands.size])}"
+    key = "{Char(choose(commands.bytes, pick))}"
     expect other.press(key) == with_lf.press(key)
   }
 
@@ -827,7 +862,7 @@ type FewPicks = List<u8> where 1 <= it.size <= 7
 test "any selection says that there are no rules to pass exactly if there are none that way" (
   picks: FewPicks,
 ) {
-  lines = picks.map(pick => "{plain_items[pick % plain_items.size]}")
+  lines = choose_each(plain_items, picks)
   var screen = open(lines.join("\n\n"), note_page)
   for at, line in lines {
     shown = screen.press(if at == 0 { "" } else { "j" })

@@ -1,4 +1,4 @@
-import ./helpers { read_items }
+import ./helpers { position_in, read_items }
 import ./model { Line }
 import ./outline
 
@@ -32,7 +32,7 @@ test "the list is what a browser would use, or else it begins with a warning" (
 
   // A browser makes the same of this rule as before, but the program no longer understands it.
   var disguised = copy lines
-  edit rule = disguised[pick % lines.size]
+  edit rule = disguised[position_in(lines, pick)]
   rule = each(
     "@media all \{ {rule} }",
     "[unused], {rule}",
