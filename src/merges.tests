@@ -1,4 +1,5 @@
-import ./helpers { read_items, sample_page }
+import ./drafts { Draft, numbered }
+import ./helpers { choose, lined, read_items, sample_page }
 import ./offers
 import ./sorting
 
@@ -66,118 +67,52 @@ test "the check notices declarations in the wrong order, where no sample would s
   expect not keeps_fallback_order(items[each(3, 4)], items[0], items[1])
 }
 
-const heads = ["p", "a", "a, p", "P /*h*/,\na", "a,/*h*/a", "a, .note"]
-
-const statements = [
-  "top: 0;",
-  "TOP:0 /*d*/;",
-  "top: 1px;",
-  "\n\ttop: 2px;",
-  "inset: 0;",
-  "top: 0 !important;",
-  "--x: ';/*';",
-  "/*d*/",
-  ";",
+// Some of these override others. The empty one leaves a stray semicolon, and comments on their own.
+const competing = [
+  "top: 0", "TOP:0", "top: 1px", "top: 2px", "inset: 0", "top: 0 !important", "--x: ';/*'", "",
 ]
-
-type Picks = List<u8> where it.size <= 5
-data Draft { head: u8, body: Picks, has_comments: Bool, drops_semicolon: Bool }
-
-fn Draft.text(self) -> Text {
-  body = @body.map(pick => statements[pick % statements.size]).join("")
-  rule =
-    "{heads[@head % heads.size]} \{{if @drops_semicolon { body.trim_suffix(";") } else { body }}}"
-  if @has_comments { "/*l*/\n{rule} /*t*/" } else { rule }
-}
 
 // A check that failed would panic.
 test "every merge that's offered passes the checks, and keeps each comment" (
   first: Draft,
   second: Draft,
 ) {
-  alike =
-    each(Draft { ..second, head: first.head }, Draft { ..second, body: first.body.reversed() })
-  css = "{first.text()}\n{alike.text()}"
+  declarations = first.declarations(competing)
+  alike = each(
+    Draft { ..second, head: first.head }.rule(second.declarations(competing)),
+    second.rule(declarations),
+    second.rule(declarations.reversed()),
+  )
+
+  pattern = lined("{first.rule(declarations)}|{alike}")
+  css = each(numbered(pattern), pattern.replace("#", "/*0*/"))
   for offer in offers.find(read_items(css)) {
     var items = read_items(css)
     expect merge(edit items, offer.pair, outline.parse(sample_page), "\n") == :met(0)
-    expect ["/*h*/", "/*d*/", "/*l*/", "/*t*/"].all(comment => {
-      items[0].text().count(comment) == css.count(comment)
-    })
-  }
-}
-
-// Each # becomes a comment with a number of its own, and each | a line break.
-const befores = ["", " ", " ", "|  ", "|  ", "||\t", "|  #|  ", "|# #||", " #|", "|# ", "|; #|"]
-const declared = ["top:0", "TOP: 0", "top:#0", "left:0", "left:|0 #", "color:red"]
-const afters = [";", ";", ";;", "|;", "; #", "#;", " #; #", " #|;", "|#|;"]
-const endings = ["", " ", "|", " #", "|#|", "|# "]
-
-data Layout { statements: Statements, ending: u8, drops_semicolon: Bool }
-type Statements = List<(u8, u8, u8)> where it.size <= 4
-
-fn pick(choices: [Str], at: u8) -> Text { choices[at % choices.size] }
-
-fn Layout.body(self) -> Text {
-  text = @statements
-    .map(
-      ((before, own, after)) => pick(befores, before) + pick(declared, own) + pick(afters, after)
-    )
-    .join("")
-  "\{{if @drops_semicolon { text.trim_suffix(";") } else { text[..] }}{pick(endings, @ending)}}"
-}
-
-fn numbered(pattern: Str) -> Text {
-  parts = pattern.split('#').list()
-  "{parts[0]}" + List.filled_by(parts.size - 1, at => "/*{at}*/{parts[at + 1]}").join("")
-}
-
-// A plain reading of whose comment is whose, which knows a declaration by its property. Each
-// comment comes after that, or after "" if it has none, and those of one property are in order.
-fn owners(css: Str) -> List<(Text, Text)> {
-  var found = List<(Text, Text)>(), waiting = List<Text>(), latest = ""
-  var spread = css.replace("/*", " /*").replace("*/", "*/ ").replace(":", ": ")
-  for mark in [";", "\{", "}"] { spread = spread.replace(mark, " {mark} ") }
-  for line in spread.lines() {
-    words = line.words().map(word => "{word}")
-    var owner = ""
-    for word in words {
-      if word.ends_with(":") {
-        latest = word.lower_ascii()
-        for comment in replace(edit waiting, []) { found.push((latest, comment)) }
-      }
-
-      if word.ends_with(":") or word == "0" { owner = latest }
-      if word == "}" {
-        owner = ""
-        for comment in replace(edit waiting, []) { found.push(("", comment)) }
-      }
-
-      if not word.starts_with("/*") { continue }
-      is_on_own_line = words.all(each => each.starts_with("/*"))
-      if is_on_own_line { waiting.push(word) } else { found.push((owner, word)) }
+    for number in 0..pattern.count("#") {
+      expect items[0].text().count("/*{number}*/") == css.count("/*{number}*/")
     }
   }
-
-  found.sorted_by(((owner, comment)) => (owner[..], if owner == "" { comment[..] } else { "" }))
 }
 
-test "in any layout, each comment keeps its declaration, and makes no difference to what's dropped" (
-  first: Layout,
-  second: Layout,
-) {
-  // This has the first one's declarations, in a layout that's drawn from the second.
-  alike = List.filled_by(first.statements.size, at => {
-    (before, _, after) = second.statements.get(at) else (1, 0, 0)
-    (before, first.statements[at].1, after)
-  })
+// Each property has one value here, so these are the same declarations in any order.
+const repeating = ["top:0", "TOP: 0", "top:#0", "left:0", "left:|0 #", "color:red"]
 
-  (head, body, likeness): (Str, Text, Likeness) = each(
-    ("p #", second.body(), :same_selectors),
-    ("p #, a ", Layout { ..second, statements: alike.reversed() }.body(), :same_declarations),
+fn owners(css: Str) -> List<(Text, Text)> {
+  drafts.comments_by_owner(css).map(each => (copy each.owner, copy each.comment))
+}
+
+test "in a merge, each comment keeps its declaration, and makes no difference to what's dropped" (
+  first: Draft,
+  second: Draft,
+) {
+  declarations = first.declarations(repeating)
+  (head, block, likeness): (Str, Text, Likeness) = each(
+    ("p #", second.block(second.declarations(repeating)), :same_selectors),
+    ("p #, a ", second.block(declarations.reversed()), :same_declarations),
   )
 
-  pattern = "p {first.body()}|{head}{body}".replace("|", "\n")
+  pattern = lined("p {first.block(declarations)}|{head}{block}")
   after = merged(numbered(pattern), likeness)
   expect owners(after) == owners(numbered(pattern))
   expect read_items(after)[0].kind == read_items(merged(pattern.replace("#", ""), likeness))[0].kind
@@ -185,16 +120,15 @@ test "in any layout, each comment keeps its declaration, and makes no difference
 
 // The checks would panic if a comment changed its declaration.
 test "a merge and then a sort pass their checks, whatever ends each line" (
-  first: Layout,
-  second: Layout,
-  ends: (u8, u8, u8),
+  first: Draft,
+  second: Draft,
+  ends: [u8; 3],
 ) {
-  picks = [ends.0, ends.1, ends.2]
+  blocks = [first, second].map(draft => draft.block(draft.declarations(repeating)))
+  pattern = "p {blocks[0]} {each("p", "a")} {blocks[each(0, 1)]}"
   var css = ""
-  for at, line in numbered("p {first.body()} {each("p", "a")} {each(first, second).body()}")
-      .split('|')
-      .list() {
-    css.add(line + pick(["\n", "\r", "\r\n", "\x0c"], picks[at % picks.size]))
+  for at, line in numbered(pattern).split('|').list() {
+    css.add(line + choose(["\n", "\r", "\r\n", "\x0c"], choose(ends, at)))
   }
 
   var items = read_items(css)

@@ -1,9 +1,12 @@
+import ./drafts { Draft, Reading, comments_by_owner, numbered }
+import ./helpers { lined }
+
 fn sorted(source: Str) -> Text { of_rule(source, "\n") }
 
 // Sorts a body in which each | is a line break, and checks that CRLF gives the same.
 fn sorted_body(body: Str) -> Text {
-  after = sorted("p\{{body.replace("|", "\n")}}")
-  expect of_rule("p\{{body.replace("|", "\r\n")}}", "\r\n") == after.replace("\n", "\r\n")
+  after = sorted("p\{{lined(body)}}")
+  expect of_rule("p\{{lined(body, "\r\n")}}", "\r\n") == after.replace("\n", "\r\n")
   sheets.head_and_body(after).1.replace("\n", "|")
 }
 
@@ -64,39 +67,26 @@ test "a comment still has its own line if its declaration lands in the middle of
 }
 
 const names = ["top", "Top", "left", "color", "--a"]
-const befores = ["", " ", "\n  ", "\n\n\t", "\n/*above#*/\n", "\n /*above#*/\n\n ", "\n/*stays*/ "]
-const afters = [";", " ;", ";;", "\n;", "; /*after#*/", "/*after#*/;", " /*after#*/\n;"]
 
-type Picks = List<(u8, u8, u8)> where it.size <= 9
+// A declaration's comments, each with whether it has a line of its own.
+fn owned_comments(css: Str) -> List<Reading> {
+  comments_by_owner(css).filter(each => each.owner != "")
+}
 
-// The value of each declaration is its number, which its own comments have too.
 test "in any layout, the declarations are put in order and each keeps its own comments" (
-  picks: Picks,
-  has_last_semicolon: Bool,
+  draft: Draft,
 ) {
-  var body = "", declarations = List<Text>()
-  for at, (before, name, after) in picks {
-    declarations.push("{names[name % names.size]}:{at}")
-    text = "{befores[before % befores.size]}{declarations[at]}{afters[after % afters.size]}"
-    body.add(text.replace("#", "{at}"))
-  }
+  // The value of each declaration is its number, which tells it from others of the same name.
+  chosen = draft.declarations(names)
+  declarations = List.filled_by(chosen.size, at => "{chosen[at]}:{at}")
+  source = numbered(lined("p{draft.block(declarations)}"))
 
-  source = "p\{{if has_last_semicolon { body[..] } else { body.trim_suffix(";") }}}"
   after = sorted(source)
-  expect words_in(after).filter(word => word.has(':'))
+  expect drafts.declarations_in(after)
     == declarations.sorted_by(text => text.cut(':').0.lower_ascii())
   expect words_in(after).sorted() == words_in(source).sorted()
   expect after.count(";") == source.count(";") and sorted(after) == after
-  for at in 0..picks.size {
-    if after.cut_text("/*above{at}*/") is (above, some(below)) {
-      expect above.trim_end_chars(" ").ends_with("\n") and below.starts_with("\n")
-      expect words_in(below).first_where(word => word.has(':')) == declarations[at]
-    }
-
-    if after.cut_text("/*after{at}*/") is (above, some(_)) {
-      expect words_in(above.cut_last('\n').1 else above).last() == declarations[at]
-    }
-  }
+  expect owned_comments(after) == owned_comments(source)
 }
 
 fn words_in(css: Str) -> List<Text> {
