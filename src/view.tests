@@ -1,47 +1,6 @@
-// A Session runs the view with no terminal.
-import system { FakeDisk, FakeLog }
-import ./helpers { Picks, choose, choose_each, lined, sample_page, titles }
-import ./outline
-
-with Fs, Disk, FileInfo, FileControl = FakeDisk.new(), Log = FakeLog.new()
-
-const down = "\x1b[B"
-
-const css = """
-  /* == Text == */
-  .note \{ color: gray }
-  h1 \{ margin: 0 }
-  /* == Alerts == */
-  .warning \{ color: red }
-  .note \{ margin: 0 }
-  a[href] \{ color: blue }
-  table \{ margin: 0 }
-  """
-
-type Screen { state: App, session: ui.Session }
-
-fn open(sheet: Str = css, samples: Str = sample_page) -> Screen {
-  page = outline.parse(samples)
-  Screen { state: App.new(sheets.parse(sheet, page), page), session: ui.Session.new((80, 24)) }
-}
-
-// Returns the text on the screen after these keys.
-fn Screen.press(edit self, keys: Str) -> Text {
-  @session.send_keys(keys)
-  @session
-    .render((edit provider) => with ui.View = edit provider { show(edit @state, "site.css") })
-    .text()
-}
-
-fn screen_after(keys: Str) -> Text {
-  var screen = open()
-  screen.press(keys)
-}
-
-fn order_after(keys: Str) -> Text {
-  var screen = open()
-  _ = screen.press(keys)
-  titles(screen.state.items())
+import ./helpers { Picks, choose, choose_each, lined }
+import ./screen_tests/screens {
+  ctrl_c, down, end_key, escape, note_page, open, open_menu, order_after, screen_after, tour_order,
 }
 
 test "a rule's reach is drawn, with the element that would change beyond it" {
@@ -70,8 +29,6 @@ test "a rule that matches no sample has a warning" {
   expect screen_after(down.repeat(7)).contains("Matches no sample")
 }
 
-const as_loaded = "Text | .note | h1 | Alerts | .warning | .note | a[href] | table"
-
 test "J and K move a rule one place, and the brackets as far as it can go" {
   moved_once = "Text | h1 | .note | Alerts | .warning | .note | a[href] | table"
   expect order_after(each("jJ", "jjK", "j\x1b[1;2B", "jjjkkJ")) == moved_once
@@ -82,22 +39,22 @@ test "J and K move a rule one place, and the brackets as far as it can go" {
 test "an unsafe move is refused, with its reason" {
   expect order_after("j]J") == order_after("j]")
   expect screen_after("j]J").contains("Not moved: p.note.warning would change color: red → gray")
-  expect order_after("jjjjjJ") == as_loaded
+  expect order_after("jjjjjJ") == tour_order
   expect screen_after("jjjjjJ").contains("Not moved: nothing moves past a rule that isn't")
   expect screen_after("jjjjjjK").contains("Not moved: a rule that isn't understood stays where")
   expect screen_after("J").contains("Not moved: p.note.warning would change color")
 }
 
 test "u undoes a move, and U does it again" {
-  expect order_after("jJJuu") == as_loaded and order_after("jJJuuU") == order_after("jJ")
+  expect order_after("jJJuu") == tour_order and order_after("jJJuuU") == order_after("jJ")
   expect screen_after("jJu").contains("● 2 ") and screen_after("u").contains("Nothing to undo")
 }
 
 test "n starts a section at the cursor, r renames it and x removes its heading" {
-  expect order_after("jjn Titles \r") == as_loaded.replace("h1", "Titles | h1")
-  expect order_after("r 2\r") == as_loaded.replace("Text", "Text 2")
-  expect order_after("x") == as_loaded.replace("Text | ", "")
-  expect order_after(each("nTitles\x1b", "jx", "jr", "n*/\r", "n\r")) == as_loaded
+  expect order_after("jjn Titles \r") == tour_order.replace("h1", "Titles | h1")
+  expect order_after("r 2\r") == tour_order.replace("Text", "Text 2")
+  expect order_after("x") == tour_order.replace("Text | ", "")
+  expect order_after(each("nTitles\x1b", "jx", "jr", "n*/\r", "n\r")) == tour_order
   expect screen_after("n*/\r").contains("A name can't")
 }
 
@@ -110,7 +67,7 @@ test "g shows which sections a rule can get to, and takes it there" {
 test "a section that's out of reach says why, and is refused" {
   screen = screen_after("jjjjjjjg")
   expect screen.contains("✗ Text") and screen.contains("Can't pass a[href] (#7):")
-  expect order_after("jjjjjjjg\r") == as_loaded
+  expect order_after("jjjjjjjg\r") == tour_order
   expect screen_after("jjjjjjjg\r").contains("Not moved: nothing moves past")
 }
 
@@ -162,70 +119,72 @@ test "an unsafe merge says why, and is refused" {
   expect screen.press("\r").contains("Not merged") and screen.state.items().size == 3
 }
 
-fn saved() -> Text? { Fs.files.get("site.css")?.utf8_lossy() }
-
 const two_rules = "p \{ top: 0 }\nh1 \{ left: 0 }\n"
 const turned_around = "h1 \{ left: 0 }\np \{ top: 0 }\n"
 
 test "the title says when there's unsaved work, and s saves it" {
-  Fs.files["site.css"] = copy two_rules.bytes
   var screen = open(two_rules)
   expect screen.press("J").contains("2 rules, not saved")
   expect not screen.press("u").contains("not saved")
-  expect not screen.press("Us").contains("not saved") and saved() == turned_around
-  expect screen.press("us").contains("Saved site.css") and saved() == two_rules
+  expect not screen.press("Us").contains("not saved") and screen.file() == turned_around
+  expect screen.press("us").contains("Saved site.css") and screen.file() == two_rules
 }
 
 test "a comment is saved at the end of its own rule's line, and not before the next rule" {
   var screen = open(".a\{color:red} /* one */\n.b\{top:0} .c\{left:0}\n")
-  _ = screen.press("Js")
-  expect saved() == ".b\{top:0}\n.a\{color:red} /* one */\n.c\{left:0}\n"
+  expect screen.save("J") == ".b\{top:0}\n.a\{color:red} /* one */\n.c\{left:0}\n"
+}
+
+test "s makes the file again if it has gone" {
+  var screen = open(two_rules)
+  _ = screen.disk.files.swap_remove("site.css")
+  expect screen.save("J") == turned_around
 }
 
 test "a file that someone else has changed is only replaced after y" {
   var screen = open(two_rules)
-  Fs.files["site.css"] = copy "theirs".bytes
+  screen.write_file("theirs")
   expect screen.press("Js").contains("Replace the file?")
   expect screen.press("nqs").contains("Replace the file?") and not screen.session.has_quit()
-  expect saved() == "theirs"
-  expect screen.press("y").contains("Saved") and saved() == turned_around
+  expect screen.file() == "theirs"
+  expect screen.press("y").contains("Saved") and screen.file() == turned_around
 }
 
 test "q or Ctrl-C asks about unsaved work" {
   var screen = open(two_rules)
-  expect screen.press(each("Jq", "J\x03", "J?\x03", "Jn\x03")).contains("Save before quitting?")
+  expect screen.press(each("Jq", "J{ctrl_c}", "J?{ctrl_c}", "Jn{ctrl_c}"))
+    .contains("Save before quitting?")
   expect not screen.session.has_quit()
-  (key, expected): (Str, Text?) = each(("s", turned_around), ("d", none))
+  (key, expected) = each(("s", turned_around), ("d", two_rules))
   _ = screen.press(key)
-  expect screen.session.has_quit() and saved() == expected
+  expect screen.session.has_quit() and screen.file() == expected
 }
 
 test "a second Ctrl-C quits without saving" {
   var screen = open(two_rules)
-  _ = screen.press("J\x03\x03")
-  expect screen.session.has_quit() and saved() is none
+  _ = screen.press("J{ctrl_c}{ctrl_c}")
+  expect screen.session.has_quit() and screen.file() == two_rules
 }
 
 test "any other key starts the count again" {
   var screen = open(two_rules)
-  other = each("j", "\x1b[27u", "\x0c", "\x1a", "\x1b\x03", "\x1b[15~", "é")
-  expect screen.press("J\x03{other}\x03").contains("Save before quitting?")
+  other = each("j", escape, "\x0c", "\x1a", "\x1b\x03", "\x1b[15~", "é")
+  expect screen.press("J{ctrl_c}{other}{ctrl_c}").contains("Save before quitting?")
   expect not screen.session.has_quit()
 }
 
 test "the question warns when the next Ctrl-C would lose the work" {
   var screen = open(two_rules)
   expect not screen.press("Jq").contains("Another Ctrl-C")
-  expect screen.press("\x03").contains("Another Ctrl-C quits without saving.")
+  expect screen.press(ctrl_c).contains("Another Ctrl-C quits without saving.")
   expect not screen.press("j").contains("Another Ctrl-C")
 }
 
 test "if the disk is full, the file is left alone and the program stays open" {
-  Fs.files["site.css"] = copy two_rules.bytes
-  Fs.free_bytes = 0
   var screen = open(two_rules)
+  screen.disk.free_bytes = 0
   expect screen.press("Jqs").contains("Not saved:") and not screen.session.has_quit()
-  expect saved() == two_rules and screen.state.has_unsaved_work
+  expect screen.file() == two_rules and screen.state.has_unsaved_work
 }
 
 test "Enter on a sample lists its winning values" {
@@ -288,19 +247,8 @@ test "no keys on any sheet cause a panic, lose a comment or make a sheet that ca
   }
 }
 
-// Opens these rules, each on a line of its own, on a screen that's wide enough for any reason.
-fn open_rules(lines: [Str], samples: Str = menu_page) -> Screen {
-  page = outline.parse(samples)
-  Screen {
-    state: App.new(sheets.parse(lines.join("\n"), page), page),
-    session: ui.Session.new((140, 24)),
-  }
-}
-
-const menu_page = "body\n  ul#nav.menu\n    li\n      a.more\n  p.note"
-
 test "a rule with an id only ties with others that have one" {
-  var screen = open_rules([
+  var screen = open_menu([
     `#nav a{color:red}`,
     `.menu li a.more{color:blue}`,
     `*{color:gray}`,
@@ -314,7 +262,7 @@ test "a rule with an id only ties with others that have one" {
 
 test "a box has winning values of its own" {
   var screen =
-    open_rules([`.note::before{color:red}`, `.note{color:blue}`, `.note:before{color:green}`])
+    open_menu([`.note::before{color:red}`, `.note{color:blue}`, `.note:before{color:green}`])
   shown = screen.press("]")
   expect screen.state.cursor == 1 and shown.contains("Matches 1 sample.")
   expect shown.contains("p.note::before would change color: green → red, in body")
@@ -323,25 +271,25 @@ test "a box has winning values of its own" {
 }
 
 test "two states can meet, unless they need two samples to be focused" {
-  var screen = open_rules([`li:hover a{color:red}`, `li a:focus{color:blue}`])
+  var screen = open_menu([`li:hover a{color:red}`, `li a:focus{color:blue}`])
   expect screen.press("J").contains(
     "Not moved: When li is hovered and a.more is focused, a.more would change color: blue → red"
   )
-  screen = open_rules([`li:focus a{color:red}`, `li a:focus{color:blue}`])
+  screen = open_menu([`li:focus a{color:red}`, `li a:focus{color:blue}`])
   expect screen.press("J").contains("● 2   li:focus a")
 }
 
 test "a tie doesn't matter if a third rule wins whenever it arises" {
-  var screen = open_rules([`a:hover{color:red}`, `a:hover{color:blue}`, `li:hover a{color:green}`])
+  var screen = open_menu([`a:hover{color:red}`, `a:hover{color:blue}`, `li:hover a{color:green}`])
   expect screen.press("]").contains("● 3   a:hover")
-  screen = open_rules([`a:hover{color:red}`, `a:hover{color:blue}`, `li:focus a{color:green}`])
+  screen = open_menu([`a:hover{color:red}`, `a:hover{color:blue}`, `li:focus a{color:green}`])
   expect screen.press("]")
     .contains("Not moved: When a.more is hovered, a.more would change color: blue → red")
 }
 
 test "a merge has to be safe in every situation" {
   var screen =
-    open_rules([`a:hover{color:red}`, `a:focus{color:blue;margin:0}`, `a:hover{margin:1px}`])
+    open_menu([`a:hover{color:red}`, `a:focus{color:blue;margin:0}`, `a:hover{margin:1px}`])
   expect screen.press("m\r").contains(
     "Not merged: When a.more is hovered and a.more is focused, a.more would change margin-top"
   )
@@ -349,18 +297,18 @@ test "a merge has to be safe in every situation" {
 
 test "no link is both visited and unvisited" {
   lines = [`a:link{color:blue}`, `a:visited{color:purple}`, `a:hover{color:red}`]
-  var screen = open_rules(lines)
+  var screen = open_menu(lines)
   expect screen.press("]s").contains(
     "When a.more is hovered, a.more would change color: red → blue, in body > ul#nav.menu > li"
   )
-  expect saved() == [lines[1], lines[0], lines[2]].join("\n")
+  expect screen.file() == [lines[1], lines[0], lines[2]].join("\n")
 }
 
 test "every link is one or the other" {
   tied = `a{top:0} a{top:1px} a:link{top:2px}`
-  var screen = open_rules([tied])
+  var screen = open_menu([tied])
   expect screen.press("J").contains("Not moved: When a.more is visited, a.more would change top")
-  screen = open_rules([tied, `a:visited{top:3px}`])
+  screen = open_menu([tied, `a:visited{top:3px}`])
   expect screen.press("]").contains("● 4   a ")
 }
 
@@ -379,15 +327,16 @@ test "other selectors are still walls, and are saved word for word" {
     "@media print",
   )
   lines = [`A:HOVER{top:0}`, `:hover{top:0}`, `::after{top:0}`]
-  var screen = open_rules([lines[0], lines[1], lines[2], "{wall}\{ top:0}", `p{}`])
+  var screen = open_menu([lines[0], lines[1], lines[2], "{wall}\{ top:0}", `p{}`])
   expect screen.press("]s").contains("✗ 4 ■ {wall}")
-  expect saved() == "{lines[1]}\n{lines[2]}\n{lines[0]}\n{wall}\{ top:0}\np\{}"
+  expect screen.file() == "{lines[1]}\n{lines[2]}\n{lines[0]}\n{wall}\{ top:0}\np\{}"
 }
 
 test "a rule that matches no sample is marked, and counted in the title" {
-  var screen = open_rules(
-    [`.card > div p{color:red}`, `.card div > p{color:blue}`, `.card > p{color:green}`],
+  var screen = open(
+    lined(`.card > div p{color:red}|.card div > p{color:blue}|.card > p{color:green}`),
     "div.card\n div\n  div\n   p",
+    columns: 140,
   )
   shown = screen.press("J")
   expect shown.contains("Not moved: p would change color: blue → red")
@@ -398,7 +347,7 @@ test "a rule that matches no sample is marked, and counted in the title" {
 
 test "a rule matches a sample if it matches one of its boxes in some situation" {
   var screen =
-    open_rules([`:visited::after{} p:focus{} p:link{} a:link:visited{} :focus :focus{} @x;`])
+    open_menu([`:visited::after{} p:focus{} p:link{} a:link:visited{} :focus :focus{} @x;`])
   expect screen.press("").contains("•    a.more")
   shown = screen.press("J")
   expect shown.contains("6 rules, 3 match no sample, not saved")
@@ -418,7 +367,7 @@ const link_rules = [
 ]
 
 test "a sample's list opens at rest, and keys switch its states" {
-  var screen = open_rules(link_rules)
+  var screen = open_menu(link_rules)
   at_rest = screen.press("\tjjj\r")
   expect at_rest.contains("[ ] h hovered  [ ] a active  [ ] f focused  [ ] v visited")
   expect at_rest.contains("color: black  ←") and at_rest.contains(`  content: "+"  ← a::after`)
@@ -431,7 +380,7 @@ test "a sample's list opens at rest, and keys switch its states" {
 }
 
 test "a pressed sample's ancestors are active, but aren't focused, and only a link is visited" {
-  var screen = open_rules([`body:active p{top:0} body:focus p{left:0} p:focus::before{right:0}`])
+  var screen = open_menu([`body:active p{top:0} body:focus p{left:0} p:focus::before{right:0}`])
   at_rest = screen.press("\tjjjj\r")
   expect not at_rest.contains("v visited") and screen.press("v") == at_rest
   listed = screen.press("af")
@@ -446,27 +395,14 @@ test "a reason with many states still has room for its values" {
   expect screen.press("").contains("→ tomato, in main")
 }
 
-const note_page = "body\n  p.note\n  a"
-
-fn Screen.last_row(edit self, keys: Str) -> Text {
-  (@press(keys).lines().last() else panic("the screen has rows")).trim()
-}
-
-// Saves the sheet, and returns the lines of the file.
-fn Screen.saved_lines(edit self) -> List<Text> {
-  expect @last_row("s") == "Saved site.css."
-  lines_of(saved() else panic("it was saved"))
-}
-
 test "o sorts a rule, and a press that changes nothing leaves nothing to undo or save" {
   loaded = `p{width:1px;color:red;display:block}`
-  var screen = open_rules([loaded], note_page)
+  var screen = open(loaded, note_page)
   expect screen.last_row("o") == "Sorted 1 rule." and screen.state.has_unsaved_work
   expect screen.last_row(each("o", "O")) == "Already in order."
-  expect not screen.press("u").contains("not saved") and screen.saved_lines() == [loaded]
+  expect not screen.press("u").contains("not saved") and screen.save() == loaded
   expect screen.last_row("u") == "Nothing to undo."
-  _ = screen.press("U")
-  expect screen.saved_lines() == [`p{color:red;display:block;width:1px}`]
+  expect screen.save("U") == `p{color:red;display:block;width:1px}`
   expect not screen.press("o").contains("not saved")
 }
 
@@ -504,9 +440,8 @@ test "a sorted rule is saved in its own shape, with its own line ends" {
   )
 
   newline = each("\n", "\r\n")
-  var screen = open_rules(["{before}\n".replace("\n", newline)], note_page)
-  _ = screen.press("os")
-  expect saved() == "{after}\n".replace("\n", newline)
+  var screen = open("{before}\n".replace("\n", newline), note_page)
+  expect screen.save("o") == "{after}\n".replace("\n", newline)
 }
 
 const unsorted = [
@@ -520,20 +455,20 @@ const unsorted = [
 ]
 
 test "o on a heading sorts its section, folded or not" {
-  var screen = open_rules(unsorted, note_page), expected = unsorted.map(line => "{line}")
+  var screen = open(unsorted.join("\n"), note_page), expected = unsorted.map(line => "{line}")
   is_folded = each(false, true)
   expect screen.last_row(if is_folded { "j o" } else { "jo" }) == "Sorted 2 rules."
   expect screen.state.cursor == 1 and screen.state.is_folded(1) == is_folded
   expected[2] = `a{color:blue;width:0}`
   expected[4] = `.gone{left:0;top:0}`
-  expect screen.saved_lines() == expected
+  expect screen.save() == expected.join("\n")
 }
 
 test "O sorts the sheet, and one u takes all of it back" {
-  var screen = open_rules(unsorted, note_page)
+  var screen = open(unsorted.join("\n"), note_page)
   expect screen.last_row(each("O", "jjjO", "\tO")) == "Sorted 4 rules."
-  sorted = screen.saved_lines()
-  expect sorted.filter(line => line.has('{')) == [
+  sorted = screen.save()
+  expect sorted.lines().filter(line => line.has('{')) == [
     `p{color:red;top:0}`,
     `a{color:blue;width:0}`,
     `a:hover{color:red;top:0}`,
@@ -541,21 +476,20 @@ test "O sorts the sheet, and one u takes all of it back" {
     `body{left:0;top:0}`,
   ]
 
-  _ = screen.press("u")
-  expect screen.saved_lines().join("\n") == unsorted.join("\n")
-  _ = screen.press("U")
-  expect screen.saved_lines() == sorted
+  expect screen.save("u") == unsorted.join("\n")
+  expect screen.save("U") == sorted
 }
 
 test "the rules that aren't understood are counted, and o on one says why" {
   walls = [`a[href]{top:0;color:red}`, `@media print{p{top:0;color:red}}`]
-  var screen = open_rules([`p{top:0;color:red}`, walls[0], walls[1], `a{top:0;left:0}`], note_page)
+  var screen =
+    open([`p{top:0;color:red}`, walls[0], walls[1], `a{top:0;left:0}`].join("\n"), note_page)
   expect screen.last_row("jo")
     == "Sorted 0 rules. 1 couldn't be put in order: the rule isn't understood"
   expect screen.last_row("u") == "Nothing to undo."
   expect screen.last_row("O") == "Sorted 2 rules. 2 couldn't be put in order."
   expect screen.last_row("O") == "Sorted 0 rules. 2 couldn't be put in order."
-  expect screen.saved_lines() == [`p{color:red;top:0}`, walls[0], walls[1], `a{left:0;top:0}`]
+  expect screen.save() == [`p{color:red;top:0}`, walls[0], walls[1], `a{left:0;top:0}`].join("\n")
 }
 
 test "a sort that would change a winning value is refused, with its reason" {
@@ -567,12 +501,11 @@ test "a sort that would change a winning value is refused, with its reason" {
 
 test "sorted rules can be merged, and a merged rule sorted" {
   loaded = [`p{width:0;color:red}`, `.note{top:0}`, `p{left:0;display:block}`]
-  var screen = open_rules(loaded, note_page)
+  var screen = open(loaded.join("\n"), note_page)
   expect screen.press("Om").contains("✓ p (#1) + p (#3)")
   expect screen.last_row("\ro") == "Sorted 1 rule."
-  expect screen.saved_lines() == [`p{ color:red;display:block; left:0;width:0; }`, loaded[1]]
-  _ = screen.press("uuu")
-  expect screen.saved_lines().join("\n") == loaded.join("\n")
+  expect screen.save() == [`p{ color:red;display:block; left:0;width:0; }`, loaded[1]].join("\n")
+  expect screen.save("uuu") == loaded.join("\n")
 }
 
 test "a sort that changes nothing leaves an undone move to be done again" {
@@ -593,14 +526,6 @@ test "o and O sort nothing while a box is open" {
 
 expect screen_after("?")
   .contains("o O       sort declarations in this rule or section, or everywhere")
-
-// Returns what's saved after these keys, on a screen of 80 by 24.
-fn saved_after(sheet: Str, keys: Str) -> Text? {
-  Fs.files["site.css"] = copy sheet.bytes
-  var screen = open(sheet, note_page)
-  expect screen.last_row("{keys}s") == "Saved site.css."
-  saved()
-}
 
 test "a comment stays with its declaration in a merge, and doesn't keep a repeat alive" {
   (before, after) = each(
@@ -623,10 +548,8 @@ test "a comment stays with its declaration in a merge, and doesn't keep a repeat
   )
 
   newline = each("\n", "\r\n")
-  expect saved_after(lined(before, newline), "m\r") == lined(after, newline)
+  expect open(lined(before, newline), note_page).save("m\r") == lined(after, newline)
 }
-
-const ctrl_c = "\x03"
 
 // Ctrl-C is common here, and so are the keys that open and close boxes. The last few are Esc,
 // Ctrl-L, Alt with Ctrl-C, F5 and a paste.
@@ -649,7 +572,7 @@ const risky_keys = [
   "\r",
   "\t",
   "y",
-  "\x1b[27u",
+  escape,
   "\x0c",
   "\x1b\x03",
   "\x1b[15~",
@@ -660,8 +583,8 @@ test "unsaved work is only lost by d at the question, or by two presses of Ctrl-
   picks: Picks,
   holds_other_work: Bool,
 ) {
-  if holds_other_work { Fs.files["site.css"] = copy "theirs".bytes }
   var screen = open(`p { top: 0; left: 0 } h1 {} p {}`), previous = "o"
+  if holds_other_work { screen.write_file("theirs") }
   var shown = screen.press(previous)
   for pick in picks {
     key = choose(risky_keys, pick)
@@ -753,10 +676,10 @@ test "any reason of 400 characters can be read whole at 80 by 24, wherever it's 
   expect is_readable(shown, below) and shown.contains("Not merged: ")
 
   // The two limits of a rule may not fit together, and then the screen names a key.
-  limits = screen.press("\x1b[27uj")
+  limits = screen.press("{escape}j")
   if not is_readable(limits, above) or not is_readable(limits, below) {
     expect limits.contains("w shows all of it")
-    expect is_readable(screen.press("w"), above) and is_readable(screen.press("\x1b[F"), below)
+    expect is_readable(screen.press("w"), above) and is_readable(screen.press(end_key), below)
     _ = screen.press("q")
   }
 
@@ -773,15 +696,15 @@ test "a reason gets half of the screen's rows at most, and w shows the rest of a
   var screen = open("p\{--x:0} p\{--x:{value}} a\{margin-top:{value};margin:0}", note_page)
   shown = screen.press("")
   expect shown.contains("w shows all of it") and not shown.contains("end' → 0")
-  expect screen.press("w\x1b[F").contains("end' → 0, in body")
-  rows = lines_of(screen.press("qjjo"))
+  expect screen.press("w{end_key}").contains("end' → 0, in body")
+  rows = screen.press("qjjo").lines().map(row => "{row}")
   expect rows[12].starts_with("Sorted 0 rules.") and rows[23].ends_with("…")
 }
 
 test "long reasons don't upset a small screen" {
   var screen = open("p\{font-family:serif} /*==S*/ p\{font-family:{fonts}} /*==T*/ @x;", note_page)
   screen.session.resize((each(1, 5, 20, 40), each(1, 2, 6, 12)))
-  for keys in ["J", "w", "qgj", "\r", "m", "\x1b[27ujjjjo"] { _ = screen.press(keys) }
+  for keys in ["J", "w", "qgj", "\r", "m", "{escape}jjjjo"] { _ = screen.press(keys) }
   screen.session.resize((80, 24))
   expect screen.press("").contains("Sorted 0 rules.")
 }
@@ -797,20 +720,20 @@ test "with CR line ends, a blank line still sets a header apart" {
   sheet = "/* Header */\r\rp \{ top: 0 }\r\ra \{ left: 0 }\r"
   var screen = open(sheet, note_page)
   expect screen.press("").contains("● 1   /* Header */")
-  expect saved_after(sheet, "jJ") == "/* Header */\r\ra \{ left: 0 }\r\rp \{ top: 0 }\r"
+  expect screen.save("jJ") == "/* Header */\r\ra \{ left: 0 }\r\rp \{ top: 0 }\r"
 }
 
 test "with CR line ends, a banner of several lines isn't a heading" {
   sheet = "p \{ top: 0 }\r\r/* ====\r  Base\r  by Ann\r  ==== */\ra \{ top: 0 }\r"
   var screen = open(sheet, note_page)
   expect screen.last_row("jx") == "Select a heading to remove it."
-  expect saved_after(sheet, "jx") == sheet
+  expect screen.save() == sheet
 }
 
 test "with CR line ends, a line break that's added is a CR" {
   sheet = "p \{\r  top: 0;\r}\rp \{\r  left: 0;\r}\r"
-  expect saved_after(sheet, "m\r") == "p \{\r  top: 0;\r  left: 0;\r}\r"
-  expect saved_after("p\{}\ra\{}\r", "jnA\r") == "p\{}\r\r/* == A == */\ra\{}\r"
+  expect open(sheet, note_page).save("m\r") == "p \{\r  top: 0;\r  left: 0;\r}\r"
+  expect open("p\{}\ra\{}\r", note_page).save("jnA\r") == "p\{}\r\r/* == A == */\ra\{}\r"
 }
 
 const lined_pieces = [
