@@ -1,6 +1,7 @@
 import ./helpers { Picks, choose, choose_each, lined }
 import ./screen_tests/screens {
-  ctrl_c, down, end_key, escape, note_page, open, open_menu, order_after, screen_after, tour_order,
+  any_keys, down, end_key, escape, note_page, open, open_menu, order_after, screen_after,
+  tour_order,
 }
 
 test "a rule's reach is drawn, with the element that would change beyond it" {
@@ -96,8 +97,6 @@ test "a folded section is marked if it holds the limit, and opens when a rule mo
   expect screen_after("jjj kk]").contains("● 4   .note")
 }
 
-test "a notice goes at the next key" { expect not screen_after("uk").contains("Nothing to undo") }
-
 test "m lists the merges, and Enter makes one" {
   screen = screen_after("m")
   expect screen.contains("2 safe merges") and screen.contains("✓ .note (#2) + .note (#6)  same sel")
@@ -119,74 +118,6 @@ test "an unsafe merge says why, and is refused" {
   expect screen.press("\r").contains("Not merged") and screen.state.items().size == 3
 }
 
-const two_rules = "p \{ top: 0 }\nh1 \{ left: 0 }\n"
-const turned_around = "h1 \{ left: 0 }\np \{ top: 0 }\n"
-
-test "the title says when there's unsaved work, and s saves it" {
-  var screen = open(two_rules)
-  expect screen.press("J").contains("2 rules, not saved")
-  expect not screen.press("u").contains("not saved")
-  expect not screen.press("Us").contains("not saved") and screen.file() == turned_around
-  expect screen.press("us").contains("Saved site.css") and screen.file() == two_rules
-}
-
-test "a comment is saved at the end of its own rule's line, and not before the next rule" {
-  var screen = open(".a\{color:red} /* one */\n.b\{top:0} .c\{left:0}\n")
-  expect screen.save("J") == ".b\{top:0}\n.a\{color:red} /* one */\n.c\{left:0}\n"
-}
-
-test "s makes the file again if it has gone" {
-  var screen = open(two_rules)
-  _ = screen.disk.files.swap_remove("site.css")
-  expect screen.save("J") == turned_around
-}
-
-test "a file that someone else has changed is only replaced after y" {
-  var screen = open(two_rules)
-  screen.write_file("theirs")
-  expect screen.press("Js").contains("Replace the file?")
-  expect screen.press("nqs").contains("Replace the file?") and not screen.session.has_quit()
-  expect screen.file() == "theirs"
-  expect screen.press("y").contains("Saved") and screen.file() == turned_around
-}
-
-test "q or Ctrl-C asks about unsaved work" {
-  var screen = open(two_rules)
-  expect screen.press(each("Jq", "J{ctrl_c}", "J?{ctrl_c}", "Jn{ctrl_c}"))
-    .contains("Save before quitting?")
-  expect not screen.session.has_quit()
-  (key, expected) = each(("s", turned_around), ("d", two_rules))
-  _ = screen.press(key)
-  expect screen.session.has_quit() and screen.file() == expected
-}
-
-test "a second Ctrl-C quits without saving" {
-  var screen = open(two_rules)
-  _ = screen.press("J{ctrl_c}{ctrl_c}")
-  expect screen.session.has_quit() and screen.file() == two_rules
-}
-
-test "any other key starts the count again" {
-  var screen = open(two_rules)
-  other = each("j", escape, "\x0c", "\x1a", "\x1b\x03", "\x1b[15~", "é")
-  expect screen.press("J{ctrl_c}{other}{ctrl_c}").contains("Save before quitting?")
-  expect not screen.session.has_quit()
-}
-
-test "the question warns when the next Ctrl-C would lose the work" {
-  var screen = open(two_rules)
-  expect not screen.press("Jq").contains("Another Ctrl-C")
-  expect screen.press(ctrl_c).contains("Another Ctrl-C quits without saving.")
-  expect not screen.press("j").contains("Another Ctrl-C")
-}
-
-test "if the disk is full, the file is left alone and the program stays open" {
-  var screen = open(two_rules)
-  screen.disk.free_bytes = 0
-  expect screen.press("Jqs").contains("Not saved:") and not screen.session.has_quit()
-  expect screen.file() == two_rules and screen.state.has_unsaved_work
-}
-
 test "Enter on a sample lists its winning values" {
   screen = screen_after("j\t\r")
   expect screen.contains("main > p.note.warning") and screen.contains("color: red  ← .warning (#5)")
@@ -199,52 +130,6 @@ test "the list says so if it has left out a rule that isn't understood" {
   var screen = open(`p { color: red } p { color: blue; -webkit-transition: none }`)
   listed = screen.press("\tj\r")
   expect listed.contains("color: red  ← p (#1)") and listed.contains("may override")
-}
-
-test "Enter on a rule shows its own text, and ? shows the keys" {
-  expect screen_after("jjjjjj\r").contains(`a[href] { color: blue }`)
-  expect screen_after("?").contains(each("h a f v", "? it matches no sample", "in every situation"))
-  expect screen_after("?").contains("undo, redo") and screen_after("?q") == screen_after("")
-}
-
-// Random text is rarely CSS, so this is made of pieces that are, damaged ones among them.
-const pieces = [
-  `p { top: 0 }`,
-  `p{top:1px;/*a*/}`,
-  "h1 /*b*/,\np \{\n\ttop: 0\n}",
-  `p{}`,
-  "/* c */",
-  "/*==S*/",
-  "\n",
-  "\n\n",
-  "\r\n",
-  " ",
-  "@charset 'a';",
-  `@media x { p {} }`,
-  "\u{feff}",
-  ";",
-  "}",
-  "'",
-  "/*",
-  "p \{ top: 0 } /* d */\n",
-  `p{top:0;/*a*/left:0}`,
-  "p \{ top: 0;\n/*b*/\ncolor: red /* c */\n}",
-  `p{top:1px;inset:0}`,
-]
-
-const any_keys = "jjkJK[]gnrxmm\r\r\r zuU?\tsyhafvoO\x1b"
-
-test "no keys on any sheet cause a panic, lose a comment or make a sheet that can't be saved" (
-  sheet: Picks,
-  keys: Picks,
-) {
-  loaded = `h1 { top: 0 }` + choose_each(pieces, sheet).join("")
-  var screen = open(loaded)
-  for pick in keys { _ = screen.press("{Char(choose(any_keys.bytes, pick))}") }
-  tidied = screen.state.checked_css()
-  for text in ["/*a*/", "/*b*/", "/* c */", "/* d */", "@charset 'a';", `@media x { p {} }`] {
-    expect tidied.count(text) == loaded.count(text)
-  }
 }
 
 test "a rule with an id only ties with others that have one" {
@@ -524,9 +409,6 @@ test "o and O sort nothing while a box is open" {
   expect not screen.state.has_unsaved_work
 }
 
-expect screen_after("?")
-  .contains("o O       sort declarations in this rule or section, or everywhere")
-
 test "a comment stays with its declaration in a merge, and doesn't keep a repeat alive" {
   (before, after) = each(
     (
@@ -549,57 +431,6 @@ test "a comment stays with its declaration in a merge, and doesn't keep a repeat
 
   newline = each("\n", "\r\n")
   expect open(lined(before, newline), note_page).save("m\r") == lined(after, newline)
-}
-
-// Ctrl-C is common here, and so are the keys that open and close boxes. The last few are Esc,
-// Ctrl-L, Alt with Ctrl-C, F5 and a paste.
-const risky_keys = [
-  ctrl_c,
-  ctrl_c,
-  ctrl_c,
-  ctrl_c,
-  ctrl_c,
-  "q",
-  "q",
-  "J",
-  "o",
-  "u",
-  "s",
-  "d",
-  "n",
-  "m",
-  "?",
-  "\r",
-  "\t",
-  "y",
-  escape,
-  "\x0c",
-  "\x1b\x03",
-  "\x1b[15~",
-  "\x1b[200~a\x1b[201~",
-]
-
-test "unsaved work is only lost by d at the question, or by two presses of Ctrl-C in a row" (
-  picks: Picks,
-  holds_other_work: Bool,
-) {
-  var screen = open(`p { top: 0; left: 0 } h1 {} p {}`), previous = "o"
-  if holds_other_work { screen.write_file("theirs") }
-  var shown = screen.press(previous)
-  for pick in picks {
-    key = choose(risky_keys, pick)
-    is_discarded = key == "d" and shown.contains("Save before quitting?")
-    shown = screen.press(key)
-    if screen.state.has_unsaved_work {
-      expect screen.session.has_quit() == (is_discarded or (key == ctrl_c and previous == ctrl_c))
-      if key == ctrl_c and previous != ctrl_c { expect shown.contains("Save before quitting?") }
-    } else if key == ctrl_c {
-      expect screen.session.has_quit()
-    }
-
-    if screen.session.has_quit() { return }
-    previous = key
-  }
 }
 
 // Whether all of this text is on the screen, in rows that follow one another. Of each row it only

@@ -13,6 +13,9 @@ pub const end_key = "\x1b[F"
 pub const escape = "\x1b[27u"  // This is its long form, which can't run into the next key.
 pub const ctrl_c = "\x03"
 
+// The keys that generated sessions choose from. Some are repeated to make them likelier.
+pub const any_keys = "jjkJK[]gnrxmm\r\r\r zuU?\tsyhafvoO\x1b"
+
 const tour = """
   /* == Text == */
   .note \{ color: gray }
@@ -27,6 +30,9 @@ const tour = """
 pub const tour_order = "Text | .note | h1 | Alerts | .warning | .note | a[href] | table"
 
 pub const note_page = "body\n  p.note\n  a"
+
+pub const two_rules = "p \{ top: 0 }\nh1 \{ left: 0 }\n"
+pub const turned_around = "h1 \{ left: 0 }\np \{ top: 0 }\n"
 
 pub data Screen { state: App, session: ui.Session, disk: FakeDisk }
 
