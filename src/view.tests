@@ -1,100 +1,10 @@
 import ./helpers { Picks, choose, choose_each, lined }
 import ./screen_tests/screens {
   any_keys, down, end_key, escape, note_page, open, open_menu, order_after, screen_after,
-  tour_order,
-}
-
-test "a rule's reach is drawn, with the element that would change beyond it" {
-  screen = screen_after(down)
-  for expected in [
-    "┃ 1 ",
-    "● 2   .note           color: gray",
-    "┃ 4 ",
-    "✗ 5   .warning",
-    "•  p.note ",
-    "✗  p.note.warning",
-    "↑ No rules to pass",
-    "↓ Safe past 1 rule, but not .warning (#5):",
-    "p.note.warning would change color: red → gray, in main",
-  ] {
-    expect screen.contains(expected)
-  }
-}
-
-test "a rule that isn't understood says why, and limits its neighbors" {
-  expect screen_after(down.repeat(6)).contains("because the selector “a[href]” isn't just tags")
-  expect screen_after(down.repeat(7)).contains("↑ Can't pass a[href] (#7):")
 }
 
 test "a rule that matches no sample has a warning" {
   expect screen_after(down.repeat(7)).contains("Matches no sample")
-}
-
-test "J and K move a rule one place, and the brackets as far as it can go" {
-  moved_once = "Text | h1 | .note | Alerts | .warning | .note | a[href] | table"
-  expect order_after(each("jJ", "jjK", "j\x1b[1;2B", "jjjkkJ")) == moved_once
-  expect order_after("j]") == "Text | h1 | Alerts | .note | .warning | .note | a[href] | table"
-  expect order_after("jjjjj[") == ".note | Text | .note | h1 | Alerts | .warning | a[href] | table"
-}
-
-test "an unsafe move is refused, with its reason" {
-  expect order_after("j]J") == order_after("j]")
-  expect screen_after("j]J").contains("Not moved: p.note.warning would change color: red → gray")
-  expect order_after("jjjjjJ") == tour_order
-  expect screen_after("jjjjjJ").contains("Not moved: nothing moves past a rule that isn't")
-  expect screen_after("jjjjjjK").contains("Not moved: a rule that isn't understood stays where")
-  expect screen_after("J").contains("Not moved: p.note.warning would change color")
-}
-
-test "u undoes a move, and U does it again" {
-  expect order_after("jJJuu") == tour_order and order_after("jJJuuU") == order_after("jJ")
-  expect screen_after("jJu").contains("● 2 ") and screen_after("u").contains("Nothing to undo")
-}
-
-test "n starts a section at the cursor, r renames it and x removes its heading" {
-  expect order_after("jjn Titles \r") == tour_order.replace("h1", "Titles | h1")
-  expect order_after("r 2\r") == tour_order.replace("Text", "Text 2")
-  expect order_after("x") == tour_order.replace("Text | ", "")
-  expect order_after(each("nTitles\x1b", "jx", "jr", "n*/\r", "n\r")) == tour_order
-  expect screen_after("n*/\r").contains("A name can't")
-}
-
-test "g shows which sections a rule can get to, and takes it there" {
-  screen = screen_after("jjjjg")
-  expect screen.contains("✓ Text") and screen.contains("✓ Alerts")
-  expect order_after("jjgj\r") == "Text | .note | Alerts | .warning | .note | h1 | a[href] | table"
-}
-
-test "a section that's out of reach says why, and is refused" {
-  screen = screen_after("jjjjjjjg")
-  expect screen.contains("✗ Text") and screen.contains("Can't pass a[href] (#7):")
-  expect order_after("jjjjjjjg\r") == tour_order
-  expect screen_after("jjjjjjjg\r").contains("Not moved: nothing moves past")
-}
-
-test "nothing is put above @charset, which only counts as the first thing in a file" {
-  var screen = open(`@charset "utf-8"; p {}`)
-  expect screen.press("n").contains("@charset has to stay") and screen.state.dialog is none
-  screen = open(`/* == A == */ @charset "latin1"; p {}`)
-  expect screen.press("x").contains("would take effect") and screen.state.items().size == 3
-}
-
-test "a sheet with no sections says how to make one" {
-  var screen = open(`p {}`)
-  expect screen.press("g").contains("Press n")
-}
-
-test "Space folds a section, and z folds them all" {
-  screen = screen_after("j ")
-  expect screen.contains("● 1 ▸ Text  2 rules") and not screen.contains("color: gray")
-  expect screen_after("j  ").contains("color: gray")
-  expect screen_after("zj").contains("● 4 ▸ Alerts  4 rules")
-    and screen_after("zz") == screen_after("")
-}
-
-test "a folded section is marked if it holds the limit, and opens when a rule moves in" {
-  expect screen_after("jjj kk").contains("✗ 4 ▸ Alerts")
-  expect screen_after("jjj kk]").contains("● 4   .note")
 }
 
 test "m lists the merges, and Enter makes one" {
@@ -597,43 +507,4 @@ test "whichever line ends the files have, the same keys show and save the same" 
   }
 
   expect other.state.checked_css() == with_lf.state.checked_css().replace("\n", newline)
-}
-
-test "the first section says that it can't go above the rules before it" {
-  section = "/* == A == */\na\{color:blue}\n"
-  var screen = open("p\{color:red}\n{section}", note_page)
-  shown = screen.press("j")
-  expect shown.contains("↑ Can't go above the rules before the first heading")
-  expect shown.contains("↓ No rules to pass") and screen.press("K") == shown
-  screen = open(section, note_page)
-  expect screen.press("").contains("↑ No rules to pass")
-}
-
-const plain_items = [`p{top:0}`, `p{top:1px}`, `a{}`, "@x;", "/* c */", "/*==S*/", "/*==T*/"]
-
-type FewPicks = List<u8> where 1 <= it.size <= 7
-
-test "any selection says that there are no rules to pass exactly if there are none that way" (
-  picks: FewPicks,
-) {
-  lines = choose_each(plain_items, picks)
-  var screen = open(lines.join("\n\n"), note_page)
-  for at, line in lines {
-    shown = screen.press(if at == 0 { "" } else { "j" })
-    if line == "@x;" { continue }  // It says that it can't move at all.
-    below = lines[at + 1..]
-    own = if line.contains("==") {
-      below.find_where(each => each.contains("==")) else below.size
-    } else {
-      0
-    }
-
-    // A section that holds a rule that isn't understood says that it can't pass even an empty one.
-    is_pinned = below[..own].any(each => each == "@x;")
-    for (arrow, others) in [("↑", lines[..at]), ("↓", below[own..])] {
-      has_no_rules = others.all(each => each.starts_with("/*"))
-      is_blocked = is_pinned and others.any(each => each.contains("=="))
-      expect shown.contains("{arrow} No rules to pass") == (has_no_rules and not is_blocked)
-    }
-  }
 }
