@@ -1,31 +1,10 @@
 import ./helpers { Picks, choose, choose_each, lined }
 import ./screen_tests/screens {
-  any_keys, down, end_key, escape, note_page, open, open_menu, order_after, screen_after,
+  any_keys, down, end_key, escape, note_page, open, open_menu, screen_after,
 }
 
 test "a rule that matches no sample has a warning" {
   expect screen_after(down.repeat(7)).contains("Matches no sample")
-}
-
-test "m lists the merges, and Enter makes one" {
-  screen = screen_after("m")
-  expect screen.contains("2 safe merges") and screen.contains("✓ .note (#2) + .note (#6)  same sel")
-  expect order_after("m\r") == "Text | .note | h1 | Alerts | .warning | a[href] | table"
-  expect screen_after("m\r").contains("Merged into .note (#2)")
-}
-
-test "the list starts at the selected rule, and stays open while a safe merge is left" {
-  expect order_after("jjm\r") == "Text | .note | h1, .note | Alerts | .warning | a[href] | table"
-  var screen = open(`p { top: 0 } p { left: 0 } p { right: 0 }`)
-  expect screen.press("m\r").contains("1 safe merge")
-  expect screen.press("\r").contains("top: 0; left: 0; right: 0") and screen.state.dialog is none
-  expect screen.press("m").contains("No two rules")
-}
-
-test "an unsafe merge says why, and is refused" {
-  var screen = open(`.note { top: 0 } .warning { inset: 1px } .note { left: 0 }`)
-  expect screen.press("m").contains("p.note.warning would change left: 0 → 1px")
-  expect screen.press("\r").contains("Not merged") and screen.state.items().size == 3
 }
 
 test "Enter on a sample lists its winning values" {
@@ -80,14 +59,6 @@ test "a tie doesn't matter if a third rule wins whenever it arises" {
   screen = open_menu([`a:hover{color:red}`, `a:hover{color:blue}`, `li:focus a{color:green}`])
   expect screen.press("]")
     .contains("Not moved: When a.more is hovered, a.more would change color: blue → red")
-}
-
-test "a merge has to be safe in every situation" {
-  var screen =
-    open_menu([`a:hover{color:red}`, `a:focus{color:blue;margin:0}`, `a:hover{margin:1px}`])
-  expect screen.press("m\r").contains(
-    "Not merged: When a.more is hovered and a.more is focused, a.more would change margin-top"
-  )
 }
 
 test "no link is both visited and unvisited" {
@@ -149,11 +120,6 @@ test "a rule matches a sample if it matches one of its boxes in some situation" 
   expect shown.contains(each("3 ? p:link", "4 ? a:link:visited", "5 ? :focus :focus"))
 }
 
-test "among the merges, each rule has its own mark" {
-  shown = screen_after("jjjjjjjm")
-  expect shown.contains("✗ .note (#6) + ? table (#8)") and shown.contains(`? table { margin: 0 }`)
-}
-
 const link_rules = [
   `a{color:black}`,
   `a:visited{color:purple}`,
@@ -188,159 +154,6 @@ test "a reason with many states still has room for its values" {
     `.warning:hover:active{background-color:tomato} .warning.note:focus{background-color:rebeccapurple}`
   )
   expect screen.press("").contains("→ tomato, in main")
-}
-
-test "o sorts a rule, and a press that changes nothing leaves nothing to undo or save" {
-  loaded = `p{width:1px;color:red;display:block}`
-  var screen = open(loaded, note_page)
-  expect screen.last_row("o") == "Sorted 1 rule." and screen.state.has_unsaved_work
-  expect screen.last_row(each("o", "O")) == "Already in order."
-  expect not screen.press("u").contains("not saved") and screen.save() == loaded
-  expect screen.last_row("u") == "Nothing to undo."
-  expect screen.save("U") == `p{color:red;display:block;width:1px}`
-  expect not screen.press("o").contains("not saved")
-}
-
-const callout = """
-  .note \{ /* callout */
-    width: 10em; /* fits */
-    /* brand */
-    color: red;
-    display: block;
-    /* more to come */
-  }
-  """
-
-const sorted_callout = """
-  .note \{ /* callout */
-    /* brand */
-    color: red;
-    display: block;
-    width: 10em; /* fits */
-    /* more to come */
-  }
-  """
-
-test "a sorted rule is saved in its own shape, with its own line ends" {
-  (before, after): (Str, Str) = each(
-    (
-      `p { Width : 1px; color: RED !important; --gap: 2px; -webkit-font-smoothing: none; }`,
-      `p { --gap: 2px; -webkit-font-smoothing: none; color: RED !important; Width : 1px; }`,
-    ),
-    (
-      `a::after{width:0;display:block;content:"a;b:c";display:flex}`,
-      `a::after{content:"a;b:c";display:block;display:flex;width:0}`,
-    ),
-    (callout, sorted_callout),
-  )
-
-  newline = each("\n", "\r\n")
-  var screen = open("{before}\n".replace("\n", newline), note_page)
-  expect screen.save("o") == "{after}\n".replace("\n", newline)
-}
-
-const unsorted = [
-  `p{top:0;color:red}`,
-  "/* == Links == */",
-  `a{width:0;color:blue}`,
-  `a:hover{color:red;top:0}`,
-  `.gone{top:0;left:0}`,
-  "/* == End == */",
-  `body{top:0;left:0}`,
-]
-
-test "o on a heading sorts its section, folded or not" {
-  var screen = open(unsorted.join("\n"), note_page), expected = unsorted.map(line => "{line}")
-  is_folded = each(false, true)
-  expect screen.last_row(if is_folded { "j o" } else { "jo" }) == "Sorted 2 rules."
-  expect screen.state.cursor == 1 and screen.state.is_folded(1) == is_folded
-  expected[2] = `a{color:blue;width:0}`
-  expected[4] = `.gone{left:0;top:0}`
-  expect screen.save() == expected.join("\n")
-}
-
-test "O sorts the sheet, and one u takes all of it back" {
-  var screen = open(unsorted.join("\n"), note_page)
-  expect screen.last_row(each("O", "jjjO", "\tO")) == "Sorted 4 rules."
-  sorted = screen.save()
-  expect sorted.lines().filter(line => line.has('{')) == [
-    `p{color:red;top:0}`,
-    `a{color:blue;width:0}`,
-    `a:hover{color:red;top:0}`,
-    `.gone{left:0;top:0}`,
-    `body{left:0;top:0}`,
-  ]
-
-  expect screen.save("u") == unsorted.join("\n")
-  expect screen.save("U") == sorted
-}
-
-test "the rules that aren't understood are counted, and o on one says why" {
-  walls = [`a[href]{top:0;color:red}`, `@media print{p{top:0;color:red}}`]
-  var screen =
-    open([`p{top:0;color:red}`, walls[0], walls[1], `a{top:0;left:0}`].join("\n"), note_page)
-  expect screen.last_row("jo")
-    == "Sorted 0 rules. 1 couldn't be put in order: the rule isn't understood"
-  expect screen.last_row("u") == "Nothing to undo."
-  expect screen.last_row("O") == "Sorted 2 rules. 2 couldn't be put in order."
-  expect screen.last_row("O") == "Sorted 0 rules. 2 couldn't be put in order."
-  expect screen.save() == [`p{color:red;top:0}`, walls[0], walls[1], `a{left:0;top:0}`].join("\n")
-}
-
-test "a sort that would change a winning value is refused, with its reason" {
-  var screen = open(`p { margin-top: 1px; margin: 0 }`)
-  expect screen.last_row("o")
-    == "Sorted 0 rules. 1 couldn't be put in order: margin-top would change: 0 → 1px"
-  expect screen.last_row("u") == "Nothing to undo." and not screen.state.has_unsaved_work
-}
-
-test "sorted rules can be merged, and a merged rule sorted" {
-  loaded = [`p{width:0;color:red}`, `.note{top:0}`, `p{left:0;display:block}`]
-  var screen = open(loaded.join("\n"), note_page)
-  expect screen.press("Om").contains("✓ p (#1) + p (#3)")
-  expect screen.last_row("\ro") == "Sorted 1 rule."
-  expect screen.save() == [`p{ color:red;display:block; left:0;width:0; }`, loaded[1]].join("\n")
-  expect screen.save("uuu") == loaded.join("\n")
-}
-
-test "a sort that changes nothing leaves an undone move to be done again" {
-  expect order_after("jJuoU") == order_after("jJ")
-}
-
-test "a comment has nothing to sort, and neither has an empty section" {
-  var screen = open("/* About */\n\np\{top:0;left:0}\n/* == Empty == */")
-  expect screen.last_row("o") == "Select a rule or a heading to sort it."
-  expect screen.last_row("jjo") == "Already in order." and not screen.state.has_unsaved_work
-}
-
-test "o and O sort nothing while a box is open" {
-  var screen = open(`p{top:0;left:0} p{top:0}`)
-  _ = screen.press(each("noO", "?oO", "moO"))
-  expect not screen.state.has_unsaved_work
-}
-
-test "a comment stays with its declaration in a merge, and doesn't keep a repeat alive" {
-  (before, after) = each(
-    (
-      `p {|  top: 0;|  color: red; /* brand color */|  left: 0;|}|p {|  color: red;|}|`,
-      `p {|  top: 0;|  left: 0;|  color: red; /* brand color */|}|`,
-    ),
-    (
-      `p {|  top: 0; /* flush */|  color: red;|}|p {|  color: red;|}|`,
-      `p {|  top: 0; /* flush */|  color: red;|}|`,
-    ),
-    (
-      `p {|  color: red; /* one */|  width: 10em;|}|a {|  color: red; /* two */|  width: 10em;|}|`,
-      `p, a {|  color: red; /* one */ /* two */|  width: 10em;|}|`,
-    ),
-    (
-      `p {|  color: red;|  width: 10em;|}|a {|  /* brand */|  color: red;|  width: 10em;|}|`,
-      `p, a {|  /* brand */|  color: red;|  width: 10em;|}|`,
-    ),
-  )
-
-  newline = each("\n", "\r\n")
-  expect open(lined(before, newline), note_page).save("m\r") == lined(after, newline)
 }
 
 // Whether all of this text is on the screen, in rows that follow one another. Of each row it only
