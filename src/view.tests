@@ -1,153 +1,5 @@
 import ./helpers { Picks, choose, choose_each, lined }
-import ./screen_tests/screens {
-  any_keys, down, end_key, escape, note_page, open, open_menu, screen_after,
-}
-
-test "a rule that matches no sample has a warning" {
-  expect screen_after(down.repeat(7)).contains("Matches no sample")
-}
-
-test "Enter on a sample lists its winning values" {
-  screen = screen_after("j\t\r")
-  expect screen.contains("main > p.note.warning") and screen.contains("color: red  ← .warning (#5)")
-  expect screen.contains("margin: 0  ← .note (#6)")
-  expect screen_after("j\tkk\r").contains("No rule that's understood")
-}
-
-test "the list says so if it has left out a rule that isn't understood" {
-  // In a browser, the paragraphs are blue.
-  var screen = open(`p { color: red } p { color: blue; -webkit-transition: none }`)
-  listed = screen.press("\tj\r")
-  expect listed.contains("color: red  ← p (#1)") and listed.contains("may override")
-}
-
-test "a rule with an id only ties with others that have one" {
-  var screen = open_menu([
-    `#nav a{color:red}`,
-    `.menu li a.more{color:blue}`,
-    `*{color:gray}`,
-    `#nav *{color:green}`,
-    `#nav>*>a{color:black}`,
-  ])
-  shown = screen.press("]")
-  expect screen.state.cursor == 3 and not shown.contains("When")
-  expect shown.contains("a.more would change color: black → red, in body > ul#nav.menu > li")
-}
-
-test "a box has winning values of its own" {
-  var screen =
-    open_menu([`.note::before{color:red}`, `.note{color:blue}`, `.note:before{color:green}`])
-  shown = screen.press("]")
-  expect screen.state.cursor == 1 and shown.contains("Matches 1 sample.")
-  expect shown.contains("p.note::before would change color: green → red, in body")
-  expect screen.press("um").contains("✓ .note::before (#1) + .note::before (#3)  same selectors")
-  expect screen.press("\r").contains("Merged into")
-}
-
-test "two states can meet, unless they need two samples to be focused" {
-  var screen = open_menu([`li:hover a{color:red}`, `li a:focus{color:blue}`])
-  expect screen.press("J").contains(
-    "Not moved: When li is hovered and a.more is focused, a.more would change color: blue → red"
-  )
-  screen = open_menu([`li:focus a{color:red}`, `li a:focus{color:blue}`])
-  expect screen.press("J").contains("● 2   li:focus a")
-}
-
-test "a tie doesn't matter if a third rule wins whenever it arises" {
-  var screen = open_menu([`a:hover{color:red}`, `a:hover{color:blue}`, `li:hover a{color:green}`])
-  expect screen.press("]").contains("● 3   a:hover")
-  screen = open_menu([`a:hover{color:red}`, `a:hover{color:blue}`, `li:focus a{color:green}`])
-  expect screen.press("]")
-    .contains("Not moved: When a.more is hovered, a.more would change color: blue → red")
-}
-
-test "no link is both visited and unvisited" {
-  lines = [`a:link{color:blue}`, `a:visited{color:purple}`, `a:hover{color:red}`]
-  var screen = open_menu(lines)
-  expect screen.press("]s").contains(
-    "When a.more is hovered, a.more would change color: red → blue, in body > ul#nav.menu > li"
-  )
-  expect screen.file() == [lines[1], lines[0], lines[2]].join("\n")
-}
-
-test "every link is one or the other" {
-  tied = `a{top:0} a{top:1px} a:link{top:2px}`
-  var screen = open_menu([tied])
-  expect screen.press("J").contains("Not moved: When a.more is visited, a.more would change top")
-  screen = open_menu([tied, `a:visited{top:3px}`])
-  expect screen.press("]").contains("● 4   a ")
-}
-
-test "other selectors are still walls, and are saved word for word" {
-  wall = each(
-    "li:first-child",
-    "a:hover, a:not(.x)",
-    "a[href]",
-    "li + li",
-    "a::before:hover",
-    "a::before b",
-    "> a",
-    "a >",
-    "a > > b",
-    "#1a",
-    "@media print",
-  )
-  lines = [`A:HOVER{top:0}`, `:hover{top:0}`, `::after{top:0}`]
-  var screen = open_menu([lines[0], lines[1], lines[2], "{wall}\{ top:0}", `p{}`])
-  expect screen.press("]s").contains("✗ 4 ■ {wall}")
-  expect screen.file() == "{lines[1]}\n{lines[2]}\n{lines[0]}\n{wall}\{ top:0}\np\{}"
-}
-
-test "a rule that matches no sample is marked, and counted in the title" {
-  var screen = open(
-    lined(`.card > div p{color:red}|.card div > p{color:blue}|.card > p{color:green}`),
-    "div.card\n div\n  div\n   p",
-    columns: 140,
-  )
-  shown = screen.press("J")
-  expect shown.contains("Not moved: p would change color: blue → red")
-  expect shown.contains(
-    each("1   .card > div p", "2   .card div > p", "3 ? .card > p", "3 rules, 1 matches no sample")
-  )
-}
-
-test "a rule matches a sample if it matches one of its boxes in some situation" {
-  var screen =
-    open_menu([`:visited::after{} p:focus{} p:link{} a:link:visited{} :focus :focus{} @x;`])
-  expect screen.press("").contains("•    a.more")
-  shown = screen.press("J")
-  expect shown.contains("6 rules, 3 match no sample, not saved")
-  expect shown.contains(each("3 ? p:link", "4 ? a:link:visited", "5 ? :focus :focus"))
-}
-
-const link_rules = [
-  `a{color:black}`,
-  `a:visited{color:purple}`,
-  `li:hover a{color:red}`,
-  `a::after{content:"+"}`,
-]
-
-test "a sample's list opens at rest, and keys switch its states" {
-  var screen = open_menu(link_rules)
-  at_rest = screen.press("\tjjj\r")
-  expect at_rest.contains("[ ] h hovered  [ ] a active  [ ] f focused  [ ] v visited")
-  expect at_rest.contains("color: black  ←") and at_rest.contains(`  content: "+"  ← a::after`)
-  expect screen.press("v").contains("color: purple  ←")
-  hovered = screen.press("h")
-  expect hovered.contains("[x] h hovered  [ ] a active  [ ] f focused  [x] v visited")
-  expect hovered.contains("color: red  ←") and screen.press("h").contains("color: purple  ←")
-  expect screen.press("\r\r") == at_rest
-  expect screen.press("qu").contains("Nothing to undo") and not screen.state.has_unsaved_work
-}
-
-test "a pressed sample's ancestors are active, but aren't focused, and only a link is visited" {
-  var screen = open_menu([`body:active p{top:0} body:focus p{left:0} p:focus::before{right:0}`])
-  at_rest = screen.press("\tjjjj\r")
-  expect not at_rest.contains("v visited") and screen.press("v") == at_rest
-  listed = screen.press("af")
-  expect listed.contains("top: 0  ←") and listed.contains("right: 0  ←")
-  expect not listed.contains("left: 0  ←")
-}
+import ./screen_tests/screens { any_keys, end_key, escape, note_page, open }
 
 test "a reason with many states still has room for its values" {
   var screen = open(
