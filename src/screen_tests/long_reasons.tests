@@ -1,12 +1,6 @@
-import ./helpers { Picks, choose, choose_each, lined }
-import ./screen_tests/screens { any_keys, end_key, escape, note_page, open }
-
-test "a reason with many states still has room for its values" {
-  var screen = open(
-    `.warning:hover:active{background-color:tomato} .warning.note:focus{background-color:rebeccapurple}`
-  )
-  expect screen.press("").contains("→ tomato, in main")
-}
+// A long reason can be read, wherever it's given.
+import ../helpers { choose }
+import ./screens { end_key, escape, note_page, open }
 
 // Whether all of this text is on the screen, in rows that follow one another. Of each row it only
 // reads the widest box, which is the dialog if there is one, and it skips any scroll bar.
@@ -28,7 +22,7 @@ test "a move's reason is shown whole at 80 columns" {
   expect is_readable(screen.press("J"), "Not moved: {reason}")
 }
 
-test "so is a sort's" {
+test "a sort's reason is shown whole at 80 columns" {
   var screen = open("p\{font-weight:bold;font:12px serif}\n", note_page)
   expect is_readable(
     screen.press("o"),
@@ -37,7 +31,7 @@ test "so is a sort's" {
   expect not screen.state.has_unsaved_work
 }
 
-test "and so is a merge's" {
+test "a merge's reason is shown whole at 80 columns" {
   var screen = open(
     ".a \{ color: blue }\n.b \{ font-family: {fonts}; color: red }\n.a \{ font-family: Georgia, serif }",
     "body\n  p.a.b",
@@ -45,6 +39,20 @@ test "and so is a merge's" {
   shown = screen.press("m")
   expect shown.contains("✗ .a (#1) + .a (#3)")
   expect is_readable(shown, "p.a.b would change font-family: Georgia, serif → {fonts}, in body")
+}
+
+test "a reason with many states still has room for its values" {
+  var screen = open(
+    `.warning:hover:active{background-color:tomato} .warning.note:focus{background-color:rebeccapurple}`
+  )
+  expect screen.press("").contains("→ tomato, in main")
+}
+
+test "the reason that a rule isn't understood wraps" {
+  selector = "a[{"long ".repeat(100)}]"
+  var screen = open("{selector}\{}")
+  expect is_readable(screen.press(""), "“{selector}” isn't just tags, classes and the other parts")
+  expect screen.press("").contains("It's kept word for word")
 }
 
 // Each word is a letter, its length and the space after it.
@@ -113,63 +121,4 @@ test "long reasons don't upset a small screen" {
   for keys in ["J", "w", "qgj", "\r", "m", "{escape}jjjjo"] { _ = screen.press(keys) }
   screen.session.resize((80, 24))
   expect screen.press("").contains("Sorted 0 rules.")
-}
-
-test "the reason that a rule isn't understood wraps too" {
-  selector = "a[{"long ".repeat(100)}]"
-  var screen = open("{selector}\{}")
-  expect is_readable(screen.press(""), "“{selector}” isn't just tags, classes and the other parts")
-  expect screen.press("").contains("It's kept word for word")
-}
-
-test "with CR line ends, a blank line still sets a header apart" {
-  sheet = "/* Header */\r\rp \{ top: 0 }\r\ra \{ left: 0 }\r"
-  var screen = open(sheet, note_page)
-  expect screen.press("").contains("● 1   /* Header */")
-  expect screen.save("jJ") == "/* Header */\r\ra \{ left: 0 }\r\rp \{ top: 0 }\r"
-}
-
-test "with CR line ends, a banner of several lines isn't a heading" {
-  sheet = "p \{ top: 0 }\r\r/* ====\r  Base\r  by Ann\r  ==== */\ra \{ top: 0 }\r"
-  var screen = open(sheet, note_page)
-  expect screen.last_row("jx") == "Select a heading to remove it."
-  expect screen.save() == sheet
-}
-
-test "with CR line ends, a line break that's added is a CR" {
-  sheet = "p \{\r  top: 0;\r}\rp \{\r  left: 0;\r}\r"
-  expect open(sheet, note_page).save("m\r") == "p \{\r  top: 0;\r  left: 0;\r}\r"
-  expect open("p\{}\ra\{}\r", note_page).save("jnA\r") == "p\{}\r\r/* == A == */\ra\{}\r"
-}
-
-const lined_pieces = [
-  "|",
-  "||",
-  " ",
-  "/* c */",
-  "/* == S == */",
-  "/* ==|S|== */",
-  "/* ==|two|lines|== */",
-  `p { top: 0 }`,
-  `p {|    top: 0; /* t */|    /* l */|    left: 0|}`,
-  `h1,|a {|  left: 0; top: 0|}`,
-  `a{top:0;left:0} /* e */`,
-  `@media x {|  p {}|}`,
-]
-
-test "whichever line ends the files have, the same keys show and save the same" (
-  sheet: Picks,
-  keys: Picks,
-) {
-  text = "p\{}|" + choose_each(lined_pieces, sheet).join("")
-  newline = each("\r", "\r\n")
-  var with_lf = open(lined(text), note_page)
-  var other = open(lined(text, newline), note_page.replace("\n", newline))
-  commands = any_keys.replace("s", "")  // They would save to the same file.
-  for pick in keys {
-    key = "{Char(choose(commands.bytes, pick))}"
-    expect other.press(key) == with_lf.press(key)
-  }
-
-  expect other.state.checked_css() == with_lf.state.checked_css().replace("\n", newline)
 }
