@@ -30,7 +30,7 @@ test "a selector that both rules have is written once" {
   expect heads("h1,\nh2 \{\n  top: 0\n}\np \{ top: 0 }") == "h1,\nh2,\np \{\n  top: 0\n}"
 }
 
-test "every comment is kept" {
+test "a merged rule has every comment of both" {
   css = "/*1*/ p /*2*/ \{ top: 0 /*3*/ } /*4*/\n/*5*/ p /*6*/ \{ top: 0; /*7*/ } /*8*/"
   expect bodies(css) == `/*1*/ /*5*/ p /*2*/ { /*6*/ top: 0; /*3*/ /*7*/ } /*4*/ /*8*/`
   expect heads(css) == `/*1*/ /*5*/ p /*2*/ { /*6*/ top: 0 /*3*/ /*7*/ } /*4*/ /*8*/`
@@ -54,17 +54,17 @@ test "the earlier rule's comments come first, wherever each copy had them" {
   expect joined(upper, lower, each("p", "a")) == expected
 }
 
-test "the copy that stays keeps its spelling" {
+test "the copy of a repeat that stays keeps its spelling" {
   expect joined(" top: 0 /*1*/", "TOP:0") == " TOP:0; /*1*/ "
   expect joined(" top: 0 ", "TOP:0 /*2*/", "a") == " top: 0 /*2*/ "
 }
 
-test "a comment that had a line of its own still has one" {
+test "a comment that had a line of its own still has one after a merge" {
   expect joined(" top: 0; left: 0 ", "|  top: 0;|  /*2*/|  left: 0|", "a")
     == " top: 0;|  /*2*/|  left: 0 "
 }
 
-test "a comment that belongs to no declaration doesn't come to" {
+test "a comment that belongs to no declaration still has none after a merge" {
   upper = " /*1*/|  top: 0;|  /*2*/|"
   expect joined(upper, " /*3*/|  left: 0;|  /*4*/|")
     == " /*1*/ /*3*/|  top: 0;|  left: 0;|  /*2*/|  /*4*/|"

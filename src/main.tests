@@ -42,7 +42,7 @@ test "the terminal is put back after SIGTERM" {
   expect Terminal.mode is :normal and Signals.exit_signal == :term
 }
 
-test "it says so if there's no terminal" {
+test "the lack of a terminal is reported" {
   Terminal.attached = false
   expect main() == 1 and has_logged("can't use the terminal")
 }
@@ -53,7 +53,7 @@ test "a mistake in the outline is reported with its line" {
   expect main() == 1 and has_logged("can't read the outline: line 2: expected a tag")
 }
 
-test "so is a sheet that's empty, or isn't UTF-8" {
+test "a sheet that's empty, or isn't UTF-8, is reported" {
   run_as_written()
   Fs.files["site.css"] = copy "/* soon */".bytes
   expect main() == 1 and has_logged("the sheet has no rules")

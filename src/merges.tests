@@ -20,32 +20,32 @@ test "the merged rule takes the first rule's place if it can" {
     == `p { top: 0; left: 0; } h1 { top: 1px }`
 }
 
-test "or else the second's" {
+test "the merged rule takes the second rule's place if it can't take the first's" {
   expect merged(`p { top: 0 } p, h1 { left: 1px } main {} p { left: 0 }`, :same_selectors)
     == `p, h1 { left: 1px } main {} p { top: 0; left: 0; }`
 }
 
-test "or else they meet in between" {
+test "two rules meet in between if neither can reach the other" {
   css = `.note { top: 0 } .warning { left: 1px } .warning { top: 1px } .note { left: 0 }`
   expect merged(css, :same_selectors)
     == `.warning { left: 1px } .note { top: 0; left: 0; } .warning { top: 1px }`
 }
 
-test "a rule between them that ties with both stops it" {
+test "a merge is stopped by a rule in between that ties with both" {
   css = `.note { top: 0 } .warning { top: 1px; left: 1px } .note { left: 0 }`
   expect merged(css, :same_selectors) == "2 left 0 1px"
 }
 
-test "so does a rule that isn't understood" {
+test "a merge is stopped by a rule in between that isn't understood" {
   expect merged(`p { top: 0 } @media print {} h1 { top: 0 }`, :same_declarations) == "kept"
 }
 
-test "each selector keeps its own specificity" {
+test "each selector keeps its own specificity in a merged rule" {
   expect merged(`p { top: 0 } main p { top: 1px } .warning { top: 0 }`, :same_declarations)
     == `p, .warning { top: 0 } main p { top: 1px }`
 }
 
-test "an important declaration still wins over a later one" {
+test "an important declaration still wins over a later one in a merged rule" {
   expect merged(`p { top: 0 !important } p { top: 1px }`, :same_selectors)
     == `p { top: 0 !important; top: 1px; }`
 }
@@ -56,7 +56,7 @@ test "the check on a merged rule notices one that does less, more or something e
   expect stands_for(items[2], items[0], items[1]) and not stands_for(items[3], items[0], items[1])
 }
 
-test "the check notices declarations in the wrong order, where no sample would show it" {
+test "the check on a merged rule notices a wrong order, where no sample would show it" {
   items = read_items(`
     a { inset: 0; top: 1px } a { top: 2px; color: red }
     a { color: red; inset: 0; top: 1px; top: 2px }

@@ -15,7 +15,7 @@ test "a rule goes past others that match other elements or set other properties"
   expect items.map(item => item.source) == [`h1 { top: 1px }`, `p { left: 1px }`, `p { top: 0 }`]
 }
 
-test "it stops at a tie that it would turn around, from either side" {
+test "a rule stops at a tie that it would turn around, from either side" {
   css = `.note { color: gray } h1 { color: blue } .warning { color: red }`
   expect trip(css, 0, 2) == stopped(1, 2, "color", "red", "gray")
   expect trip(css, 2, 0) == stopped(1, 2, "color", "red", "gray")
@@ -31,7 +31,7 @@ test "a tie doesn't matter where a third rule wins anyway" {
   expect trip(`p { top: 1px } p { top: 2px } p { top: 0 }`, 0, 1).stop is none
 }
 
-test "a third rule has to win on every element, and an earlier tie doesn't" {
+test "a third rule only hides a tie if it wins on every element, which an earlier tie doesn't" {
   expect trip(`.warning { top: 0 } p { top: 1px } p { top: 2px }`, 1, 2)
     == stopped(1, 1, "top", "2px", "1px")
   expect trip(`p { top: 0 } p { top: 1px } p { top: 2px }`, 1, 2).stop is not none
@@ -42,7 +42,7 @@ test "a shorthand competes with its longhands" {
     == stopped(1, 3, "margin-left", "1em", "0")
 }
 
-test "a shorthand competes with them even if a minifier has run its values together" {
+test "a shorthand competes with its longhands even if a minifier has run its values together" {
   // The right margin is -15px in the first rule.
   expect trip(`h1{margin:0-15px 10px} h1{margin-right:10px}`, 0, 1).stop is not none
 }

@@ -18,7 +18,7 @@ test "a reason names the outermost sample that has to be hovered or active" {
   expect reason(`li a:hover{top:0} ul:hover a{top:1}`) == "When a is hovered, a"
 }
 
-test "it names no state if the change happens at rest too" {
+test "a reason names no state if the change happens at rest too" {
   expect reason(`a:hover, a{top:0} a:focus, a{top:1}`) == "a"
   expect reason(`a:visited, a:link{top:0} a:visited, a:link{top:1}`) == "a"
 }
@@ -31,7 +31,7 @@ test "a section's reason has just the states that the whole section's change nee
   expect reason(sections + `a:hover{top:2} a:focus{top:2}`) == "a"
 }
 
-test "so has a merge's" {
+test "a merge's reason has just the states that its change needs" {
   css = `a, a:hover{top:0} a{inset:1} a:hover{left:1} a, a:hover{left:0}`
   [offer] = offers.find(sheets.parse(css, page()).items) else panic("two rules are alike")
   stop = offer.stop else panic("the merge isn't safe")

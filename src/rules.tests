@@ -26,13 +26,13 @@ test "punctuation in a string or a url() is just text" {
   expect value_of("cursor: url(data:a;b,c)", "cursor") == "url(data:a;b,c)"
 }
 
-test "one unknown selector or property is enough to stop it" {
+test "a rule isn't understood if one of its selectors or properties is unknown" {
   expect read("p, a[href]", "color: red") fails :selector("a[href]")
   expect read("p,", "color: red") fails :selector("")
   expect read("p", "color: red; all: unset") fails :property("all")
 }
 
-test "so is a declaration that browsers might drop" {
+test "a rule isn't understood if browsers might drop one of its declarations" {
   body = each(
     "color",
     "color:",

@@ -22,11 +22,13 @@ test "a rule is gathered at the end of a section, from either side" {
   expect gathered(7, 0) == "3: main | A | .note | p | B | h1 | .warning | C"
 }
 
-test "if it can't reach the end, it goes as far in as it can" {
+test "a rule that can't reach a section's end goes as far in as it can" {
   expect gathered(2, 1) == "4: main | A | B | h1 | .note | .warning | C | p"
 }
 
-test "if it can't get in, it stays where it was" { expect gathered(2, 2) == "refused" }
+test "a rule that can't get into a section stays where it was" {
+  expect gathered(2, 2) == "refused"
+}
 
 fn try_trade(edit items: List<Entry>, upper: Section, lower: Section) -> Stop? {
   won = standings.properties_won(items)

@@ -38,11 +38,11 @@ test "in a list, only the selectors that match an element count for it" {
   expect matches == Map.of_pairs([(3, (0, 2, 0)), (4, (0, 0, 2))])
 }
 
-test "other kinds of selector aren't understood" {
+test "a selector with an attribute, a sibling or an odd name isn't understood" {
   expect parse(each("", "a[href]", "a+b", "[x]", `.a\:b`, ".1", "a\x0bb")) is none
 }
 
-test "nor are malformed ones" {
+test "a malformed selector isn't understood" {
   expect parse(each("> a", "a >", "a > > b", "a>>b", ">", "#1a", "#", "a#", "*a", "a*", "**", ".*"))
     is none
 }

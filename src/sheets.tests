@@ -66,7 +66,7 @@ test "a comment that ended a rule's line still does after a move" {
   expect swapped("a\{} /* 1 */\nb\{}\x0c", 0) == "b\{}\na\{} /* 1 */\n\x0c"
 }
 
-test "no other comment comes to end a rule's line" {
+test "a move never puts another's comment at the end of a rule's line" {
   expect swapped("a\{}\n/*==H*/ /* 1 */\nb\{}", 0) == "/*==H*/\na\{}\n/* 1 */\nb\{}"
   expect swapped("/*==H*/ /* 1 */\n\na\{}", 1) == "/*==H*/\n\na\{}\n/* 1 */"
 }

@@ -51,7 +51,7 @@ test "a comment keeps its side of the semicolon, or goes after it if there was n
   expect sorted_body("top:0|;left:0; /*l*/") == "left:0 /*l*/|;top:0;"
 }
 
-test "any other comment stays where it is" {
+test "a comment that belongs to no declaration stays where it is" {
   expect sorted_body("/*a*/top:0;|/*b*/ left:0|; /*c*/|/*d*/")
     == "/*a*/left:0;|/*b*/ top:0|; /*c*/|/*d*/"
 }

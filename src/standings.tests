@@ -11,7 +11,7 @@ test "a rule wins a property unless it's always outranked, or tied by a later on
   expect won(`a{top:0} a::before{top:1} a:hover{top:2}`) == ["top", "top", "top"]
 }
 
-test "other rules may only beat it between them" {
+test "a rule wins nothing if several others beat it between them" {
   css = `.inner{top:0} :link :link{top:1} :visited :visited{top:1} :link :visited{top:1}`
   expect won(css)[0] == "top" and won(css + `:visited :link{top:1}`)[0] == ""
 }

@@ -24,7 +24,7 @@ test "a box's values come under its name, if it has any" {
 
 type Lines = List<Line> where 1 <= it.size <= 6
 
-test "the list is what a browser would use, or else it begins with a warning" (
+test "a sample's list is what a browser would use, or else it begins with a warning" (
   generated: Lines,
   pick: u8,
 ) {

@@ -25,7 +25,7 @@ test "any other key between two presses of Ctrl-C starts their count again" {
   expect not screen.session.has_quit()
 }
 
-test "the question warns when the next Ctrl-C would lose the work" {
+test "the question about quitting warns when the next Ctrl-C would lose the work" {
   var screen = open(two_rules)
   expect not screen.press("Jq").contains("Another Ctrl-C")
   expect screen.press(ctrl_c).contains("Another Ctrl-C quits without saving.")
