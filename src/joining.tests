@@ -30,6 +30,11 @@ test "a selector that both rules have is written once" {
   expect heads("h1,\nh2 \{\n  top: 0\n}\np \{ top: 0 }") == "h1,\nh2,\np \{\n  top: 0\n}"
 }
 
+test "a form feed makes a merged body tall, but doesn't put selectors on lines of their own" {
+  expect bodies("p \{\x0c\ttop: 0 } p \{ left: 0 }") == "p \{\n  top: 0;\n  left: 0;\n}"
+  expect heads("h1,\x0ch2 \{ top: 0 } p \{ top: 0 }") == "h1,\x0ch2, p \{ top: 0 }"
+}
+
 test "a merged rule has every comment of both" {
   css = "/*1*/ p /*2*/ \{ top: 0 /*3*/ } /*4*/\n/*5*/ p /*6*/ \{ top: 0; /*7*/ } /*8*/"
   expect bodies(css) == `/*1*/ /*5*/ p /*2*/ { /*6*/ top: 0; /*3*/ /*7*/ } /*4*/ /*8*/`

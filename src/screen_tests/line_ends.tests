@@ -53,3 +53,13 @@ test "whichever line ends the files have, the same keys show and save the same" 
 
   expect other.state.checked_css() == with_lf.state.checked_css().replace("\n", newline)
 }
+
+test "a form feed ends a line inside a rule" {
+  expect open("p\{top:0;\x0c/* l */\x0cleft:0}\n", note_page).save("o")
+    == "p\{\n/* l */\x0cleft:0;\x0ctop:0}\n"
+}
+
+test "two form feeds aren't a blank line between items" {
+  expect open("/* Header */\x0c\x0cp\{top:0}\na\{left:0}\n", note_page).save("J")
+    == "a\{left:0}\n/* Header */\x0c\x0cp\{top:0}\n"
+}

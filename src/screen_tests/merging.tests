@@ -59,3 +59,13 @@ test "a comment stays with its declaration in a merge, and doesn't keep a repeat
   newline = each("\n", "\r\n")
   expect open(lined(before, newline), note_page).save("m\r") == lined(after, newline)
 }
+
+test "a merge across a rule that isn't understood says so, and is refused" {
+  expect open(lined(`p{top:0}|@import 'a';|p{left:0}|`), note_page).last_row("m\r")
+    == "Not merged: a rule that isn't understood is between them"
+}
+
+test "a merge keeps a repeat that's within one of the rules" {
+  expect open(lined(`p { top: 0; top: 0 }|p { left: 0 }|`), note_page).save("m\r")
+    == lined(`p { top: 0; top: 0; left: 0; }|`)
+}

@@ -1,5 +1,5 @@
 // How far the selection is shown to reach, and the keys that move it.
-import ../helpers { choose_each }
+import ../helpers { choose_each, lined }
 import ./screens { down, note_page, open, order_after, screen_after, tour_order }
 
 test "a rule's reach is drawn, with the element that would change beyond it" {
@@ -72,4 +72,12 @@ test "any selection says that there are no rules to pass exactly if there are no
       expect shown.contains("{arrow} No rules to pass") == (has_no_rules and not is_blocked)
     }
   }
+}
+
+test "w says that a rule that isn't understood stays where it is" {
+  var screen = open(lined(`p{top:0}|a{top:0}|@x;|`), note_page)
+  shown = screen.press("jjw")
+  expect screen.state.dialog is some(:reading("@x; (#3)", _)) and shown.contains("╭ @x; (#3) ")
+  expect shown.contains("↑ Can't pass a (#2):") and shown.contains("↓ No rules to pass")
+  expect shown.contains("a rule that isn't understood stays where it is")
 }

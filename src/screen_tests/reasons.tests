@@ -1,5 +1,5 @@
-// A long reason can be read, wherever it's given.
-import ../helpers { choose }
+// A reason can be read whole, however long it is and wherever it's given.
+import ../helpers { choose, lined }
 import ./screens { end_key, escape, note_page, open }
 
 // Whether all of this text is on the screen, in rows that follow one another. Of each row it only
@@ -46,6 +46,18 @@ test "a reason with many states still has room for its values" {
     `.warning:hover:active{background-color:tomato} .warning.note:focus{background-color:rebeccapurple}`
   )
   expect screen.press("").contains("→ tomato, in main")
+}
+
+test "the panel gives each kind of reason that a rule isn't understood" {
+  var screen = open(lined(`p{frob:0}|p{display:-webkit-box}|@media print{}|p{top:0`), note_page)
+  for (keys, reason) in [
+    ("", "the property “frob” is unknown, and might overlap others."),
+    ("j", "“display:-webkit-box” is damaged, nested or meant for only some browsers."),
+    ("j", "it's an at-rule."),
+    ("j", "its end can't be found."),
+  ] {
+    expect is_readable(screen.press(keys), "This rule isn't understood, because {reason}")
+  }
 }
 
 test "the reason that a rule isn't understood wraps" {
