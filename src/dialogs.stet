@@ -181,7 +181,7 @@ fn merge_choices(
 
   ui.separator()
   for at in [offer.pair.first, offer.pair.second] {
-    ui.label(marked(state, at, rules.one_line(state.items()[at].source)))
+    ui.label(marked(state, at, whitespace.collapsed(state.items()[at].source)))
   }
 
   paragraph(outcome, outcome_rows, style)

@@ -1,11 +1,10 @@
 // Writes one rule to stand for two, keeping as much of their layout as it can. A comment stays with
 // its declaration, and one that has none is put where it still has none.
 import ./layout { Occupant, Place }
-import ./line_ends
 import ./rules { Declaration, Rule }
-import ./selectors { spaces }
 import ./sheets { Item }
-import ./tokens { comments_in, line_breaks }
+import ./tokens { comments_in }
+import ./whitespace { css_line_ends, file_line_ends, has_line_end, leading_space, spaces }
 
 // Returns the text of a rule that has the declarations of both. They have the same selectors.
 // A declaration that's overridden with another value stays, since an older browser may fall back on
@@ -17,7 +16,9 @@ pub fn join_bodies(upper: Item, lower: Item, newline: Str) -> Text {
   second = take_apart(lower_body, repeats: [])
 
   // On one line, a comment that starts the second part would follow the first part's declaration.
-  is_tall = has_break(upper_body) or has_break(lower_body) or starts_with_comment(second.text)
+  is_tall = has_line_end(upper_body, css_line_ends)
+    or has_line_end(lower_body, css_line_ends)
+    or starts_with_comment(second.text)
   line_start = newline + (indent_of(upper_body) else indent_of(lower_body) else "  ")
 
   var body = ""
@@ -37,7 +38,8 @@ pub fn join_bodies(upper: Item, lower: Item, newline: Str) -> Text {
 pub fn join_selectors(upper: Item, lower: Item, newline: Str) -> Text {
   (upper_head, upper_body) = sheets.head_and_body(upper.source)
   (lower_head, lower_body) = sheets.head_and_body(lower.source)
-  separator = if line_ends.count(upper_head.trim_chars(spaces)) > 0 { ",{newline}" } else { ", " }
+  is_tall = has_line_end(upper_head.trim_chars(spaces), file_line_ends)
+  separator = if is_tall { ",{newline}" } else { ", " }
 
   var head = "{upper_head.trim_chars(spaces)}", opening = List<Text>()
   for at, text in tokens.split_outside(lower_head, ",") {
@@ -150,7 +152,7 @@ fn combined(earlier: Occupant, later: Occupant) -> Occupant {
 fn with_loose_comments(body: Str, opening: [Text], loose: [Text], line_start: Str) -> Text {
   start = layout.rest_of_line(body).size
   end = body.trim_end_chars(spaces).size
-  (first, last) = if has_break(body[end..]) {
+  (first, last) = if has_line_end(body[end..], css_line_ends) {
     (each_after(" ", opening), each_after(line_start, loose))
   } else {
     (each_after(" ", opening + loose), "")
@@ -163,14 +165,12 @@ fn each_after(space: Str, comments: [Text]) -> Text {
   comments.map(comment => "{space}{comment}").join("")
 }
 
-fn has_break(text: Str) -> Bool { text.find_in(line_breaks) is not none }
-
 fn starts_with_comment(body: Str) -> Bool { not comments_in(layout.rest_of_line(body)).is_empty() }
 
 // Whether there's only space from here to the end of the line, or of the body.
 fn ends_line(rest: Str) -> Bool {
-  next = rest.skip(0, spaces)
-  next == rest.size or has_break(rest[..next])
+  space = leading_space(rest)
+  space.size == rest.size or has_line_end(space, css_line_ends)
 }
 
 // Adds a semicolon if the last declaration has none.
@@ -179,9 +179,10 @@ fn terminated(body: Str) -> Text {
   if tokens.simplified(parts[parts.size - 1]) == "" { body } else { "{body};" }
 }
 
-// The indent of a body's second line, which is the first that starts inside the braces.
+// The indent of a body's second line, which is the first that starts inside the braces. An indent
+// is what an editor shows, so these are the file's lines, and a form feed doesn't start one.
 fn indent_of(body: Str) -> Text? {
-  text = line_ends.as_lf(body)
+  text = whitespace.as_lf(body)
   line = try text.lines().get(1)
-  if line.is_blank() { none } else { line[..line.skip(0, spaces)] }
+  if line.is_blank() { none } else { leading_space(line) }
 }

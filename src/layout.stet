@@ -1,8 +1,8 @@
 // How the text between a rule's braces is laid out, and which declaration each comment belongs to:
 // the one that it's inside or follows on the same line, or from a line of its own the one below.
 import ./rules { Declaration }
-import ./selectors { spaces }
-import ./tokens { comments_in, line_breaks }
+import ./tokens { comments_in }
+import ./whitespace { css_line_ends, spaces }
 
 // A declaration as it was typed, and the space, comments and semicolons around it. `after` ends
 // with the last comment or semicolon on its line, and `before` is all since the previous `after`.
@@ -34,7 +34,7 @@ pub fn split_into_places(body: Str) -> (List<Place>, Str) {
 // The comments and semicolons that the text starts with, up to a declaration or the end of the
 // line.
 pub fn rest_of_line(css: Str) -> Str {
-  split_lines(css[..filler_size(css)])[0].trim_end_chars(spaces)
+  filler_lines(css[..filler_size(css)])[0].trim_end_chars(spaces)
 }
 
 // The size of the space, comments and semicolons that the text starts with.
@@ -55,13 +55,13 @@ fn without_final_filler(css: Str) -> Str {
   css[..pieces.sum(piece => piece.text.size)]
 }
 
-// Each line but the last ends with its line break. A break inside a comment doesn't count.
-fn split_lines(filler: Str) -> List<Str> {
+// Each line but the last has its line end. One inside a comment doesn't count.
+fn filler_lines(filler: Str) -> List<Str> {
   var lines = List<Str>(), start = 0, at = 0
   while at < filler.size {
-    is_break = line_breaks.has(filler[at]) and not filler[at..].starts_with("\r\n")
+    ends_line = whitespace.ends_line_at(filler, at, css_line_ends)
     at = if filler[at] == '/' { tokens.next(filler, at).end } else { at + 1 }
-    if is_break {
+    if ends_line {
       lines.push(filler[start..at])
       start = at
     }
@@ -80,7 +80,7 @@ pub fn Place.parsed(self) -> Declaration {
 pub fn Place.occupant(self) -> Occupant {
   lead = @lead()
   (inner, outer) = @following_comments()
-  indent = lead.line_start[..lead.line_start.skip(0, spaces)]
+  indent = whitespace.leading_space(lead.line_start)
   Occupant { above: lead.comment_lines, indent, declaration: @declaration, inner, outer }
 }
 
@@ -115,7 +115,7 @@ fn Place.opening_for(self, arriving: Occupant, newline: Str) -> Text {
 data Lead { comment_lines: Text, earlier_lines: Text, line_start: Text }
 
 fn Place.lead(self) -> Lead {
-  lines = split_lines(@before)
+  lines = filler_lines(@before)
   var lead = Lead { comment_lines: "", earlier_lines: "", line_start: lines[lines.size - 1] }
   for at, line in lines[..lines.size - 1] {
     // The first is only the end of a line, which has the brace or another declaration.

@@ -1,7 +1,8 @@
 // The sample page: one element on each line, indented beneath the element that holds it.
 import unicode
-import ./line_ends
 import ./situations { State }
+import ./tokens { is_name }
+import ./whitespace { blanks }
 
 // What may follow a tag. Only a selector can have a state.
 pub type Qualifier = id(Text) | class(Text) | state(State)
@@ -38,20 +39,7 @@ OutlineError is Shown {
   }
 }
 
-const indentation = ascii_set(" \t")
 const qualifier_marks = ascii_set("#.:")
-
-fn starts_name(byte: u8) -> Bool { byte.is_letter() or byte == '_' or byte >= 0x80 }
-
-pub fn is_name_byte(byte: u8) -> Bool { starts_name(byte) or byte.is_digit() or byte == '-' }
-
-// Whether this is a CSS identifier with no escapes. A stray byte-order mark, as joining two files
-// leaves, would stop being part of a name if its rule came first.
-pub fn is_name(text: Str) -> Bool {
-  if text.contains("\u{feff}") { return false }
-  first = text.trim_prefix("-").get(0) else return false
-  (starts_name(first) or first == '-') and text.bytes.all(byte => is_name_byte(byte))
-}
 
 // As in HTML, case matters in an id or a class but not in a tag or a state.
 pub fn parse_compound(text: Str) -> Compound? {
@@ -113,11 +101,11 @@ type Ancestor { position: Size, indent: Str }
 
 pub fn parse(text: Str) -> Outline {
   // Among other line ends, a CR is a stray character, which mustn't change the samples unseen.
-  lined: Text = if line_ends.used_in(text) == "\r" { line_ends.as_lf(text) } else { text }
+  lined: Text = if whitespace.newline_for(text) == "\r" { whitespace.as_lf(text) } else { text }
   var elements = List<Element>(), ancestors = List<Ancestor>()
   for index, line in lined.trim_prefix("\u{feff}").lines() {
     if line.is_blank() or line.trim().starts_with("//") { continue }
-    indent = line[..line.skip(0, indentation)]
+    indent = line[..line.skip(0, blanks)]
     name = parse_element(line[indent.size..].trim_end(), index + 1)
 
     if ancestors.find_where(ancestor => ancestor.indent == indent) is some(sibling) {

@@ -5,15 +5,11 @@ part of view
 // A short reason gets these too, so that the screen seldom shifts as the selection moves.
 const least_reason_rows = 2
 
-// A string in a value can hold these, and they would use up rows.
-const wide_spaces = ascii_set("\t\r\n\x0c")
-
-fn run_together(text: Str) -> Text { text.replace("\r\n", " ").split_in(wide_spaces).join(" ") }
-
 // More than any screen could show. A data URL can be megabytes, which would slow every key.
 const most_bytes_wrapped = 50_000
 
-fn start_of(text: Str) -> Text { run_together(text.first_bytes(most_bytes_wrapped)) }
+// A string in a value can hold tabs and line ends, which would use up rows.
+fn start_of(text: Str) -> Text { with_plain_spaces(text.first_bytes(most_bytes_wrapped)) }
 
 fn rows_needed(text: Str, columns: Size) -> Size {
   tui.wrap([Run { text: start_of(text) }], columns).size

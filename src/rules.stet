@@ -2,8 +2,9 @@
 import bitset { BitSet }
 import ./outline { Outline }
 import ./properties
-import ./selectors { Match, Selector, spaces }
+import ./selectors { Match, Selector }
 import ./tokens
+import ./whitespace { collapsed }
 
 pub data Declaration { property: Text, value: Text, is_important: Bool }
 
@@ -37,7 +38,7 @@ const vendor_prefixes = ["-webkit-", "-moz-", "-ms-", "-o-"]
 pub fn parse(head: Str, body: Str, page: Outline) -> Rule {
   var listed = List<Selector>()
   for text in tokens.split_outside(head, ",") {
-    listed.push(parse_selector(text) else fail Obstacle.selector(one_line(text)))
+    listed.push(parse_selector(text) else fail Obstacle.selector(collapsed(text)))
   }
 
   (declarations, settings) = parse_body(body)
@@ -54,7 +55,7 @@ fn parse_body(body: Str) -> (List<Declaration>, Map<Text, Setting>) {
   var declarations = List<Declaration>(), settings = Map<Text, Setting>()
   for text in tokens.split_outside(body, ";") {
     if tokens.simplified(text) == "" { continue }
-    declaration = parse_declaration(text) else fail Obstacle.declaration(one_line(text))
+    declaration = parse_declaration(text) else fail Obstacle.declaration(collapsed(text))
     declaration.apply_to(edit settings)
     declarations.push(declaration)
   }
@@ -67,7 +68,7 @@ fn parse_selector(text: Str) -> Selector? { selectors.parse(try tokens.simplifie
 pub fn parse_declaration(text: Str) -> Declaration? {
   [name_text, rest] = tokens.split_outside(text, ":") else return none
   name = try tokens.simplified(name_text)
-  if not outline.is_name(name) or name == "--" { return none }
+  if not tokens.is_name(name) or name == "--" { return none }
 
   parts = tokens.split_outside(rest, "!")
   is_important = parts.size == 2 and tokens.simplified(parts[1])?.lower_ascii() == "important"
@@ -129,8 +130,6 @@ pub fn Declaration.sort_key(self) -> Text { @property.lower_ascii() }
 pub fn Rule.selector_text(self) -> Text { @selectors.map(selector => selector.text()).join(", ") }
 
 pub fn Rule.body_text(self) -> Text { @declarations.map(each => each.text()).join("; ") }
-
-pub fn one_line(text: Str) -> Text { text.split_in(spaces).filter(word => word != "").join(" ") }
 
 // Rules have the same key if they list the same selectors, in any order.
 pub fn Rule.selectors_key(self) -> List<Text> { sorted_set(@selectors.map(each => each.text())) }

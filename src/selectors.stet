@@ -4,6 +4,7 @@ import ./outline { Compound, Element, Outline }
 import ./scenes { BoxKind, Scene }
 import ./situations { Condition }
 import ./tokens
+import ./whitespace { spaces }
 
 // A selector's count of ids, of classes and states, and of tags. One of each beats any number of
 // the next.
@@ -18,9 +19,6 @@ pub data Selector { steps: List<Step>, box: BoxKind }
 // A selector matches this box of each of these elements, whenever the condition holds on its path.
 // They're a set of positions in the outline, so that a move can be checked for all of them at once.
 pub data Match { specificity: Specificity, box: BoxKind, condition: Condition, elements: BitSet }
-
-// What CSS counts as whitespace.
-pub const spaces = ascii_set(" \t\r\n\x0c")
 
 // Returns none for any other kind of selector.
 pub fn parse(text: Str) -> Selector? {

@@ -1,9 +1,8 @@
 // A style sheet as a list of items that keep their own text, so that it's written as it was read.
-import ./line_ends
 import ./outline { Outline }
 import ./rules { Obstacle, Rule }
-import ./selectors { spaces }
 import ./tokens
+import ./whitespace { blanks, file_line_ends, has_blank_line, has_line_end, spaces }
 
 pub type Kind =
   | rule(Rule)
@@ -28,18 +27,20 @@ pub data Margins { opening: Text, closing: Text, newline: Text }
 pub data Sheet { items: List<Entry>, margins: Margins }
 
 const byte_order_mark = "\u{feff}"
-const blanks = ascii_set(" \t")
-const heading_decoration = ascii_set("= \t\r\n")
+
+const heading_decoration =
+  ascii_set_where(byte => byte == '=' or blanks.has(byte) or file_line_ends.has(byte))
+
 const at_rule_stops = ascii_set("\{;")
 
 pub fn parse(css: Str, page: Outline) -> Sheet {
-  newline = line_ends.used_in(css)
+  newline = whitespace.newline_for(css)
   opening = css[..css.skip(css.size - css.trim_prefix(byte_order_mark).size, spaces)]
   var items = List<Entry>(), rest = css[opening.size..], gap = ""
   while not rest.is_empty() {
     item = parse_item(rest, gap, page)
     rest = rest[item.lead.size + item.source.size + item.trail.size..]
-    gap = rest[..rest.skip(0, spaces)]
+    gap = whitespace.leading_space(rest)
     rest = rest[gap.size..]
     items.push(Frozen.of(item))
   }
@@ -79,31 +80,32 @@ fn comment_at(css: Str, at: Size) -> Str? {
   if token.kind is :comment { css[at..token.end] } else { none }
 }
 
-fn has_blank_line(space: Str) -> Bool { line_ends.count(space) > 1 }
-
 // A heading is a comment that has one line of words, with == before or after them.
 pub fn heading_name(comment: Str) -> Text? {
   inside = comment.trim_prefix("/*").trim_suffix("*/").trim()
   name = inside.trim_chars(heading_decoration)
   is_decorated = inside.starts_with("==") or inside.ends_with("==")
-  if is_decorated and not name.is_empty() and line_ends.count(name) == 0 { name } else { none }
+  is_one_line = not name.is_empty() and not has_line_end(name, file_line_ends)
+  if is_decorated and is_one_line { name } else { none }
 }
 
 fn is_heading_at(css: Str, at: Size) -> Bool {
   comment_at(css, at) is some(comment) and heading_name(comment) is not none
 }
 
+// The comments that the text starts with, if nothing else is on their line.
 fn line_end_comments(css: Str) -> Str {
   var end = 0
   while comment_at(css, css.skip(end, blanks)) is some(comment) and heading_name(comment) is none {
     end = css.skip(end, blanks) + comment.size
   }
 
-  if css.get(css.skip(end, blanks)) is none | some('\r' | '\n') { css[..end] } else { "" }
+  next = css.skip(end, blanks)
+  if next == css.size or file_line_ends.has(css[next]) { css[..end] } else { "" }
 }
 
 fn is_at_rule(css: Str) -> Bool {
-  css.starts_with("@") and outline.is_name(css[1..tokens.next(css, 0).end])
+  css.starts_with("@") and tokens.is_name(css[1..tokens.next(css, 0).end])
 }
 
 // A semicolon can end an at-rule. Any other rule goes on to the end of its block.
@@ -140,9 +142,9 @@ pub fn Item.text(self) -> Text { "{@lead}{@source}{@trail}" }
 pub fn Item.title(self) -> Text {
   match @kind {
     :rule(rule) => rule.selector_text()
-    :kept(_) => rules.one_line(@source.cut('{').0)
+    :kept(_) => whitespace.collapsed(@source.cut('{').0)
     :heading(name) => name
-    :comment => rules.one_line(@source)
+    :comment => whitespace.collapsed(@source)
   }
 }
 

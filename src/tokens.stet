@@ -1,7 +1,6 @@
 // Finds where the pieces of CSS begin and end, as a browser does even in a damaged sheet. A brace
 // or a semicolon means nothing inside a comment, a string, a url() or brackets.
-import ./outline { is_name, is_name_byte }
-import ./selectors { spaces }
+import ./whitespace { css_line_ends, spaces }
 
 pub type Kind =
   | space
@@ -14,9 +13,20 @@ pub type Kind =
 
 pub data Token { kind: Kind, end: Size }
 
-pub const line_breaks = ascii_set("\r\n\x0c")
 const letters = ascii_set_where(byte => byte.is_letter())
-const not_in_urls = ascii_set(" \t\r\n\x0c\"'(\\")
+const not_in_urls = ascii_set_where(byte => spaces.has(byte) or byte is '"' | '\'' | '(' | '\\')
+
+fn starts_name(byte: u8) -> Bool { byte.is_letter() or byte == '_' or byte >= 0x80 }
+
+fn is_name_byte(byte: u8) -> Bool { starts_name(byte) or byte.is_digit() or byte == '-' }
+
+// Whether this is a CSS identifier with no escapes. A stray byte-order mark, as joining two files
+// leaves, would stop being part of a name if its rule came first.
+pub fn is_name(text: Str) -> Bool {
+  if text.contains("\u{feff}") { return false }
+  first = text.trim_prefix("-").get(0) else return false
+  (starts_name(first) or first == '-') and text.bytes.all(byte => is_name_byte(byte))
+}
 
 // Returns the token that starts at `start`.
 pub fn next(css: [u8], start: Size) -> Token {
@@ -46,7 +56,7 @@ fn scan_string(css: [u8]) -> (Kind, Int) {
   var at = 1
   while at < css.size {
     if css[at] == css[0] { return (:string, at + 1) }
-    if line_breaks.has(css[at]) { return (:broken, at) }
+    if css_line_ends.has(css[at]) { return (:broken, at) }
     at = if css[at] == '\\' { escape_end(css, at) } else { at + 1 }
   }
 

@@ -4,7 +4,6 @@ part dialogs, paragraphs
 import extra/term_ui as ui
 import extra/tui { Run, Style }
 import ./app { App, Dialog }
-import ./line_ends
 import ./offers { Offer }
 import ./reach { Blocker, Reach }
 import ./rules { Obstacle }
@@ -12,6 +11,7 @@ import ./saving
 import ./sections { Section }
 import ./sheets { Entry, Item }
 import ./situations { State }
+import ./whitespace { file_lines, with_plain_spaces }
 import ./wording
 
 const safe = Style { color: :green }
@@ -116,7 +116,7 @@ fn shortcuts(edit state: App, output: Path) {
   if is_typed('O') { state.sort_sheet() }
   if is_typed('u') { state.undo() }
   if is_typed('U') { state.redo() }
-  if is_typed('?') { state.read("Keys", lines_of(help)) }
+  if is_typed('?') { state.read("Keys", file_lines(help)) }
   if is_typed('s') { _ = saving.save(edit state, output, may_replace: false) }
   if is_typed('q') {
     if state.has_unsaved_work { state.dialog = :confirm_quit } else { ui.quit() }
@@ -132,8 +132,6 @@ fn guard_unsaved_work(edit state: App, is_ctrl_c: Bool) -> Bool {
   should_ask
 }
 
-fn lines_of(text: Str) -> List<Text> { line_ends.as_lf(text).lines().map(line => "{line}") }
-
 // Lets j and k do what the arrows do in a list.
 fn with_letter_keys(selected: Size, count: Size) -> Size {
   if is_typed('j') and selected + 1 < count { return selected + 1 }
@@ -148,7 +146,7 @@ fn rule_list(edit state: App) {
   selected = with_letter_keys(listed, rows.value.size)
   if selected != previous { state.select(rows.value[selected]) }
   if ui.is_pressed(:enter) {
-    state.read(wording.item_name(state.items(), state.cursor), lines_of(state.selected().text()))
+    state.read(wording.item_name(state.items(), state.cursor), file_lines(state.selected().text()))
   }
 }
 
@@ -283,6 +281,6 @@ fn limit_lines(both: [Limit; 2], columns: Size, screen_rows: Size, room: Int) {
 }
 
 fn read_limits(edit state: App) {
-  lines = limits(state).flat_map(each => [copy each.distance, run_together(each.reason)])
+  lines = limits(state).flat_map(each => [copy each.distance, with_plain_spaces(each.reason)])
   state.read(wording.item_name(state.items(), state.cursor), lines)
 }
