@@ -15,24 +15,25 @@ pub type Content =
   | selector(Selector)
   | declaration(Selector, Declaration)
   | comment(Text)
-  | remark(Remark)
+  | owned_comment(OwnedComment)
 
-// A comment, and the text of the declaration that it belongs to.
-pub data Remark { comment: Text, declaration: Text }
+// A comment, and the declaration that it belongs to by the rule in layout.stet. In
+// `p { TOP:0; /* flush */ }`, those are `/* flush */` and `top: 0`.
+pub data OwnedComment { comment: Text, declaration: Text }
 
-pub Remark is Ordered
+pub OwnedComment is Ordered
 
 // Every comment above an item, inside it or after it.
 pub fn comments_of(item: Entry) -> List<Text> { tokens.comments_in(item.text()) }
 
 // Those of an item's comments that belong to a declaration.
-pub fn remarks_of(item: Entry) -> List<Remark> {
+pub fn owned_comments_of(item: Entry) -> List<OwnedComment> {
   if item.kind is not :rule(_) or not item.source.contains("/*") { return [] }
   (places, _) = layout.split_into_places(sheets.head_and_body(item.source).1)
   places.flat_map(place => {
     place.occupant()
       .comments()
-      .map(comment => Remark { comment, declaration: place.parsed().text() })
+      .map(comment => OwnedComment { comment, declaration: place.parsed().text() })
   })
 }
 
@@ -50,7 +51,7 @@ pub spec fn count_in(item: Entry, content: Content) -> Int {
   if item.kind is :heading(_) { return 0 }
   is_there = match content {
     :comment(text) => return copies(comments_of(item), text)
-    :remark(remark) => return copies(remarks_of(item), remark)
+    :owned_comment(owned) => return copies(owned_comments_of(item), owned)
     :kept(lead, source, trail) =>
       is_kept(item) and item.lead == lead and item.source == source and item.trail == trail
     :selector(selector) => selects(item, selector)
@@ -75,7 +76,7 @@ pub spec fn tally(items: [Entry], stretch: Int, content: Content) -> Int {
 pub spec fn is_as_much(content: Content, before: Int, after: Int) -> Bool {
   match content {
     :selector(_) | :declaration(_, _) => (before > 0) == (after > 0)
-    :kept(_, _, _) | :comment(_) | :remark(_) => before == after
+    :kept(_, _, _) | :comment(_) | :owned_comment(_) => before == after
   }
 }
 
@@ -105,7 +106,7 @@ pub fn keeps_all(merged: Entry, upper: Entry, lower: Entry) -> Bool {
   :rule(second) = lower.kind else return false
   has_same_statements(both, first, second)
     and adds_up(comments_of(merged), comments_of(upper), comments_of(lower))
-    and adds_up(remarks_of(merged), remarks_of(upper), remarks_of(lower))
+    and adds_up(owned_comments_of(merged), owned_comments_of(upper), owned_comments_of(lower))
 }
 
 fn has_same_statements(both: Rule, first: Rule, second: Rule) -> Bool {

@@ -143,7 +143,10 @@ fn combined(earlier: Occupant, later: Occupant) -> Occupant {
   if earlier.comments() == comments_in(earlier.above) {
     Occupant { ..later, above: earlier.above + later.above }
   } else {
-    Occupant { ..earlier, outer: earlier.outer + each_after(" ", later.comments()) }
+    Occupant {
+      ..earlier,
+      after_semicolon: earlier.after_semicolon + each_after(" ", later.comments()),
+    }
   }
 }
 

@@ -1,23 +1,39 @@
 // How the text between a rule's braces is laid out, and which declaration each comment belongs to:
 // the one that it's inside or follows on the same line, or from a line of its own the one below.
+// A comment that belongs to none is *loose*. The comments in this file refer to this example, in
+// which 2 to 5 belong to `top`, and 1, 6 and 7 are loose:
+//
+//     p { /*1*/
+//       /*2*/
+//       top: /*3*/ 0 /*4*/; /*5*/
+//       /*6*/ left: 0;
+//       /*7*/
+//     }
+//
+// The body is cut into a Place for each declaration. A sort or a merge takes a declaration out of
+// its place along with its own comments, as an Occupant, and fills another place with it. The loose
+// comments, the semicolons and the other space stay behind.
 import ./rules { Declaration }
 import ./tokens { comments_in }
 import ./whitespace { css_line_ends, spaces }
 
-// A declaration as it was typed, and the space, comments and semicolons around it. `after` ends
-// with the last comment or semicolon on its line, and `before` is all since the previous `after`.
-pub data Place { before: Str, declaration: Str, after: Str }
+// A declaration as it was typed, and all of the text around it. The values shown are for `top`.
+pub data Place {
+  before: Str,       // " /*1*/\n  /*2*/\n  ", which is all since the brace or the place before
+  declaration: Str,  // "top: /*3*/ 0"
+  after: Str,        // " /*4*/; /*5*/", which is up to the last comment or semicolon on its line
+}
 
 // A declaration and its own comments, which go from one place to another together.
 pub data Occupant {
-  above: Text,  // whole lines of comments
-  indent: Text,
-  declaration: Text,
-  inner: Text,  // the comments before its semicolon
-  outer: Text,  // and those after it
+  above: Text,             // "  /*2*/\n", which is always whole lines
+  indent: Text,            // "  ", for when it needs a new line
+  declaration: Text,       // "top: /*3*/ 0"
+  before_semicolon: Text,  // " /*4*/"
+  after_semicolon: Text,   // " /*5*/"
 }
 
-// Also returns what's left after the last place.
+// Also returns what's left after the last place, which in the example is "\n  /*7*/\n".
 pub fn split_into_places(body: Str) -> (List<Place>, Str) {
   var places = List<Place>(), rest = body
   loop {
@@ -37,7 +53,7 @@ pub fn rest_of_line(css: Str) -> Str {
   filler_lines(css[..filler_size(css)])[0].trim_end_chars(spaces)
 }
 
-// The size of the space, comments and semicolons that the text starts with.
+// *Filler* is space, comments and semicolons. This is how much of it the text starts with.
 fn filler_size(css: Str) -> Size {
   var at = 0
   while at < css.size {
@@ -78,53 +94,63 @@ pub fn Place.parsed(self) -> Declaration {
 }
 
 pub fn Place.occupant(self) -> Occupant {
-  lead = @lead()
-  (inner, outer) = @following_comments()
-  indent = whitespace.leading_space(lead.line_start)
-  Occupant { above: lead.comment_lines, indent, declaration: @declaration, inner, outer }
+  before = @split_before()
+  (before_semicolon, after_semicolon) = @following_comments()
+  Occupant {
+    above: before.comment_lines,
+    indent: whitespace.leading_space(before.line_start),
+    declaration: @declaration,
+    before_semicolon,
+    after_semicolon,
+  }
 }
 
-// The comments before the declaration that don't belong to it.
+// That's 1 for `top`, and 6 for `left`.
 pub fn Place.loose_comments(self) -> List<Text> {
-  lead = @lead()
-  comments_in(lead.earlier_lines) + comments_in(lead.line_start)
+  before = @split_before()
+  comments_in(before.other_lines) + comments_in(before.line_start)
 }
 
-pub fn Occupant.comments(self) -> List<Text> {
-  comments_in(@above) + comments_in(@declaration) + comments_in(@inner) + comments_in(@outer)
+pub fn Occupant.comments(self) -> List<Text> { comments_in(@above) + @comments_inside_or_after() }
+
+pub fn Occupant.comments_inside_or_after(self) -> List<Text> {
+  comments_in(@declaration) + comments_in(@before_semicolon) + comments_in(@after_semicolon)
 }
 
 // This place's text once it holds another declaration, with that one's comments.
 pub fn Place.filled(self, arriving: Occupant, newline: Str) -> Text {
-  opening = @opening_for(arriving, newline)
-  "{opening}{arriving.declaration}{arriving.inner}{@semicolons()}{arriving.outer}"
+  after = "{arriving.before_semicolon}{@semicolons()}{arriving.after_semicolon}"
+  "{@before_for(arriving, newline)}{arriving.declaration}{after}"
 }
 
-fn Place.opening_for(self, arriving: Occupant, newline: Str) -> Text {
-  own = @lead()
-  if own.earlier_lines.is_empty() and not arriving.above.is_empty() {
+fn Place.before_for(self, arriving: Occupant, newline: Str) -> Text {
+  own = @split_before()
+  if own.other_lines.is_empty() and not arriving.above.is_empty() {
     // In the middle of a line, the comments would be read as belonging to something else.
     return "{own.line_start.trim_end_chars(spaces)}{newline}{arriving.above}{arriving.indent}"
   }
 
-  "{own.earlier_lines}{arriving.above}{own.line_start}"
+  "{own.other_lines}{arriving.above}{own.line_start}"
 }
 
-// What's before a declaration: the lines that have only comments, the other lines, and the start of
-// its own line.
-data Lead { comment_lines: Text, earlier_lines: Text, line_start: Text }
+// A place's `before`, sorted into the lines that go with its declaration and what stays behind.
+data SplitBefore {
+  comment_lines: Text = "",  // "  /*2*/\n", the lines that have only comments
+  other_lines: Text = "",    // " /*1*/\n"
+  line_start: Text,          // "  " for `top`, and "  /*6*/ " for `left`
+}
 
-fn Place.lead(self) -> Lead {
+fn Place.split_before(self) -> SplitBefore {
   lines = filler_lines(@before)
-  var lead = Lead { comment_lines: "", earlier_lines: "", line_start: lines[lines.size - 1] }
+  var split = SplitBefore { line_start: lines[lines.size - 1] }
   for at, line in lines[..lines.size - 1] {
     // The first is only the end of a line, which has the brace or another declaration.
     is_comment_line =
       at > 0 and line.trim_chars(spaces) != "" and tokens.find_outside(line, 0, ";") is none
-    if is_comment_line { lead.comment_lines.add(line) } else { lead.earlier_lines.add(line) }
+    if is_comment_line { split.comment_lines.add(line) } else { split.other_lines.add(line) }
   }
 
-  lead
+  split
 }
 
 // The comments that go before the declaration's semicolon and after it, with the space before each.

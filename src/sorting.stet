@@ -2,7 +2,7 @@
 part proofs/sorting
 
 import ./cascade { looks_same, winner }
-import ./contents { comments_of, remarks_of, same_contents }
+import ./contents { comments_of, owned_comments_of, same_contents }
 import ./rules { Declaration, Rule }
 import ./scenes { Scene }
 import ./sheets { Entry, Item }
@@ -23,7 +23,7 @@ spec fn is_reordering(before: Entry, after: Entry) -> Bool {
     and (every property: Text { now.settings.get(property) == was.settings.get(property) })
     and is_permutation(now.declarations, was.declarations)
     and is_permutation(comments_of(after), comments_of(before))
-    and is_permutation(remarks_of(after), remarks_of(before))
+    and is_permutation(owned_comments_of(after), owned_comments_of(before))
 }
 
 spec fn is_alphabetical(item: Entry) -> Bool {
@@ -105,7 +105,7 @@ fn attempt(item: Entry, newline: Str) -> Attempt {
     panic("a sorted rule has the same comments")
   }
 
-  if remarks_of(sorted).sorted() != remarks_of(item).sorted() {
+  if owned_comments_of(sorted).sorted() != owned_comments_of(item).sorted() {
     panic("a sorted rule's comments belong to the same declarations")
   }
 
