@@ -1,5 +1,5 @@
 // Writes one rule to stand for two, keeping as much of their layout as it can. A comment stays with
-// its declaration, and one that has none is put where it still has none.
+// its declaration, and a loose one is put where it's still loose. layout.stet explains those terms.
 import ./layout { Occupant, Place }
 import ./rules { Declaration, Rule }
 import ./sheets { Item }
@@ -12,26 +12,40 @@ import ./whitespace { css_line_ends, file_line_ends, has_line_end, leading_space
 pub fn join_bodies(upper: Item, lower: Item, newline: Str) -> Text {
   (head, upper_body) = sheets.head_and_body(upper.source)
   (lower_head, lower_body) = sheets.head_and_body(lower.source)
-  first = take_apart(upper_body, repeats: rule_of(lower).declarations)
-  second = take_apart(lower_body, repeats: [])
+
+  // The later copy of a repeat is the one that counts, so the upper rule's is dropped.
+  first = strip(upper_body, repeats: rule_of(lower).declarations)
+  second = strip(lower_body, repeats: [])
 
   // On one line, a comment that starts the second part would follow the first part's declaration.
   is_tall = has_line_end(upper_body, css_line_ends)
     or has_line_end(lower_body, css_line_ends)
     or starts_with_comment(second.text)
   line_start = newline + (indent_of(upper_body) else indent_of(lower_body) else "  ")
-
-  var body = ""
-  for part in [first.text[..], second.text[..]] {
-    text = terminated(part.trim_chars(spaces))
-    if not text.is_empty() { body.add("{if is_tall { line_start } else { " " }}{text}") }
+  joined = if is_tall {
+    end_to_end(first.text, second.text, before_each: line_start, ending: newline)
+  } else {
+    end_to_end(first.text, second.text, before_each: " ", ending: " ")
   }
 
-  body.add(if is_tall { newline } else { " " })
-  body = with_comments_of(first.repeats, :upper, body, newline)
+  // The comments that were set aside go back only now. Who owns a comment depends on the lines and
+  // semicolons around it, and joining has just changed those, so the places have to be found
+  // afresh. The loose comments come last, since they go at the two ends of the finished body.
+  commented = with_comments_of_repeats(joined, first.repeats, newline, dropped_from: :upper)
   opening = comments_in(lower_head) + first.opening + second.opening
-  body = with_loose_comments(body, opening, first.loose + second.loose, line_start)
-  with_outer_comments("{head}\{{body}}", upper, lower)
+  body = with_loose_comments(commented, opening, first.loose + second.loose, line_start)
+  with_leads_and_trails("{head}\{{body}}", upper, lower)
+}
+
+// Makes one body of two, either of which may be empty.
+fn end_to_end(first: Str, second: Str, before_each: Str, ending: Str) -> Text {
+  var body = ""
+  for part in [first, second] {
+    text = terminated(part.trim_chars(spaces))
+    if not text.is_empty() { body.add("{before_each}{text}") }
+  }
+
+  body + ending
 }
 
 // Returns the text of a rule that has the selectors of both. They have the same declarations.
@@ -50,11 +64,12 @@ pub fn join_selectors(upper: Item, lower: Item, newline: Str) -> Text {
     }
   }
 
-  second = take_apart(lower_body, repeats: rule_of(upper).declarations)
+  // The upper body stays. All of the lower one is repeats, so only its comments are needed.
+  second = strip(lower_body, repeats: rule_of(upper).declarations)
   line_start = newline + (indent_of(upper_body) else "  ")
-  var body = with_comments_of(second.repeats, :lower, upper_body, newline)
-  body = with_loose_comments(body, opening + second.opening, second.loose, line_start)
-  with_outer_comments("{head} \{{body}}", upper, lower)
+  commented = with_comments_of_repeats(upper_body, second.repeats, newline, dropped_from: :lower)
+  body = with_loose_comments(commented, opening + second.opening, second.loose, line_start)
+  with_leads_and_trails("{head} \{{body}}", upper, lower)
 }
 
 fn rule_of(item: Item) -> read Rule {
@@ -62,39 +77,41 @@ fn rule_of(item: Item) -> read Rule {
   rule
 }
 
-fn with_outer_comments(source: Str, upper: Item, lower: Item) -> Text {
+// Puts the comments that were above the two rules, and after them, around the new one.
+fn with_leads_and_trails(source: Str, upper: Item, lower: Item) -> Text {
   "{upper.lead}{lower.lead}{source}{upper.trail}{lower.trail}"
 }
 
-// What's left of a rule's body, and what was taken out of it. The comments in `opening` and `loose`
-// belong to no declaration, but might come to if they were left among the others.
-data Parts {
-  text: Text = "",
-  repeats: Map<Declaration, Occupant> = Map(),  // only those that have comments
-  opening: List<Text> = [],                     // the comments that end the opening brace's line
-  loose: List<Text> = [],
+// A body, and what was taken out of it to be put back once it's joined. Loose comments are taken
+// out if they'd otherwise come to belong to a declaration. The values shown are for the example in
+// layout.stet, if `top: 0` is a repeat.
+data Stripped {
+  text: Text = "",                              // "\n  /*6*/ left: 0;"
+  repeats: Map<Declaration, Occupant> = Map(),  // those that have comments: `top`, with 2 to 5
+  opening: List<Text> = [],                     // 1, which ends the opening brace's line
+  loose: List<Text> = [],                       // 7, and any others in a repeat's place
 }
 
-fn take_apart(body: Str, repeats: [Declaration]) -> Parts {
-  var parts = Parts {}, rest = body
+fn strip(body: Str, repeats: [Declaration]) -> Stripped {
+  var stripped = Stripped {}, rest = body
   brace_line = layout.rest_of_line(body)
   if starts_with_comment(body) and ends_line(body[brace_line.size..]) {
-    parts.opening = comments_in(brace_line)
+    stripped.opening = comments_in(brace_line)
     rest = body[brace_line.size..]
   }
 
   (places, closing) = layout.split_into_places(rest)
   for place in places {
-    if repeats.has(place.parsed()) { parts.drop(place) } else { parts.text.add(place.text()) }
+    if repeats.has(place.parsed()) { stripped.drop(place) } else { stripped.text.add(place.text()) }
   }
 
   closing_comments = comments_in(closing)
-  if closing_comments.is_empty() { parts.text.add(closing) }
-  parts.loose.append(closing_comments)
-  parts
+  if closing_comments.is_empty() { stripped.text.add(closing) }
+  stripped.loose.append(closing_comments)
+  stripped
 }
 
-fn Parts.drop(edit self, place: Place) {
+fn Stripped.drop(edit self, place: Place) {
   // One semicolon goes with it. Another may be what ends the declaration before.
   semicolons = tokens.split_outside(place.text(), ";").size - 1
   if semicolons > 1 { @text.add(";".repeat(semicolons - 1)) }
@@ -108,45 +125,49 @@ fn Parts.drop(edit self, place: Place) {
 
 type Side = upper | lower
 
-// Gives the comments of the repeats that were dropped from one side to the copies in `body`.
-fn with_comments_of(
-  repeats: Map<Declaration, Occupant>,
-  side: Side,
+// Gives the comments of the repeats that were dropped from one rule to the copies in `body`.
+fn with_comments_of_repeats(
   body: Str,
+  repeats: Map<Declaration, Occupant>,
   newline: Str,
+  dropped_from: Side,
 ) -> Text {
   (places, closing) = layout.split_into_places(body)
   declarations = places.map(place => place.parsed())
   var texts = places.map(place => place.text())
   for declaration, dropped in repeats {
-    // If several copies stay, choosing the nearest keeps their comments in order.
-    nearest = match side {
-      :upper => declarations.find(declaration)
-      :lower => declarations.find_last_where(each => each == declaration)
+    // If several copies stay, the one that was nearest gets the comments, which keeps their order.
+    (at, both) = match dropped_from {
+      :upper => {
+        first = declarations.find(declaration) else panic("a repeat has a copy that stays")
+        (first, combined(dropped, places[first].occupant()))
+      }
+      :lower => {
+        last = declarations.find_last_where(each => each == declaration)
+          else panic("a repeat has a copy that stays")
+        (last, combined(places[last].occupant(), dropped))
+      }
     }
 
-    at = nearest else panic("a repeat has a copy that stays")
-    own = places[at].occupant()
-    var both = if side is :upper { combined(dropped, own) } else { combined(own, dropped) }
-    if comments_in(dropped.declaration + own.declaration).is_empty() {
-      both.declaration = own.declaration  // The copy that stays keeps its spelling.
-    }
-
-    texts[at] = places[at].filled(both, newline)
+    // The copy that stays keeps its spelling, unless there are comments inside either copy.
+    spelling = places[at].declaration
+    has_none_inside = comments_in(dropped.declaration + spelling).is_empty()
+    arriving = if has_none_inside { Occupant { ..both, declaration: spelling } } else { both }
+    texts[at] = places[at].filled(arriving, newline)
   }
 
   texts.join("") + closing
 }
 
-// One declaration with the comments of two copies, the earlier one's first.
+// One declaration with the comments of two copies, the earlier one's first. If the earlier one's
+// are all above it, the later one's can stay as they are and still come second. Otherwise the
+// later one's all go at the end of the line, since anywhere else they could come first.
 fn combined(earlier: Occupant, later: Occupant) -> Occupant {
-  if earlier.comments() == comments_in(earlier.above) {
+  if earlier.comments_inside_or_after().is_empty() {
     Occupant { ..later, above: earlier.above + later.above }
   } else {
-    Occupant {
-      ..earlier,
-      after_semicolon: earlier.after_semicolon + each_after(" ", later.comments()),
-    }
+    after_semicolon = earlier.after_semicolon + each_after(" ", later.comments())
+    Occupant { ..earlier, after_semicolon }
   }
 }
 

@@ -47,6 +47,15 @@ fn joined(upper: Str, lower: Str, selector: Str = "p") -> Text {
   sheets.head_and_body(if selector == "p" { bodies(css) } else { heads(css) }).1.replace("\n", "|")
 }
 
+test "stripping a body sets aside its repeats' comments, and the loose ones at its ends" {
+  body = lined(" /*1*/|  /*2*/|  top: /*3*/ 0 /*4*/; /*5*/|  /*6*/ left: 0;|  /*7*/|")
+  top = Declaration { property: "top", value: "0", is_important: false }
+  stripped = strip(body, repeats: [top])
+  expect stripped.text == lined("|  /*6*/ left: 0;")
+  expect stripped.repeats.get(top)?.comments() == ["/*2*/", "/*3*/", "/*4*/", "/*5*/"]
+  expect stripped.opening == ["/*1*/"] and stripped.loose == ["/*7*/"]
+}
+
 test "the earlier rule's comments come first, wherever each copy had them" {
   (upper, lower, expected) = each(
     ("|  /*1*/|  top: 0;|", "|  /*2*/|  top: 0;|", "|  /*1*/|  /*2*/|  top: 0;|"),
