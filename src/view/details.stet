@@ -1,0 +1,80 @@
+// The panel below the lists, which says how far the selection can go and why no further.
+part of view
+
+// The panel about the selection, which takes no more than `room` rows unless that's very few.
+fn details(state: App, screen_rows: Size, room: Int) {
+  items = state.items()
+  ui.panel(
+    wording.item_name(items, state.cursor),
+    () => ui.with_size(height: :fit, (columns, _) => {
+      match items[state.cursor].kind {
+        :kept(obstacle) => return kept_lines(obstacle, columns, screen_rows)
+        :rule(rule) if rule.matches.is_empty() => {
+          ui.label(
+            "Matches no sample, so the outline can't tell what it would change.",
+            style: caution,
+          )
+        }
+        :rule(rule) => ui.label("Matches {rule.samples().count().with_noun("sample", "samples")}.")
+        :heading(_) => ui.label("Moves as a whole, past other sections.")
+        :comment => ui.label("A comment, which styles nothing.")
+      }
+
+      limit_lines(limits(state), columns, screen_rows, room - 5)  // for the border and three labels
+    }),
+  )
+}
+
+// This is as tall as another rule's details are at the least.
+fn kept_lines(obstacle: Obstacle, columns: Size, screen_rows: Size) {
+  why = "This rule isn't understood, because {obstacle.text()}."
+  rows = rows_given(rows_needed(why, columns), screen_rows, least: 1)
+  ui.column(height: :fixed(max(rows + 1, 3 + 2 * least_reason_rows)), () => {
+    paragraph(why, rows, caution)
+    ui.text("It's kept word for word, and nothing moves past it.")
+  })
+}
+
+// How far the selection can go one way, and why no further. `reason` is empty if nothing blocks it.
+data Limit { distance: Text, reason: Text }
+
+// Returns the limit above the selection, and then the one below.
+fn limits(state: App) -> [Limit; 2] {
+  items = state.items()
+  Reach { top, end, above, below } = state.reach
+  selection_end = state.cursor + reach.selection_size(items, state.cursor)
+  [
+    limit(state, "↑", items[top..state.cursor], items[..top], above),
+    limit(state, "↓", items[selection_end..end], items[end..], below),
+  ]
+}
+
+fn limit(state: App, arrow: Str, passed: [Entry], beyond: [Entry], blocker: Blocker?) -> Limit {
+  items = state.items()
+  Limit {
+    distance: "{arrow} {wording.distance(items, passed, beyond, blocker)}",
+    reason: blocker.map(found => wording.reason(state.page.value, items, state.cursor, found))
+      else "",
+  }
+}
+
+// If the two reasons don't fit in `room` together, each gets half of it at most.
+fn limit_lines(both: [Limit; 2], columns: Size, screen_rows: Size, room: Int) {
+  indent = 2
+  needed =
+    both.map(each => max(rows_needed(each.reason, max(columns - 2 * indent, 1)), least_reason_rows))
+  for at, each in both {
+    rows = rows_given(needed[at], if needed.sum() <= room { screen_rows } else { max(room, 0) })
+    ui.label(each.distance)
+    ui.column(padding: (indent, 0), () => {
+      is_cut = rows < needed[at]
+      paragraph(each.reason, if is_cut { rows - 1 } else { rows }, warning)
+      if is_cut { ui.label("w shows all of it", style: muted) }
+    })
+  }
+}
+
+fn read_limits(edit state: App) {
+  lines = limits(state).flat_map(each => [copy each.distance, with_plain_spaces(each.reason)])
+  state.read(wording.item_name(state.items(), state.cursor), lines)
+}
