@@ -1,7 +1,8 @@
 // The screen. From the top it has the two lists, the panel of details and the status line, and a
 // box may be open over them.
-part view/details, view/dialogs, view/keys, view/lists, view/paragraphs
+part view/details, view/dialogs, view/heights, view/keys, view/lists, view/paragraphs
 
+import arrays
 import extra/term_ui as ui
 import extra/tui { Run, Style }
 import ./app { App, Dialog }
@@ -38,9 +39,8 @@ pub fn show(edit state: App, output: Path) {
       ui.panel("Samples", width: :weighted(2), () => sample_list(edit state))
     })
 
-    // The lists keep their border and one row.
     status_rows = status_height(state, columns, rows)
-    details(state, rows, room: rows - 3 - status_rows)
+    details(state, rows, status_rows)
     status_line(state, status_rows)
     shortcuts(edit state, output)
     show_dialog(edit state, output, rows)
@@ -56,13 +56,6 @@ fn sheet_title(state: App) -> Text {
 
   if state.has_unsaved_work { title.add(", not saved") }
   title
-}
-
-// A box would hide the start of a tall notice, and gives any long reason itself.
-fn status_height(state: App, columns: Size, screen_rows: Size) -> Size {
-  some(:done(message) | :refused(message)) = state.notice else return 1
-  if state.dialog is not none { return 1 }
-  rows_given(rows_needed(message, columns), screen_rows, least: 1)
 }
 
 fn status_line(state: App, rows: Size) {

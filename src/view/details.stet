@@ -1,8 +1,7 @@
 // The panel below the lists, which says how far the selection can go and why no further.
 part of view
 
-// The panel about the selection, which takes no more than `room` rows unless that's very few.
-fn details(state: App, screen_rows: Size, room: Int) {
+fn details(state: App, screen_rows: Size, status_rows: Size) {
   items = state.items()
   ui.panel(
     wording.item_name(items, state.cursor),
@@ -20,7 +19,7 @@ fn details(state: App, screen_rows: Size, room: Int) {
         :comment => ui.label("A comment, which styles nothing.")
       }
 
-      limit_lines(limits(state), columns, screen_rows, room - 5)  // for the border and three labels
+      limit_lines(limits(state), columns, screen_rows, status_rows)
     }),
   )
 }
@@ -28,8 +27,8 @@ fn details(state: App, screen_rows: Size, room: Int) {
 // This is as tall as another rule's details are at the least.
 fn kept_lines(obstacle: Obstacle, columns: Size, screen_rows: Size) {
   why = "This rule isn't understood, because {obstacle.text()}."
-  rows = rows_given(rows_needed(why, columns), screen_rows, least: 1)
-  ui.column(height: :fixed(max(rows + 1, 3 + 2 * least_reason_rows)), () => {
+  rows = paragraph_height(why, columns, screen_rows, least: 1)
+  ui.column(height: :fixed(max(rows + 1, least_details_rows)), () => {
     paragraph(why, rows, caution)
     ui.text("It's kept word for word, and nothing moves past it.")
   })
@@ -58,13 +57,12 @@ fn limit(state: App, arrow: Str, passed: [Entry], beyond: [Entry], blocker: Bloc
   }
 }
 
-// If the two reasons don't fit in `room` together, each gets half of it at most.
-fn limit_lines(both: [Limit; 2], columns: Size, screen_rows: Size, room: Int) {
+fn limit_lines(both: [Limit; 2], columns: Size, screen_rows: Size, status_rows: Size) {
   indent = 2
-  needed =
-    both.map(each => max(rows_needed(each.reason, max(columns - 2 * indent, 1)), least_reason_rows))
+  needed = arrays.map(both, each => rows_needed(each.reason, max(columns - 2 * indent, 1)))
+  heights = reason_heights(needed, screen_rows, status_rows)
   for at, each in both {
-    rows = rows_given(needed[at], if needed.sum() <= room { screen_rows } else { max(room, 0) })
+    rows = heights[at]
     ui.label(each.distance)
     ui.column(padding: (indent, 0), () => {
       is_cut = rows < needed[at]

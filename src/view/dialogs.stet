@@ -53,7 +53,7 @@ fn dialog_title(state: App, dialog: Dialog) -> Text {
 }
 
 fn reader(edit state: App, lines: [Text]) {
-  ui.scroll_list("lines", lines.size, height: :at_most(19), at => ui.text(lines[at]))
+  ui.scroll_list("lines", lines.size, height: :at_most(most_reader_rows), at => ui.text(lines[at]))
   if ui.is_pressed(:enter) or is_typed('q') { state.dialog = none }
 }
 
@@ -104,12 +104,6 @@ fn verdict(is_safe: Bool) -> Run {
   if is_safe { Run { text: "✓ ", style: safe } } else { Run { text: "✗ ", style: unsafe } }
 }
 
-// A list gives way to what's below it, so that its box stays clear of the screen's first and last
-// rows.
-fn list_height(count: Size, rows_below: Size, screen_rows: Size) -> ui.Length {
-  :fixed(min(count, (screen_rows - 4 - rows_below).clamp(1, 10)))
-}
-
 fn section_choices(
   edit state: App,
   choices: Frozen<List<Section>>,
@@ -121,11 +115,11 @@ fn section_choices(
   reason = blocker.map(
     found => wording.reason(state.page.value, state.items(), state.cursor, found)
   ) else ""
-  reason_rows = rows_given(rows_needed(reason, columns), screen_rows)
+  reason_rows = paragraph_height(reason, columns, screen_rows)
 
   count = choices.value.size
-  height = list_height(count, 2 + reason_rows, screen_rows)
-  listed = ui.list("sections", count, previous, height: height, at => {
+  height = choices_height(count, 2 + reason_rows, screen_rows)
+  listed = ui.list("sections", count, previous, height: :fixed(height), at => {
     section = choices.value[at]
     title = Run { text: state.items()[section.start].title() }
     ui.styled_text([verdict(state.reach.blocker_before(section) is none), title], wraps: false)
@@ -163,11 +157,11 @@ fn merge_choices(
     some(stop) => (wording.merge_reason(state.page.value, stop), warning)
   }
 
-  outcome_rows = rows_given(rows_needed(outcome, columns), screen_rows)
+  outcome_rows = paragraph_height(outcome, columns, screen_rows)
 
   count = choices.value.size
-  height = list_height(count, 3 + outcome_rows, screen_rows)
-  listed = ui.list("merges", count, previous, height: height, at => {
+  height = choices_height(count, 3 + outcome_rows, screen_rows)
+  listed = ui.list("merges", count, previous, height: :fixed(height), at => {
     Offer { pair, stop } = choices.value[at]
     names = [pair.first, pair.second].map(
       rule => marked(state, rule, wording.item_name(state.items(), rule))
