@@ -19,10 +19,12 @@ import ./wording
 // What the last command has to say.
 pub type Notice = done(Text) | refused(Text)
 
+// What a section's name is being typed for.
+pub type Naming = new_section | renaming
+
 // A box that takes the keys until it's closed.
 pub type Dialog =
-  | new_section(name: Text)
-  | rename_section(name: Text)
+  | naming(purpose: Naming, name: Text)
   | gather(choices: Frozen<List<Section>>, selected: Size)
   | merge(choices: Frozen<List<Offer>>, selected: Size)
   | reading(title: Text, lines: Frozen<List<Text>>)

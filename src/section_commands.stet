@@ -6,12 +6,12 @@ pub fn App.start_new_section(edit self) {
     return @refuse("@charset has to stay at the very start of the file.")
   }
 
-  @dialog = :new_section("")
+  @dialog = :naming(:new_section, "")
 }
 
 pub fn App.start_renaming(edit self) {
   :heading(name) = @selected().kind else return @refuse("Select a heading to rename it.")
-  @dialog = :rename_section(name)
+  @dialog = :naming(:renaming, name)
 }
 
 // Closes the dialog and returns a heading, or else leaves it open for a better name.

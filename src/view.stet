@@ -5,7 +5,7 @@ part view/details, view/dialogs, view/heights, view/keys, view/lists, view/parag
 import arrays
 import extra/term_ui as ui
 import extra/tui { Run, Style }
-import ./app { App, Dialog }
+import ./app { App, Dialog, Naming }
 import ./offers { Offer }
 import ./reach { Blocker, Reach }
 import ./rules { Obstacle }

@@ -49,12 +49,14 @@ fn limits(state: App) -> [Limit; 2] {
 }
 
 fn limit(state: App, arrow: Str, passed: [Entry], beyond: [Entry], blocker: Blocker?) -> Limit {
-  items = state.items()
-  Limit {
-    distance: "{arrow} {wording.distance(items, passed, beyond, blocker)}",
-    reason: blocker.map(found => wording.reason(state.page.value, items, state.cursor, found))
-      else "",
-  }
+  distance = wording.distance(state.items(), passed, beyond, blocker)
+  Limit { distance: "{arrow} {distance}", reason: reason_for(state, blocker) }
+}
+
+// Why the selection can't pass the blocker, which is empty if there's none.
+fn reason_for(state: App, blocker: Blocker?) -> Text {
+  found = blocker else return ""
+  wording.reason(state.page.value, state.items(), state.cursor, found)
 }
 
 fn limit_lines(both: [Limit; 2], columns: Size, screen_rows: Size, status_rows: Size) {

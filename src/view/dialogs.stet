@@ -6,18 +6,7 @@ fn show_dialog(edit state: App, output: Path, screen_rows: Size) {
   ui.dialog(title, title, width: :percent(90), () => {
     opened = copy state.dialog else return
     match opened {
-      :new_section(name) => {
-        var typed = name
-        is_done = ui.text_input("name", edit typed)
-        state.dialog = :new_section(typed)
-        if is_done { state.add_section(typed) }
-      }
-      :rename_section(name) => {
-        var typed = name
-        is_done = ui.text_input("name", edit typed)
-        state.dialog = :rename_section(typed)
-        if is_done { state.rename_section(typed) }
-      }
+      :naming(purpose, name) => name_input(edit state, purpose, name)
       :gather(choices, selected) => ui.with_size(height: :fit, (columns, _) => {
         section_choices(edit state, choices, selected, columns, screen_rows)
       })
@@ -39,8 +28,8 @@ fn show_dialog(edit state: App, output: Path, screen_rows: Size) {
 
 fn dialog_title(state: App, dialog: Dialog) -> Text {
   match dialog {
-    :new_section(_) => "New section, from here down"
-    :rename_section(_) => "Rename the section"
+    :naming(:new_section, _) => "New section, from here down"
+    :naming(:renaming, _) => "Rename the section"
     :gather(_, _) => "Gather into a section"
     :merge(choices, _) => {
       choices.value.count(offer => offer.stop is none).with_noun("safe merge", "safe merges")
@@ -49,6 +38,17 @@ fn dialog_title(state: App, dialog: Dialog) -> Text {
     :winners(_, _) => state.page.path(state.sample)
     :confirm_replace => "Replace the file?"
     :confirm_quit => "Save before quitting?"
+  }
+}
+
+fn name_input(edit state: App, purpose: Naming, name: Str) {
+  var typed = "{name}"
+  is_done = ui.text_input("name", edit typed)
+  state.dialog = :naming(purpose, typed)
+  if not is_done { return }
+  match purpose {
+    :new_section => state.add_section(typed)
+    :renaming => state.rename_section(typed)
   }
 }
 
@@ -100,8 +100,27 @@ fn quit_question(edit state: App, output: Path) {
   if is_typed('d') { ui.quit() }
 }
 
-fn verdict(is_safe: Bool) -> Run {
-  if is_safe { Run { text: "✓ ", style: safe } } else { Run { text: "✗ ", style: unsafe } }
+// A row of a box's list, which is marked with whether choosing it is safe.
+data Choice { is_safe: Bool, runs: List<Run> }
+
+// Draws the list and a line below it, and returns which choice is selected. The caller then says
+// what Enter would do, in `outcome_rows` rows.
+fn choice_list(
+  count: Size,
+  previous: Size,
+  outcome_rows: Size,
+  screen_rows: Size,
+  choice_at: fn(Size) -> Choice,
+) -> Size {
+  height = choices_height(count, outcome_rows, screen_rows)
+  selected = selectable_list("choices", count, previous, :fixed(height), at => {
+    Choice { is_safe, runs } = choice_at(at)
+    mark = if is_safe { Run { text: "✓ ", style: safe } } else { Run { text: "✗ ", style: unsafe } }
+    ui.styled_text([mark] + runs, wraps: false)
+  })
+
+  ui.separator()
+  selected
 }
 
 fn section_choices(
@@ -112,36 +131,28 @@ fn section_choices(
   screen_rows: Size,
 ) {
   blocker = state.reach.blocker_before(choices.value[previous])
-  reason = blocker.map(
-    found => wording.reason(state.page.value, state.items(), state.cursor, found)
-  ) else ""
+  reason = reason_for(state, blocker)
   reason_rows = paragraph_height(reason, columns, screen_rows)
+  outcome_rows = 1 + reason_rows  // for what can't be passed, and why
 
-  count = choices.value.size
-  height = choices_height(count, 2 + reason_rows, screen_rows)
-  listed = ui.list("sections", count, previous, height: :fixed(height), at => {
-    section = choices.value[at]
-    title = Run { text: state.items()[section.start].title() }
-    ui.styled_text([verdict(state.reach.blocker_before(section) is none), title], wraps: false)
+  selected = choice_list(choices.value.size, previous, outcome_rows, screen_rows, at => {
+    section_choice(state, choices.value[at])
   })
 
-  selected = with_letter_keys(listed, count)
-  state.dialog = :gather(choices, selected)
-
-  ui.separator()
-  ui.column(height: :fixed(1 + reason_rows), () => {
+  ui.column(height: :fixed(outcome_rows), () => {
     by = blocker?.by else return ui.text("Enter moves it there. No sample will change.")
 
     ui.label("Can't pass {wording.item_name(state.items(), by)}:")
     paragraph(reason, reason_rows, warning)
   })
 
+  state.dialog = :gather(choices, selected)
   if ui.is_pressed(:enter) { state.gather(choices.value[selected]) }
 }
 
-// Puts a ? before the text of a rule that matches no sample.
-fn marked(state: App, rule: Size, text: Str) -> Text {
-  if state.items()[rule].matches_no_sample() { "? {text}" } else { text }
+fn section_choice(state: App, section: Section) -> Choice {
+  title = Run { text: state.items()[section.start].title() }
+  Choice { is_safe: state.reach.blocker_before(section) is none, runs: [title] }
 }
 
 fn merge_choices(
@@ -151,33 +162,39 @@ fn merge_choices(
   columns: Size,
   screen_rows: Size,
 ) {
-  offer = choices.value[previous]
-  (outcome, style): (Text, Style) = match offer.stop {
+  Offer { pair, stop } = choices.value[previous]
+  (verdict, style): (Text, Style) = match stop {
     none => ("Enter merges them. No sample will change.", safe)
-    some(stop) => (wording.merge_reason(state.page.value, stop), warning)
+    some(found) => (wording.merge_reason(state.page.value, found), warning)
   }
 
-  outcome_rows = paragraph_height(outcome, columns, screen_rows)
+  both = [pair.first, pair.second]
+  verdict_rows = paragraph_height(verdict, columns, screen_rows)
+  outcome_rows = both.size + verdict_rows
 
-  count = choices.value.size
-  height = choices_height(count, 3 + outcome_rows, screen_rows)
-  listed = ui.list("merges", count, previous, height: :fixed(height), at => {
-    Offer { pair, stop } = choices.value[at]
-    names = [pair.first, pair.second].map(
-      rule => marked(state, rule, wording.item_name(state.items(), rule))
-    )
-    likeness = Run { text: "  {pair.likeness.description}", style: muted }
-    ui.styled_text([verdict(stop is none), Run { text: names.join(" + ") }, likeness], wraps: false)
+  selected = choice_list(choices.value.size, previous, outcome_rows, screen_rows, at => {
+    merge_choice(state, choices.value[at])
   })
 
-  selected = with_letter_keys(listed, count)
-  state.dialog = :merge(choices, selected)
-
-  ui.separator()
-  for at in [offer.pair.first, offer.pair.second] {
+  for at in both {
     ui.label(marked(state, at, whitespace.collapsed(state.items()[at].source)))
   }
 
-  paragraph(outcome, outcome_rows, style)
+  paragraph(verdict, verdict_rows, style)
+
+  state.dialog = :merge(choices, selected)
   if ui.is_pressed(:enter) { state.merge(choices.value[selected].pair) }
+}
+
+fn merge_choice(state: App, offer: Offer) -> Choice {
+  names = [offer.pair.first, offer.pair.second].map(
+    rule => marked(state, rule, wording.item_name(state.items(), rule))
+  )
+  likeness = Run { text: "  {offer.pair.likeness.description}", style: muted }
+  Choice { is_safe: offer.stop is none, runs: [Run { text: names.join(" + ") }, likeness] }
+}
+
+// Puts a ? before the text of a rule that matches no sample.
+fn marked(state: App, rule: Size, text: Str) -> Text {
+  if state.items()[rule].matches_no_sample() { "? {text}" } else { text }
 }

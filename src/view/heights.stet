@@ -13,6 +13,7 @@ const details_label_rows = 3
 const least_details_rows = details_label_rows + 2 * least_reason_rows
 
 const rows_clear_of_box = 2  // the screen's first and last
+const separator_rows = 1
 const most_choice_rows = 10
 const most_reader_rows = 19  // as many as the help has
 
@@ -47,8 +48,8 @@ fn reason_heights(needed: [Size; 2], screen_rows: Size, status_rows: Size) -> [S
   arrays.map(needed, rows => within(rows, least_reason_rows, most))
 }
 
-// A box's list of choices gives way to what's below it.
-fn choices_height(count: Size, rows_below: Size, screen_rows: Size) -> Size {
-  room = screen_rows - rows_clear_of_box - border_rows - rows_below
+// A box's list of choices gives way to the separator and the outcome that are below it.
+fn choices_height(count: Size, outcome_rows: Size, screen_rows: Size) -> Size {
+  room = screen_rows - rows_clear_of_box - border_rows - separator_rows - outcome_rows
   min(count, room.clamp(1, most_choice_rows))
 }

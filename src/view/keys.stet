@@ -57,10 +57,3 @@ fn guard_unsaved_work(edit state: App, is_ctrl_c: Bool) -> Bool {
   if should_ask { state.dialog = :confirm_quit }
   should_ask
 }
-
-// Lets j and k do what the arrows do in a list.
-fn with_letter_keys(selected: Size, count: Size) -> Size {
-  if is_typed('j') and selected + 1 < count { return selected + 1 }
-  if is_typed('k') and selected > 0 { return selected - 1 }
-  selected
-}

@@ -1,11 +1,30 @@
 // The two lists at the top of the screen: the sheet's items, and the samples.
 part of view
 
+// A list in which j and k do what the arrows do. Returns which row is selected.
+fn selectable_list(
+  name: Str,
+  count: Size,
+  previous: Size,
+  height: ui.Length,
+  row: fn(Size),
+) -> Size {
+  selected = ui.list(name, count, previous, height: height, row)
+  if is_typed('j') and selected + 1 < count { return selected + 1 }
+  if is_typed('k') and selected > 0 { return selected - 1 }
+  selected
+}
+
 fn rule_list(edit state: App) {
   rows = copy state.rows
   previous = rows.value.partition_point(at => at < state.cursor)
-  listed = ui.list("rules", rows.value.size, previous, row => item_row(state, rows.value[row]))
-  selected = with_letter_keys(listed, rows.value.size)
+  selected = selectable_list(
+    "rules",
+    rows.value.size,
+    previous,
+    :fill,
+    row => item_row(state, rows.value[row]),
+  )
   if selected != previous { state.select(rows.value[selected]) }
   if ui.is_pressed(:enter) {
     state.read(wording.item_name(state.items(), state.cursor), file_lines(state.selected().text()))
@@ -53,7 +72,7 @@ fn item_runs(item: Item, is_folded: Bool) -> List<Run> {
 
 fn sample_list(edit state: App) {
   threatened = state.threatened_elements()
-  state.sample = ui.list("samples", state.page.elements.size, state.sample, at => {
+  state.sample = selectable_list("samples", state.page.elements.size, state.sample, :fill, at => {
     element = state.page.elements[at]
     is_matched = state.selected().kind is :rule(rule) and rule.samples().has(at)
     (mark, style) = match (threatened.has(at), is_matched) {
@@ -65,6 +84,5 @@ fn sample_list(edit state: App) {
     ui.label("{mark} {" ".repeat(element.depth)}{element.name.text()}", style: style)
   })
 
-  state.sample = with_letter_keys(state.sample, state.page.elements.size)
   if ui.is_pressed(:enter) { state.list_winners([]) }
 }
