@@ -1,4 +1,7 @@
 // Moves an item one place at a time, for as long as no sample element changes.
+//
+// Every claim about a move, here and elsewhere, is made in three terms: `moved` says what it does,
+// `is_safe_move` that it's harmless, and `rules_out` why it isn't.
 part proofs/moves
 
 import ./cascade { bid, looks_same, only_wins, stronger, winner }
@@ -19,47 +22,10 @@ pub data Trip { reached: Size, stop: Stop? }
 
 pub fn is_kept(item: Entry) -> Bool { item.kind is :kept(_) }
 
-// The items after the one at `at` has traded places with the next.
-spec fn swapped(items: [Entry], at: Int) -> [Entry] {
-  if not 0 <= at < items.size - 1 { return items }
-  items[..at] + [items[at + 1], items[at]] + items[at + 2..]
-}
-
-// `after` is `before` with one item moved, and the rest in their order.
-pub spec fn is_move(before: [Entry], after: [Entry], from: Int, to: Int) -> Bool {
-  after.size == before.size
-    and 0 <= from < before.size
-    and 0 <= to < before.size
-    and every at in 0..before.size {
-      identical(
-        after[at],
-        before[
-          if at == to {
-            from
-          } else if from <= at < to {
-            at + 1
-          } else if to < at <= from {
-            at - 1
-          } else {
-            at
-          }
-        ],
-      )
-    }
-}
-
 pub spec fn really_happens(change: Change, before: [Entry], after: [Entry]) -> Bool {
   winner(before, change.scene, change.property)?.value == change.from
     and winner(after, change.scene, change.property)?.value == change.to
     and change.from != change.to
-}
-
-// The item at `at` can't trade places with the next, for the reason given.
-spec fn is_true_stop(stop: Stop, items: [Entry], at: Int) -> Bool {
-  0 <= at < items.size - 1 and match stop {
-    :kept => is_kept(items[at]) or is_kept(items[at + 1])
-    :change(change) => really_happens(change, items, swapped(items, at))
-  }
 }
 
 // The items after those from `start` to `middle` have traded places with those from there to `end`.
@@ -100,41 +66,34 @@ pub spec fn rules_out(stop: Stop, items: [Entry], from: Int, size: Int, to: Int)
 // Moves the item at `from` as far toward `to` as is safe.
 pub fn travel(edit items: List<Entry>, from: Size, to: Size) -> Trip {
   require from < items.size and to < items.size
-  claim looks_same(old items, items)
+
+  // The item has moved toward `to`, nothing else has, and the move was safe.
   claim identical(items, moved(old items, from, 1, result.reached))
-  claim is_safe_move(old items, from, 1, result.reached)
-  claim is_move(old items, items, from, result.reached)
   claim min(from, to) <= result.reached <= max(from, to)
-  claim same_contents(old items, items) by {
-    contents.safe_move_keeps(old items, from, 1, result.reached)
-  }
+  claim is_safe_move(old items, from, 1, result.reached)
 
-  // Nothing passes a rule that isn't understood, and it doesn't move itself.
-  claim result.reached == from
-    or every at in min(from, result.reached)..=max(from, result.reached) {
-      not is_kept((old items)[at])
-    }
-
-  // It only stops short if the next step really isn't safe.
+  // It only stops short if one place further really isn't safe.
   claim match result.stop {
     none => result.reached == to
     some(stop) => result.reached != to
-      and is_true_stop(stop, items, if to < from { result.reached - 1 } else { result.reached })
+      and rules_out(stop, old items, from, 1, result.reached + if to < from { -1 } else { 1 })
   }
 
-  claim if result.stop is some(stop) {
-    rules_out(stop, old items, from, 1, result.reached + if to < from { -1 } else { 1 })
+  // This follows from the move's being safe. It's here for the proof of `merges.bring_together`.
+  claim same_contents(old items, items) by {
+    contents.safe_move_keeps(old items, from, 1, result.reached)
   }
 
   var at = from
   while at != to {
     // A long move is safe because each of its steps is.
-    invariant looks_same(old items, items) and is_move(old items, items, from, at)
+    invariant identical(items, moved(old items, from, 1, at))
+      and is_safe_move(old items, from, 1, at)
 
     next = if to < at { at - 1 } else { at + 1 }
     proof moves_add_up(old items, from, 1, at, next)
-    prove identical(swapped(items, min(at, next)), moved(items, at, 1, next))
     if try_swap(edit items, min(at, next)) is some(stop) { return Trip { reached: at, stop } }
+    proof safe_overall(old items, from, 1, at, next)
     at = next
   }
 
@@ -166,13 +125,10 @@ fn may_set_any(item: Entry, properties: [Text]) -> Bool {
 // Has the item at `at` trade places with the next, or else says why it can't.
 fn try_swap(edit items: List<Entry>, at: Size) -> Stop? {
   require at < items.size - 1
-  claim looks_same(old items, items)
   claim match result {
-    some(stop) => identical(items, old items) and is_true_stop(stop, items, at)
-    none => is_move(old items, items, at, at + 1)
-      and identical(items, swapped(old items, at))
-      and not is_kept(items[at])
-      and not is_kept(items[at + 1])
+    some(stop) => identical(items, old items) and rules_out(stop, items, at, 1, at + 1)
+    none =>
+      identical(items, moved(old items, at, 1, at + 1)) and is_safe_move(old items, at, 1, at + 1)
   }
 
   if is_kept(items[at]) or is_kept(items[at + 1]) { return :kept }
@@ -187,14 +143,14 @@ fn try_swap(edit items: List<Entry>, at: Size) -> Stop? {
 fn change_by_swap(items: [Entry], at: Size) -> Change? {
   require at < items.size - 1
   claim match result {
-    some(change) => really_happens(change, items, swapped(items, at))
-    none => looks_same(items, swapped(items, at))
+    some(change) => really_happens(change, items, moved(items, at, 1, at + 1))
+    none => looks_same(items, moved(items, at, 1, at + 1))
   }
 
   if find_contest(items, at) is some(change) { return change }
 
   prove every scene: Scene, property: Text {
-    winner(items, scene, property) == winner(swapped(items, at), scene, property)
+    winner(items, scene, property) == winner(moved(items, at, 1, at + 1), scene, property)
   } by {
     swap_effect(items, at, scene, property)
   }

@@ -4,14 +4,14 @@ proof fn swap_effect(items: [Entry], at: Int, scene: Scene, property: Str) {
   require 0 <= at < items.size - 1
   claim if order_decides(items, at, scene, property) {
     winner(items, scene, property) == bid(items[at + 1], scene, property)
-      and winner(swapped(items, at), scene, property) == bid(items[at], scene, property)
+      and winner(moved(items, at, 1, at + 1), scene, property) == bid(items[at], scene, property)
   } else {
-    winner(items, scene, property) == winner(swapped(items, at), scene, property)
+    winner(items, scene, property) == winner(moved(items, at, 1, at + 1), scene, property)
   }
 
   contests.decided_by_winners(items, at, scene, property)
   cascade.around_pair(items, at, scene, property)
-  cascade.around_pair(swapped(items, at), at, scene, property)
+  cascade.around_pair(moved(items, at, 1, at + 1), at, scene, property)
 }
 
 // Two moves of the same items, in the same direction, make one.
