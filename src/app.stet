@@ -10,7 +10,7 @@ import ./outline { Outline }
 import ./moves { moved }
 import ./reach { Blocker, Direction, Distance, Reach, size_at }
 import ./sections { Section, is_heading }
-import ./sheets { Entry, Margins, Sheet }
+import ./sheets { Entry, Surroundings, Sheet }
 import ./situations { Situation, State }
 import ./sorting
 import ./winners
@@ -44,7 +44,7 @@ pub type App {
   pub dialog: Dialog? = none,
   pub is_after_ctrl_c: Bool = false,  // whether that was the last key
   folded: Set<Text> = Set(),          // the names of sections
-  margins: Margins,
+  surroundings: Surroundings,
   history: History,
 }
   // What's shown is never out of date.
@@ -54,27 +54,27 @@ pub type App {
     @cursor,
     size_at(@history.current.value, @cursor),
   )
-  claim @has_unsaved_work == is_unsaved(@history.current.value, @margins, @saved_css.value)
+  claim @has_unsaved_work == is_unsaved(@history.current.value, @surroundings, @saved_css.value)
 
   // Every version is compared with the sheet that was loaded, and with the same samples.
   claim every method {
     identical(@history.loaded, old @history.loaded) and identical(@page, old @page)
   }
 
-fn is_unsaved(items: [Entry], margins: Margins, saved_css: Str) -> Bool {
-  sheets.render(items, margins) != saved_css
+fn is_unsaved(items: [Entry], surroundings: Surroundings, saved_css: Str) -> Bool {
+  sheets.render(items, surroundings) != saved_css
 }
 
 pub fn App.new(take sheet: Sheet, take page: Outline) -> App {
   require not sheet.items.is_empty()
   claim identical(result.history.loaded.value, (old sheet).items)
 
-  Sheet { items, margins } = take sheet
+  Sheet { items, surroundings } = take sheet
   var app = App {
     page: Frozen.of(page),
     reach: reach.measure(items, 0),
-    saved_css: Frozen.of(sheets.render(items, margins)),
-    margins,
+    saved_css: Frozen.of(sheets.render(items, surroundings)),
+    surroundings,
     history: History.new(items),
   }
 
@@ -132,7 +132,7 @@ fn App.commit(edit self, take items: List<Entry>, position: Size) {
 fn App.adopt(edit self, take edited: History, position: Size) {
   proved require identical(edited.loaded, @history.loaded)
 
-  @has_unsaved_work = is_unsaved(edited.current.value, @margins, @saved_css.value)
+  @has_unsaved_work = is_unsaved(edited.current.value, @surroundings, @saved_css.value)
   @reach = reach.measure(edited.current.value, position)
   @cursor = position
   @history = edited
@@ -142,9 +142,9 @@ fn App.adopt(edit self, take edited: History, position: Size) {
 // Returns the text to save, having checked that it's read back as the sheet on the screen.
 pub fn App.checked_css(self) -> Text {
   claim sheets.reads_as(result, @items(), @page.value)
-  claim not is_unsaved(@items(), @margins, result)
+  claim not is_unsaved(@items(), @surroundings, result)
 
-  css = sheets.render(@items(), @margins)
+  css = sheets.render(@items(), @surroundings)
   if not sheets.reads_as(css, @items(), @page.value) {
     panic("a sheet reads back as it was written")
   }
@@ -153,7 +153,7 @@ pub fn App.checked_css(self) -> Text {
 }
 
 pub fn App.mark_saved(edit self, take css: Text) {
-  proved require not is_unsaved(@history.current.value, @margins, css)
+  proved require not is_unsaved(@history.current.value, @surroundings, css)
 
   @saved_css = Frozen.of(css)
   @has_unsaved_work = false
@@ -200,7 +200,7 @@ pub fn App.merge(edit self, pair: Pair) {
   )
 
   var items = copy @items()
-  match merges.merge(edit items, pair, @page.value, @margins.newline) {
+  match merges.merge(edit items, pair, @page.value, @surroundings.newline) {
     :stopped(stop) => @refuse("Not merged: {wording.merge_reason(@page.value, stop)}")
     :met(at) => {
       @commit(items, at)
@@ -223,7 +223,7 @@ pub fn App.sort_sheet(edit self) { @sort(0, @items().size, gives_reason: false) 
 
 fn App.sort(edit self, start: Size, end: Size, gives_reason: Bool) {
   var items = copy @items()
-  report = sorting.sort(edit items, start, end, @margins.newline)
+  report = sorting.sort(edit items, start, end, @surroundings.newline)
   if report.sorted > 0 { @commit(items, @cursor) }
   message = wording.sort_report(report, gives_reason)
   @notice = if report.refusals.is_empty() { :done(message) } else { :refused(message) }

@@ -123,7 +123,7 @@ fn find_unbeaten(
   loop {
     scene = try coverage.find_uncovered(tie, rivals)
     rival = find_rival(items, at, scene, property, rank) else return scene
-    rivals.append(stronger_matches(items[rival], property, rank, loses_ties: rival > at + 1))
+    rivals.append(stronger_matches(items[rival], property, rank, wins_ties: rival > at + 1))
   }
 }
 
@@ -141,18 +141,19 @@ fn find_rival(items: [Entry], at: Size, scene: Scene, property: Str, rank: Rank)
   )
 }
 
-fn stronger_matches(item: Entry, property: Str, rank: Rank, loses_ties: Bool) -> List<Match> {
+fn stronger_matches(item: Entry, property: Str, rank: Rank, wins_ties: Bool) -> List<Match> {
   claim every scene: Scene {
     if any_covers(result, scene) {
-      bid(item, scene, property) is some(offer) and beats(offer.rank, rank, loses_ties)
+      bid(item, scene, property) is some(offer) and beats(offer.rank, rank, wins_ties)
     }
   }
 
   :rule(rule) = item.kind else return []
   setting = rule.settings.get(property) else return []
-  rule.matches.filter(each => beats((setting.is_important, each.specificity), rank, loses_ties))
+  rule.matches.filter(each => beats((setting.is_important, each.specificity), rank, wins_ties))
 }
 
-fn beats(offer: Rank, rank: Rank, loses_ties: Bool) -> Bool {
-  offer > rank or (loses_ties and offer == rank)
+// `wins_ties` is set if the offer comes from a later rule than the rank does.
+fn beats(offer: Rank, rank: Rank, wins_ties: Bool) -> Bool {
+  offer > rank or (wins_ties and offer == rank)
 }

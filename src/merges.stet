@@ -6,7 +6,7 @@ import ./contents { same_contents }
 import ./joining
 import ./moves { Stop, is_kept, travel }
 import ./outline { Outline }
-import ./reasons
+import ./paring
 import ./rules { Declaration, Rule, Setting, fallbacks }
 import ./scenes { Scene }
 import ./sections { headings, is_heading }
@@ -109,7 +109,7 @@ fn bring_together(edit items: List<Entry>, pair: Pair) -> Meeting {
   }
 
   stop = trip.stop else return :met(at)
-  :stopped(reasons.simplest(stop, items, at + 1, trip.reached, trip.reached + 1))
+  :stopped(paring.simplest(stop, items, at + 1, trip.reached, trip.reached + 1))
 }
 
 fn replace_pair(edit items: List<Entry>, at: Size, merged: Entry) {

@@ -7,7 +7,7 @@ part proofs/moves
 import ./cascade { bid, looks_same, only_wins, stronger, winner }
 import ./contents { same_contents }
 import ./contests { find_contest, order_decides }
-import ./reasons
+import ./paring
 import ./scenes { Scene }
 import ./sheets { Entry }
 
@@ -133,7 +133,7 @@ fn try_swap(edit items: List<Entry>, at: Size) -> Stop? {
 
   if is_kept(items[at]) or is_kept(items[at + 1]) { return :kept }
   if change_by_swap(items, at) is some(change) {
-    return reasons.simplest(:change(change), items, at, at + 1, at + 2)
+    return paring.simplest(:change(change), items, at, at + 1, at + 2)
   }
 
   items.swap(at, at + 1)

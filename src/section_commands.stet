@@ -16,7 +16,7 @@ pub fn App.start_renaming(edit self) {
 
 // Closes the dialog and returns a heading, or else leaves it open for a better name.
 fn App.accept_name(edit self, name: Str) -> Entry? {
-  heading = sections.new_heading(name.trim(), @margins.newline) else {
+  heading = sections.new_heading(name.trim(), @surroundings.newline) else {
     @refuse("A name can't be blank, hold */ or have = at either end.")
     return none
   }

@@ -4,7 +4,7 @@ part proofs/sections
 import ./cascade { looks_same, only_wins, winner }
 import ./contents { same_contents }
 import ./moves { Stop, Trip, is_safe_move, moved, rules_out, travel }
-import ./reasons
+import ./paring
 import ./sheets { Entry, Item }
 
 // `start` is the heading's position, and `end` is just past the last item.
@@ -131,7 +131,7 @@ pub fn trade(edit items: List<Entry>, upper: Section, lower: Section, won: [List
         lower.end,
         trip.reached - 1,
       )
-      return reasons.simplest(stop, items, upper.start, lower.start, lower.end)
+      return paring.simplest(stop, items, upper.start, lower.start, lower.end)
     }
   }
 

@@ -21,10 +21,10 @@ pub data Item {
 // Items are shared, so that trying a move on a copy of the list is cheap.
 pub type Entry = Frozen<Item>
 
-// What's written around the items.
-pub data Margins { opening: Text, closing: Text, newline: Text }
+// The text before the first item and after the last, and the line end to add where one is needed.
+pub data Surroundings { opening: Text, closing: Text, newline: Text }
 
-pub data Sheet { items: List<Entry>, margins: Margins }
+pub data Sheet { items: List<Entry>, surroundings: Surroundings }
 
 const byte_order_mark = "\u{feff}"
 
@@ -51,7 +51,7 @@ pub fn parse(css: Str, page: Outline) -> Sheet {
     items[0].edit_value(first => first.gap = usual_gap)
   }
 
-  Sheet { items, margins: Margins { opening, closing: gap, newline } }
+  Sheet { items, surroundings: Surroundings { opening, closing: gap, newline } }
 }
 
 fn parse_item(css: Str, gap: Str, page: Outline) -> Item {
@@ -148,11 +148,11 @@ pub fn Item.title(self) -> Text {
   }
 }
 
-pub fn render(items: [Entry], margins: Margins) -> Text {
-  var css = margins.opening, trails = List<Span>()
+pub fn render(items: [Entry], surroundings: Surroundings) -> Text {
+  var css = surroundings.opening, trails = List<Span>()
   for at, item in items {
     if at > 0 {
-      css.add(gap_between(items[at - 1].value, item.value, margins.newline))
+      css.add(gap_between(items[at - 1].value, item.value, surroundings.newline))
     }
 
     css.add(item.text())
@@ -161,7 +161,7 @@ pub fn render(items: [Entry], margins: Margins) -> Text {
     }
   }
 
-  with_line_breaks(css + margins.closing, trails, margins.newline)
+  with_line_breaks(css + surroundings.closing, trails, surroundings.newline)
 }
 
 data Span { start: Size, end: Size }

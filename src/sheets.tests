@@ -45,19 +45,19 @@ test "a comment with == is a heading" {
 
 test "a byte-order mark and the spacing stay put when the first rule moves" {
   sheet = read("\u{feff}a\{}\r\n\r\nb\{}\r\n")
-  expect render(sheet.items.reversed(), sheet.margins) == "\u{feff}b\{}\r\n\r\na\{}\r\n"
+  expect render(sheet.items.reversed(), sheet.surroundings) == "\u{feff}b\{}\r\n\r\na\{}\r\n"
 }
 
 test "a comment that stood alone still does after a move" {
   sheet = read("a\{}\n/* end */")
-  expect render(sheet.items.reversed(), sheet.margins) == "/* end */\n\na\{}"
+  expect render(sheet.items.reversed(), sheet.surroundings) == "/* end */\n\na\{}"
 }
 
 // The sheet's text after the item at `at` has traded places with the next.
 fn swapped(css: Str, at: Size) -> Text {
   var sheet = read(css)
   sheet.items.swap(at, at + 1)
-  render(sheet.items, sheet.margins)
+  render(sheet.items, sheet.surroundings)
 }
 
 test "a comment that ended a rule's line still does after a move" {
@@ -91,10 +91,11 @@ test "items in any order are read back with their own comments" (
 ) {
   css = picks.map(((text, gap)) => "{choose(item_texts, text)}{choose(gaps, gap)}").join("")
   var sheet = read("h1\{}{css}")
-  expect render(sheet.items, sheet.margins) == "h1\{}{css}"
+  expect render(sheet.items, sheet.surroundings) == "h1\{}{css}"
   for (one, other) in swaps {
     sheet.items.swap(position_in(sheet.items, one), position_in(sheet.items, other))
-    expect summary(render(sheet.items, sheet.margins)) == sheet.items.map(item => labeled(item))
+    expect summary(render(sheet.items, sheet.surroundings))
+      == sheet.items.map(item => labeled(item))
   }
 }
 
@@ -161,10 +162,10 @@ const fragments = [
 test "any text is written back exactly as it was read" (picks: List<u8>, ending: Text) {
   css = choose_each(fragments, picks).join("") + ending
   sheet = read(css)
-  expect render(sheet.items, sheet.margins) == css
+  expect render(sheet.items, sheet.surroundings) == css
 }
 
 test "a sheet with mixed line ends gets CRLF if it has any, and CR only if it has no others" {
-  expect read("a\{}\rb\{}\ni\{}\r\n").margins.newline == "\r\n"
-  expect read(each("a\{}\rb\{}\n", `a{}`)).margins.newline == "\n"
+  expect read("a\{}\rb\{}\ni\{}\r\n").surroundings.newline == "\r\n"
+  expect read(each("a\{}\rb\{}\n", `a{}`)).surroundings.newline == "\n"
 }

@@ -22,7 +22,7 @@ pub fn properties_won(items: [Entry]) -> List<List<Text>> {
       }
     }
 
-    award(edit won, property, winners(items, property, positions))
+    award(edit won, property, winning_positions(items, property, positions))
   }
 
   won
@@ -114,7 +114,7 @@ fn entrants(items: [Entry], property: Str, positions: [Size]) -> List<Entrant> {
 }
 
 // Goes from the strongest bid to the weakest. Each wins whatever those before it have left.
-fn winners(items: [Entry], property: Str, positions: [Size]) -> Set<Size> {
+fn winning_positions(items: [Entry], property: Str, positions: [Size]) -> Set<Size> {
   claim every at in positions {
     every scene: Scene { result.has(at) or not wins(items, at, scene, property) }
   }

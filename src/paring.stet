@@ -1,4 +1,5 @@
-// Pares the reason for a refusal down to the states that its change needs.
+// Pares the reason for a refusal down to the states that its change needs. wording.stet puts it
+// into words.
 import ./cascade { Bid, stronger, winner }
 import ./moves { Change, Stop, really_happens, traded }
 import ./sheets { Entry }
