@@ -9,7 +9,7 @@ import ./offers { Offer }
 import ./outline { Outline }
 import ./moves { moved }
 import ./reach { Blocker, Direction, Distance, Reach, size_at }
-import ./sections { Section, is_heading }
+import ./sections { Section }
 import ./sheets { Entry, Surroundings, Sheet }
 import ./situations { Situation, State }
 import ./sorting
@@ -216,7 +216,7 @@ pub fn App.merge(edit self, pair: Pair) {
 pub fn App.sort_selection(edit self) {
   if @selected().kind is :comment { return @refuse("Select a rule or a heading to sort it.") }
   end = @cursor + reach.selection_size(@items(), @cursor)
-  @sort(@cursor, end, gives_reason: @selected().is_rule())
+  @sort(@cursor, end, gives_reason: @selected().is_rule_or_kept())
 }
 
 pub fn App.sort_sheet(edit self) { @sort(0, @items().size, gives_reason: false) }

@@ -23,7 +23,7 @@ test "a rule's reach is exactly the places that are safe for it" (generated: Lin
   var state = open(lines)
   for from in 0..lines.size {
     state.select(from)
-    if is_heading(state.selected()) { continue }
+    if state.selected().is_heading() { continue }
     for to in 0..lines.size {
       expect (state.reach.top <= to < state.reach.end) == model.is_safe_move(lines, from, to)
     }
@@ -76,7 +76,7 @@ test "a section is shown as reachable exactly if a rule can be gathered into it"
 ) {
   start = open(sheet_lines(generated))
   for from, item in start.items() {
-    if is_heading(item) { continue }
+    if item.is_heading() { continue }
     for section in sections.all(start.items()) {
       var items = copy start.items()
       is_shown_safe = reach.measure(items, from).blocker_before(section) is none

@@ -3,7 +3,7 @@
 part proofs/contents
 
 import ./layout
-import ./moves { is_kept, is_safe_move, moved, traded }
+import ./moves { is_safe_move, moved, traded }
 import ./rules { Declaration, Rule }
 import ./selectors { Selector }
 import ./sheets { Entry }
@@ -48,12 +48,12 @@ fn declares(item: Entry, declaration: Declaration) -> Bool {
 pub spec fn count_in(item: Entry, content: Content) -> Int {
   claim result >= 0
 
-  if item.kind is :heading(_) { return 0 }
+  if item.is_heading() { return 0 }
   is_there = match content {
     :comment(text) => return copies(comments_of(item), text)
     :owned_comment(owned) => return copies(owned_comments_of(item), owned)
     :kept(lead, source, trail) =>
-      is_kept(item) and item.lead == lead and item.source == source and item.trail == trail
+      item.is_kept() and item.lead == lead and item.source == source and item.trail == trail
     :selector(selector) => selects(item, selector)
     :declaration(selector, declaration) => selects(item, selector) and declares(item, declaration)
   }
@@ -68,7 +68,7 @@ pub spec fn tally(items: [Entry], stretch: Int, content: Content) -> Int {
 
   last = items.last() else return 0
   above = items[..items.size - 1]
-  is_in_stretch = above.count(item => is_kept(item)) == stretch
+  is_in_stretch = above.count(item => item.is_kept()) == stretch
   tally(above, stretch, content) + if is_in_stretch { count_in(last, content) } else { 0 }
 }
 
@@ -87,7 +87,7 @@ pub spec fn same_contents(before: [Entry], after: [Entry]) -> Bool {
 }
 
 pub spec fn holds_both(merged: Entry, upper: Entry, lower: Entry) -> Bool {
-  not is_kept(merged) and not is_kept(upper) and not is_kept(lower) and every content: Content {
+  not merged.is_kept() and not upper.is_kept() and not lower.is_kept() and every content: Content {
     is_as_much(
       content,
       count_in(upper, content) + count_in(lower, content),

@@ -5,7 +5,6 @@ import ./moves { Stop }
 import ./offers
 import ./outline
 import ./reach
-import ./sections { is_heading }
 import ./visitor { Doing, Effect, look }
 import ./wording
 
@@ -104,7 +103,7 @@ test "a rule or a section reaches just the places that are safe whatever a visit
     if shown.above is some(limit) {
       check_reason(limit.stop, before, after[limit.by])
     } else {
-      expect shown.top == 0 or is_heading(items[from])
+      expect shown.top == 0 or items[from].is_heading()
     }
 
     if shown.below is some(limit) {

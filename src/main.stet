@@ -41,7 +41,7 @@ fn load(options: Options) -> App {
   }
 
   sheet = sheets.parse(css, page)
-  if not sheet.items.any(item => item.is_rule()) {
+  if not sheet.items.any(item => item.is_rule_or_kept()) {
     fail LoadError { message: "the sheet has no rules" }
   }
 

@@ -4,12 +4,12 @@ part proofs/merges
 import ./cascade { bid, looks_same, stronger, winner }
 import ./contents { same_contents }
 import ./joining
-import ./moves { Stop, is_kept, travel }
+import ./moves { Stop, travel }
 import ./outline { Outline }
 import ./paring
 import ./rules { Declaration, Rule, Setting, fallbacks }
 import ./scenes { Scene }
-import ./sections { headings, is_heading }
+import ./sections { headings }
 import ./selectors { Match, Selector, specificity_in }
 import ./sheets { Entry }
 
@@ -37,7 +37,7 @@ pub fn merge(edit items: List<Entry>, pair: Pair, page: Outline, newline: Str) -
       and items.size == (old items).size - 1
       and identical(items[..pair.first], (old items)[..pair.first])
       and identical(items[pair.second..], (old items)[pair.second + 1..])
-      and every between in pair.first + 1..pair.second { not is_kept((old items)[between]) }
+      and every between in pair.first + 1..pair.second { not (old items)[between].is_kept() }
   }
 
   var draft = copy items
@@ -73,8 +73,8 @@ fn bring_together(edit items: List<Entry>, pair: Pair) -> Meeting {
   require pair.second < items.size
   claim looks_same(old items, items) and same_contents(old items, items)
   claim items.size == (old items).size
-  claim is_heading((old items)[pair.first])
-    or is_heading((old items)[pair.second])
+  claim (old items)[pair.first].is_heading()
+    or (old items)[pair.second].is_heading()
     or identical(headings(items), headings(old items))
 
   claim every at in 0..items.size {
@@ -85,10 +85,10 @@ fn bring_together(edit items: List<Entry>, pair: Pair) -> Meeting {
     pair.first <= at < pair.second
       and identical(items[at], (old items)[pair.first])
       and identical(items[at + 1], (old items)[pair.second])
-      and every between in pair.first + 1..pair.second { not is_kept((old items)[between]) }
+      and every between in pair.first + 1..pair.second { not (old items)[between].is_kept() }
   }
 
-  spec are_rules = not is_heading(items[pair.first]) and not is_heading(items[pair.second])
+  spec are_rules = not items[pair.first].is_heading() and not items[pair.second].is_heading()
   var raised = copy items
   if travel(edit raised, pair.second, pair.first + 1).stop is none {
     // Only a rule has moved, here as below.
@@ -116,7 +116,7 @@ fn replace_pair(edit items: List<Entry>, at: Size, merged: Entry) {
   require at < items.size - 1
   claim looks_same(old items, items) and same_contents(old items, items)
   claim identical(items, (old items)[..at] + [merged] + (old items)[at + 2..])
-  claim not is_heading((old items)[at]) and not is_heading((old items)[at + 1])
+  claim not (old items)[at].is_heading() and not (old items)[at + 1].is_heading()
   claim identical(headings(items), headings(old items))
   claim keeps_fallback_order(merged, (old items)[at], (old items)[at + 1])
 

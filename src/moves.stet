@@ -20,8 +20,6 @@ pub type Stop = kept | change(Change)
 // `stop` says why the item didn't go all the way.
 pub data Trip { reached: Size, stop: Stop? }
 
-pub fn is_kept(item: Entry) -> Bool { item.kind is :kept(_) }
-
 pub spec fn really_happens(change: Change, before: [Entry], after: [Entry]) -> Bool {
   winner(before, change.scene, change.property)?.value == change.from
     and winner(after, change.scene, change.property)?.value == change.to
@@ -46,7 +44,7 @@ pub spec fn moved(items: [Entry], from: Int, size: Int, to: Int) -> [Entry] {
 // Every rule that moves or is passed is one that's understood.
 pub spec fn passes_no_kept(items: [Entry], from: Int, size: Int, to: Int) -> Bool {
   every at in 0..items.size {
-    if min(from, to) <= at < max(from, to) + size { not is_kept(items[at]) }
+    if min(from, to) <= at < max(from, to) + size { not items[at].is_kept() }
   }
 }
 
@@ -111,7 +109,7 @@ pub fn lift(edit items: List<Entry>, from: Size, to: Size, won: [Text]) -> Bool 
     identical(items, old items)
   }
 
-  if is_kept(items[from]) or items[to..from].any(item => may_set_any(item, won)) { return false }
+  if items[from].is_kept() or items[to..from].any(item => may_set_any(item, won)) { return false }
   proof lift_looks_same(items, from, to, won)
   item = items.remove(from)
   items.insert(to, item)
@@ -119,7 +117,7 @@ pub fn lift(edit items: List<Entry>, from: Size, to: Size, won: [Text]) -> Bool 
 }
 
 fn may_set_any(item: Entry, properties: [Text]) -> Bool {
-  is_kept(item) or (item.kind is :rule(rule) and properties.any(each => rule.settings.has(each)))
+  item.is_kept() or (item.kind is :rule(rule) and properties.any(each => rule.settings.has(each)))
 }
 
 // Has the item at `at` trade places with the next, or else says why it can't.
@@ -131,7 +129,7 @@ fn try_swap(edit items: List<Entry>, at: Size) -> Stop? {
       identical(items, moved(old items, at, 1, at + 1)) and is_safe_move(old items, at, 1, at + 1)
   }
 
-  if is_kept(items[at]) or is_kept(items[at + 1]) { return :kept }
+  if items[at].is_kept() or items[at + 1].is_kept() { return :kept }
   if change_by_swap(items, at) is some(change) {
     return paring.simplest(:change(change), items, at, at + 1, at + 2)
   }

@@ -3,7 +3,7 @@ part proofs/reach
 
 import ./cascade { looks_same, only_wins }
 import ./moves { Stop, is_safe_move, moved, rules_out }
-import ./sections { Section, is_heading, is_section }
+import ./sections { Section, is_section }
 import ./sheets { Entry }
 import ./standings
 
@@ -23,13 +23,13 @@ pub data Reach { top: Size, end: Size, above: Blocker?, below: Blocker? }
 // The selection's size: one item, or a heading and all that's below it up to the next heading.
 pub spec fn size_at(items: [Entry], from: Int) -> Int {
   claim result >= 1
-  claim if items.get(from) is some(item) and is_heading(item) {
+  claim if items.get(from) is some(item) and item.is_heading() {
     is_section(items, from, from + result)
   }
 
-  if not 0 <= from < items.size or not is_heading(items[from]) { return 1 }
+  if not 0 <= from < items.size or not items[from].is_heading() { return 1 }
   below = items[from + 1..]
-  1 + (below.find_where(item => is_heading(item)) else below.size)
+  1 + (below.find_where(item => item.is_heading()) else below.size)
 }
 
 // Whether the selection could be asked to start at `to`. A section only goes between other
@@ -38,9 +38,9 @@ pub spec fn is_place(items: [Entry], from: Int, size: Int, to: Int) -> Bool {
   0 <= from < items.size
     and size > 0
     and 0 <= to <= items.size - size
-    and (not is_heading(items[from])
-      or (to <= from and is_heading(items[to]))
-      or (to > from and (to + size == items.size or is_heading(items[to + size]))))
+    and (not items[from].is_heading()
+      or (to <= from and items[to].is_heading())
+      or (to > from and (to + size == items.size or items[to + size].is_heading())))
 }
 
 pub spec fn is_beyond(far: Int, near: Int, direction: Direction) -> Bool {
@@ -153,7 +153,7 @@ pub fn go(
   claim identical(items, moved(old items, from, size, result.position))
   claim is_true_journey(result, old items, from, size, direction, distance)
 
-  if is_heading(items[from]) {
+  if items[from].is_heading() {
     move_section(edit items, section_at(items, from), direction, distance)
   } else {
     move_item(edit items, from, direction, distance)
@@ -166,7 +166,7 @@ fn move_item(
   direction: Direction,
   distance: Distance,
 ) -> Journey {
-  require from < items.size and not is_heading(items[from])
+  require from < items.size and not items[from].is_heading()
   claim looks_same(old items, items)
   claim identical(items, moved(old items, from, 1, result.position))
   claim is_true_journey(result, old items, from, 1, direction, distance)
@@ -249,7 +249,7 @@ fn neighbor(items: [Entry], section: Section, direction: Direction) -> Section? 
 pub fn selection_size(items: [Entry], at: Size) -> Size {
   claim result == size_at(items, at)
 
-  if is_heading(items[at]) { section_at(items, at).end - at } else { 1 }
+  if items[at].is_heading() { section_at(items, at).end - at } else { 1 }
 }
 
 // Tries both ways on copies, so what's shown is just what `go` would do.
@@ -282,7 +282,7 @@ pub fn Reach.blocker_before(self, section: Section) -> Blocker? {
 // list of sections agree with it.
 pub proof fn sections_are_marked_truly(reach: Reach, items: [Entry], from: Int, section: Section) {
   require is_true_reach(reach, items, from, 1)
-    and not is_heading(items[from])
+    and not items[from].is_heading()
     and section.end <= items.size
 
   spec nearest = from.clamp(section.start, section.end)

@@ -41,7 +41,7 @@ pub fn App.rename_section(edit self, name: Str) {
 }
 
 pub fn App.remove_heading(edit self) {
-  if not is_heading(@selected()) { return @refuse("Select a heading to remove it.") }
+  if not @selected().is_heading() { return @refuse("Select a heading to remove it.") }
   if @cursor == 0 and @items()[1].is_special_at_start() {
     return @refuse("The next rule would take effect if it came first in the file.")
   }
@@ -53,7 +53,7 @@ pub fn App.remove_heading(edit self) {
 }
 
 pub fn App.start_gathering(edit self) {
-  if is_heading(@selected()) { return @refuse("Select a rule to gather it into a section.") }
+  if @selected().is_heading() { return @refuse("Select a rule to gather it into a section.") }
   choices = sections.all(@items())
   if choices.is_empty() {
     return @refuse("There are no sections yet. Press n to start one.")
@@ -63,7 +63,7 @@ pub fn App.start_gathering(edit self) {
 }
 
 pub fn App.gather(edit self, section: Section) {
-  require not is_heading(@selected())
+  require not @selected().is_heading()
 
   spec before = old @history.current.value
   spec from = old @cursor
@@ -123,8 +123,8 @@ fn App.unfold_to_cursor(edit self) {
 
   var rows = List<Size>(), is_hidden = false
   for at, item in @items() {
-    if is_heading(item) { is_hidden = @is_folded(at) }
-    if is_heading(item) or not is_hidden { rows.push(at) }
+    if item.is_heading() { is_hidden = @is_folded(at) }
+    if item.is_heading() or not is_hidden { rows.push(at) }
   }
 
   @rows = Frozen.of(rows)

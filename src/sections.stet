@@ -10,21 +10,19 @@ import ./sheets { Entry, Item }
 // `start` is the heading's position, and `end` is just past the last item.
 pub data Section { start: Size, end: Size } where start < end
 
-pub fn is_heading(item: Entry) -> Bool { item.kind is :heading(_) }
-
-pub spec fn headings(items: [Entry]) -> [Entry] { items.filter(item => is_heading(item)) }
+pub spec fn headings(items: [Entry]) -> [Entry] { items.filter(item => item.is_heading()) }
 
 pub spec fn has_no_heading(items: [Entry], start: Int, end: Int) -> Bool {
   every at in 0..items.size {
-    if start <= at < end { not is_heading(items[at]) }
+    if start <= at < end { not items[at].is_heading() }
   }
 }
 
 pub spec fn is_section(items: [Entry], start: Int, end: Int) -> Bool {
   0 <= start < end <= items.size
-    and is_heading(items[start])
+    and items[start].is_heading()
     and has_no_heading(items, start + 1, end)
-    and (end == items.size or is_heading(items[end]))
+    and (end == items.size or items[end].is_heading())
 }
 
 // Returns the section that holds this position, or none above the first heading.
@@ -35,15 +33,15 @@ pub fn around(items: [Entry], at: Size) -> Section? {
     none => has_no_heading(items, 0, at + 1)
   }
 
-  start = try items[..at + 1].find_last_where(item => is_heading(item))
+  start = try items[..at + 1].find_last_where(item => item.is_heading())
   below = items[at + 1..]
-  Section { start, end: at + 1 + (below.find_where(item => is_heading(item)) else below.size) }
+  Section { start, end: at + 1 + (below.find_where(item => item.is_heading()) else below.size) }
 }
 
 pub fn all(items: [Entry]) -> List<Section> {
   var found = List<Section>()
   for at, item in items {
-    if is_heading(item) and around(items, at) is some(section) { found.push(section) }
+    if item.is_heading() and around(items, at) is some(section) { found.push(section) }
   }
 
   found
@@ -141,7 +139,7 @@ pub fn trade(edit items: List<Entry>, upper: Section, lower: Section, won: [List
 
 // Returns none if a comment can't hold this name, or it wouldn't be read back the same.
 pub fn new_heading(name: Str, newline: Str) -> Entry? {
-  claim if result is some(heading) { is_heading(heading) }
+  claim if result is some(heading) { heading.is_heading() }
 
   source = "/* == {name} == */"
   if name.contains("*/") or name.has_controls() or sheets.heading_name(source) != name {
@@ -152,7 +150,7 @@ pub fn new_heading(name: Str, newline: Str) -> Entry? {
 }
 
 pub fn add_heading(edit items: List<Entry>, at: Size, heading: Entry) {
-  require at <= items.size and is_heading(heading)
+  require at <= items.size and heading.is_heading()
   claim looks_same(old items, items) and same_contents(old items, items)
   claim identical(items, (old items)[..at] + [heading] + (old items)[at..])
 
@@ -162,7 +160,7 @@ pub fn add_heading(edit items: List<Entry>, at: Size, heading: Entry) {
 
 // The section's items join the section above.
 pub fn remove_heading(edit items: List<Entry>, at: Size) {
-  require at < items.size and is_heading(items[at])
+  require at < items.size and items[at].is_heading()
   claim looks_same(old items, items) and same_contents(old items, items)
   claim identical(items, (old items)[..at] + (old items)[at + 1..])
 

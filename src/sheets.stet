@@ -5,7 +5,7 @@ import ./tokens
 import ./whitespace { blanks, file_line_ends, has_blank_line, has_line_end, spaces }
 
 pub type Kind =
-  | rule(Rule)
+  | rule(Rule)           // a rule that's understood
   | kept(Obstacle)       // a rule that isn't understood
   | heading(name: Text)  // a comment that starts a section
   | comment              // comments that aren't beside any rule
@@ -127,7 +127,12 @@ fn understand(source: Str, page: Outline) -> Kind {
   :rule(rule)
 }
 
-pub fn Item.is_rule(self) -> Bool { @kind is :rule(_) | :kept(_) }
+pub fn Item.is_heading(self) -> Bool { @kind is :heading(_) }
+
+pub fn Item.is_kept(self) -> Bool { @kind is :kept(_) }
+
+// The screen calls both of these a rule.
+pub fn Item.is_rule_or_kept(self) -> Bool { @kind is :rule(_) | :kept(_) }
 
 pub fn Item.matches_no_sample(self) -> Bool { @kind is :rule(rule) and rule.matches.is_empty() }
 
@@ -156,7 +161,7 @@ pub fn render(items: [Entry], surroundings: Surroundings) -> Text {
     }
 
     css.add(item.text())
-    if item.is_rule() {
+    if item.is_rule_or_kept() {
       trails.push(Span { start: css.size - item.trail.size, end: css.size })
     }
   }
@@ -182,7 +187,7 @@ fn with_line_breaks(css: Str, trails: [Span], newline: Str) -> Text {
 
 // Without a blank line, a comment that stood alone would be read back as part of the next rule.
 fn gap_between(above: Item, below: Item, newline: Str) -> Text {
-  needs_blank_line = above.kind is :comment and below.kind is not :heading(_)
+  needs_blank_line = above.kind is :comment and not below.is_heading()
   if needs_blank_line and not has_blank_line(below.gap) { newline.repeat(2) } else { below.gap }
 }
 

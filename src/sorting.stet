@@ -85,7 +85,7 @@ fn attempt(item: Entry, newline: Str) -> Attempt {
       not is_alphabetical(item) and is_alphabetical(after) and is_reordering(item, after)
   }
 
-  if item.kind is :kept(_) { return :refused(:kept) }
+  if item.is_kept() { return :refused(:kept) }
   :rule(rule) = item.kind else return :in_order
   if is_in_order(rule.declarations) { return :in_order }
 

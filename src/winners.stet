@@ -1,6 +1,5 @@
 // Lists the declarations that give a sample element its look.
 import ./cascade
-import ./moves { is_kept }
 import ./rules { Declaration }
 import ./scenes { BoxKind, Scene }
 import ./sheets { Entry }
@@ -16,7 +15,7 @@ pub fn describe(items: [Entry], element: Size, situation: Situation = Situation 
     if not won.is_empty() { lines += ["{box.suffix}"] + won.map(line => "  {line}") }
   }
 
-  if not items.any(item => is_kept(item)) { return lines }
+  if not items.any(item => item.is_kept()) { return lines }
   ["■ Rules that aren't understood may override or add to these."] + lines
 }
 

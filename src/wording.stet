@@ -9,11 +9,11 @@ import ./sorting { Refusal, Report }
 // Names an item with its number, since two rules can have the same selector.
 pub fn item_name(items: [Entry], at: Size) -> Text {
   title = items[at].title()
-  if items[at].kind is :heading(_) { "section “{title}”" } else { "{title} (#{at + 1})" }
+  if items[at].is_heading() { "section “{title}”" } else { "{title} (#{at + 1})" }
 }
 
 pub fn rule_count(items: [Entry]) -> Text {
-  items.count(item => item.is_rule()).with_noun("rule", "rules")
+  items.count(item => item.is_rule_or_kept()).with_noun("rule", "rules")
 }
 
 // The ancestors come last, so that they're what a small screen cuts off.
@@ -35,9 +35,8 @@ fn when(page: Outline, scene: Scene) -> Text {
 pub fn reason(page: Outline, items: [Entry], mover: Size, blocker: Blocker) -> Text {
   match blocker.stop {
     :change(found) => change(page, found)
-    :kept if items[mover].kind is :kept(_) => "a rule that isn't understood stays where it is"
-    :kept if items[mover].kind is :heading(_) =>
-      "one of the sections has a rule that isn't understood"
+    :kept if items[mover].is_kept() => "a rule that isn't understood stays where it is"
+    :kept if items[mover].is_heading() => "one of the sections has a rule that isn't understood"
     :kept => "nothing moves past a rule that isn't understood"
   }
 }
@@ -69,9 +68,9 @@ fn sort_reason(refusal: Refusal) -> Text {
 
 // `passed` is the items that can be passed in one direction, and `beyond` is the rest that way.
 pub fn distance(items: [Entry], passed: [Entry], beyond: [Entry], blocker: Blocker?) -> Text {
-  match (passed.any(item => item.is_rule()), blocker) {
+  match (passed.any(item => item.is_rule_or_kept()), blocker) {
     // Only a section stops short with nothing to block it.
-    (false, none) if beyond.any(item => item.is_rule()) =>
+    (false, none) if beyond.any(item => item.is_rule_or_kept()) =>
       "Can't go above the rules before the first heading"
     (false, none) => "No rules to pass"
     (true, none) => "Safe all the way, past {rule_count(passed)}"

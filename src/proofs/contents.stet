@@ -1,6 +1,6 @@
 part of contents
 
-spec fn kept_count(items: [Entry]) -> Int { items.count(item => is_kept(item)) }
+spec fn kept_count(items: [Entry]) -> Int { items.count(item => item.is_kept()) }
 
 proof fn joined_tally(upper: [Entry], lower: [Entry], stretch: Int, content: Content) {
   claim tally(upper + lower, stretch, content)
@@ -32,7 +32,7 @@ proof fn replacement_keeps(above: [Entry], before: [Entry], after: [Entry], belo
 
 proof fn trade_keeps(items: [Entry], start: Int, middle: Int, end: Int) {
   require 0 <= start <= middle <= end <= items.size
-  require every at in start..end { not is_kept(items[at]) }
+  require every at in start..end { not items[at].is_kept() }
   claim same_contents(items, traded(items, start, middle, end))
 
   spec upper = items[start..middle]
@@ -54,7 +54,7 @@ pub proof fn safe_move_keeps(items: [Entry], from: Int, size: Int, to: Int) {
 }
 
 pub proof fn heading_holds_nothing(items: [Entry], at: Int) {
-  require 0 <= at < items.size and items[at].kind is :heading(_)
+  require 0 <= at < items.size and items[at].is_heading()
   claim same_contents(items, items[..at] + items[at + 1..])
 
   replacement_keeps(items[..at], [items[at]], [], items[at + 1..])
@@ -69,7 +69,7 @@ pub proof fn merging_keeps(items: [Entry], at: Int, merged: Entry) {
 }
 
 pub proof fn rewriting_keeps(items: [Entry], at: Int, rewritten: Entry) {
-  require 0 <= at < items.size and not is_kept(items[at]) and not is_kept(rewritten)
+  require 0 <= at < items.size and not items[at].is_kept() and not rewritten.is_kept()
   require every content: Content { count_in(rewritten, content) == count_in(items[at], content) }
   claim same_contents(items, items[..at] + [rewritten] + items[at + 1..])
 

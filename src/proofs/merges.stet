@@ -19,6 +19,6 @@ proof fn replacement_looks_same(items: [Entry], at: Int, merged: Entry) {
 
 proof fn replacement_keeps_headings(items: [Entry], at: Int, merged: Entry) {
   require 0 <= at < items.size - 1
-  require not is_heading(merged) and not is_heading(items[at]) and not is_heading(items[at + 1])
+  require not merged.is_heading() and not items[at].is_heading() and not items[at + 1].is_heading()
   claim identical(headings(items[..at] + [merged] + items[at + 2..]), headings(items))
 }

@@ -67,7 +67,7 @@ pub proof fn journey_keeps_to_reach(
 }
 
 pub proof fn safe_is_within_reach(reach: Reach, items: [Entry], from: Int, to: Int) {
-  require is_true_reach(reach, items, from, 1) and not is_heading(items[from])
+  require is_true_reach(reach, items, from, 1) and not items[from].is_heading()
   require 0 <= to < items.size
   claim is_safe_move(items, from, 1, to) == (reach.top <= to < reach.end)
 }

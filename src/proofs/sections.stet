@@ -1,7 +1,7 @@
 part of sections
 
 proof fn heading_has_no_effect(items: [Entry], at: Int) {
-  require 0 <= at < items.size and is_heading(items[at])
+  require 0 <= at < items.size and items[at].is_heading()
   claim looks_same(items, items[..at] + items[at + 1..])
   claim same_contents(items, items[..at] + items[at + 1..])
 
@@ -35,7 +35,7 @@ proof fn stop_holds_for_all(
 }
 
 pub proof fn move_keeps_headings(items: [Entry], from: Int, to: Int) {
-  require 0 <= from < items.size and 0 <= to < items.size and not is_heading(items[from])
+  require 0 <= from < items.size and 0 <= to < items.size and not items[from].is_heading()
   claim identical(headings(moved(items, from, 1, to)), headings(items))
 
   prove headings(items[from..from + 1]).is_empty()
