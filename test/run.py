@@ -2,6 +2,7 @@
 """Types into the built program, $PROGRAM, on a pseudo-terminal, and checks what it saves."""
 import fcntl
 import os
+import pathlib
 import pty
 import random
 import select
@@ -11,15 +12,15 @@ import termios
 import time
 
 
-def tidy(css, outline, keys, max_seconds=60):
-    """Returns the sheet that's on the disk after these keys, the last of which quits."""
+def tidy(css, outline, keys, max_seconds=60, out=None):
+    """Returns the sheet, or the file `out`, as it is after these keys, the last of which quits."""
     for name, text in [("site.css", css), ("page.txt", outline)]:
         with open(name, "w", newline="") as file:
             file.write(text)
 
     keyboard, terminal = pty.openpty()
     fcntl.ioctl(terminal, termios.TIOCSWINSZ, struct.pack("4H", 24, 80, 0, 0))
-    command = [os.environ["PROGRAM"], "site.css", "page.txt"]
+    command = [os.environ["PROGRAM"], "site.css", "page.txt"] + (["-o", out] if out else [])
     started = time.monotonic()
     program = subprocess.Popen(command, stdin=terminal, stdout=terminal)
     os.close(terminal)
@@ -50,8 +51,18 @@ def tidy(css, outline, keys, max_seconds=60):
     seconds = time.monotonic() - loaded
     print(f"loaded in {loaded - started:.2f} s, and {keys!r} took {seconds:.2f} s")
     assert seconds < max_seconds
-    with open("site.css", newline="") as file:
+    with open(out or "site.css", newline="") as file:
         return file.read()
+
+
+def test_readme_example():
+    samples = pathlib.Path(__file__).resolve().parent.parent / "samples"
+    css, outline = (samples / "site.css").read_text(), (samples / "page.txt").read_text("utf-8")
+    saved = tidy(css, outline, "jjjj]m\r\x1b[27usq", out="tidy.css")
+
+    merged = ".note { color: gray; margin: 1em 0; font-style: italic; }"
+    assert f"{merged}\n\n/* Added for the allergy notice. */\n.warning" in saved, saved
+    assert saved.count(".note") == 1
 
 
 def test_small_sheet():
@@ -152,6 +163,7 @@ def test_long_reasons_and_comments():
         assert tidy(css, "p\r", "m\rsq", max_seconds=10) == f"{both} {{\r{body('a', 'b')}}}\r"
 
 
+test_readme_example()
 test_small_sheet()
 test_large_sheet()
 test_speed_with_states()
