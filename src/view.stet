@@ -2,7 +2,6 @@
 // box may be open over them.
 part view/details, view/dialogs, view/heights, view/keys, view/lists, view/paragraphs
 
-import arrays
 import extra/term_ui as ui
 import extra/tui { Run, Style }
 import ./app { App, Dialog, Naming }

@@ -61,7 +61,7 @@ fn reason_for(state: App, blocker: Blocker?) -> Text {
 
 fn limit_lines(both: [Limit; 2], columns: Size, screen_rows: Size, status_rows: Size) {
   indent = 2
-  needed = arrays.map(both, each => rows_needed(each.reason, max(columns - 2 * indent, 1)))
+  needed = both.map(each => rows_needed(each.reason, max(columns - 2 * indent, 1)))
   heights = reason_heights(needed, screen_rows, status_rows)
   for at, each in both {
     rows = heights[at]

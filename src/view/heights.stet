@@ -41,11 +41,11 @@ fn status_height(state: App, columns: Size, screen_rows: Size) -> Size {
 
 // The rows for the reasons up and down. If they don't fit in the room that's left together, each
 // gets half of it at most.
-fn reason_heights(needed: [Size; 2], screen_rows: Size, status_rows: Size) -> [Size; 2] {
+fn reason_heights(needed: [Size], screen_rows: Size, status_rows: Size) -> List<Size> {
   room = max(screen_rows - least_list_rows - status_rows - border_rows - details_label_rows, 0)
   wanted = needed.sum(rows => max(rows, least_reason_rows))
   most = if wanted <= room { most_paragraph_rows(screen_rows) } else { room / 2 }
-  arrays.map(needed, rows => within(rows, least_reason_rows, most))
+  needed.map(rows => within(rows, least_reason_rows, most))
 }
 
 // A box's list of choices gives way to the separator and the outcome that are below it.
