@@ -45,9 +45,8 @@ test "whichever line ends the files have, the same keys show and save the same" 
   newline = each("\r", "\r\n")
   var with_lf = open(lined(text), note_page)
   var other = open(lined(text, newline), note_page.replace("\n", newline))
-  commands = any_keys.replace("s", "")  // They would save to the same file.
   for pick in keys {
-    key = "{Char(choose(commands.bytes, pick))}"
+    key = "{Char(choose(any_keys.bytes, pick))}"
     expect other.press(key) == with_lf.press(key)
   }
 
